@@ -1,0 +1,18 @@
+# Notes
+
+## Open questions
+SPEC.md doesn't say which subset of ABC is meant. Where it's silent, the library follows ABC 2.1.
+
+- **Does each half of a tie take a place in the lyrics?** It does here, as in ABC, so `G2-|G2 A` is sung as `star _ how`. Without the `_`, "how" starts halfway through the G.
+- **Does an accidental reach other octaves?** It does here, as in ABC, so both notes of `^F f` are sharp. Printed music says otherwise, so tunes are written back in a way that means the same under either rule.
+- **Is a chorus with one `w:` line sung in every verse?** Here it belongs to the first verse alone, since it can't be told from a line that later verses leave out.
+- **Are repeats needed?** They're refused, since lyric lines under a repeat may be either verses or passes, and a wrong guess would put every later hop out of time.
+
+## Rules that must always hold
+1. **Exact time.** Lengths and times are exact fractions, so the animal never drifts from the music.
+2. **Round trip.** A tune that's written and read again has every pitch, and every syllable start, that it had.
+3. **Accidentals.** An accidental lasts through its bar, and no further.
+4. **Ties.** A tied note keeps its pitch across the bar line.
+5. **No lost words.** Every syllable is either sung on a note or reported as a leftover of its own verse.
+6. **Full bars.** Every bar that's written is as long as its meter says. Only a pickup, the last bar, and the bar before a change of meter may be shorter.
+7. **No crash on a bad song.** A song file that can't be read is refused, with the place and the reason.
