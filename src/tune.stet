@@ -1,0 +1,28 @@
+// A tune as plain data, which a caller can edit or build for itself. It has no bar lines or
+// accidentals, so no edit can leave those out of date.
+
+import ./fraction { Length, Natural }
+import ./pitch { KeySignature, Pitch }
+import ./rhythm { Meter, Tempo }
+
+pub data Tune {
+  key: KeySignature = KeySignature { sharps: 0 },
+  meter: Meter = :free,
+  // This is none if the text doesn't say how fast the tune goes.
+  tempo: Tempo? = none,
+  notes: List<Note> = [],
+}
+
+// A note or a rest, which starts when the one before it ends.
+pub data Note {
+  // A rest has no pitch.
+  pitch: Pitch?,
+  length: Length,
+  // Whether the sound goes on through the next note. Reading joins tied notes into one, unless a
+  // syllable, a key or a meter starts on the second.
+  is_tied: Bool = false,
+  // The key from this note on.
+  new_key: KeySignature? = none,
+  // The meter from this note on. It starts a new bar.
+  new_meter: Meter? = none,
+}
