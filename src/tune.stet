@@ -6,12 +6,23 @@ import ./pitch { KeySignature, Pitch }
 import ./rhythm { Meter, Tempo }
 
 pub data Tune {
+  // The X field.
+  number: Natural = 1,
+  title: Text = "",
+  // The composer, further titles and other fields that don't affect the sound.
+  information: List<Field> = [],
   key: KeySignature = KeySignature { sharps: 0 },
   meter: Meter = :free,
   // This is none if the text doesn't say how fast the tune goes.
   tempo: Tempo? = none,
   notes: List<Note> = [],
 }
+
+// A field such as "C:Traditional". Its letter is one of A, B, C, D, F, G, H, N, O, R, S, T, W and
+// Z.
+pub data Field { letter: u8, text: Text }
+
+pub const information_letters = ascii_set("ABCDFGHNORSTWZ")
 
 // A note or a rest, which starts when the one before it ends.
 pub data Note {

@@ -1,0 +1,132 @@
+// Reads a song's text a line at a time.
+
+import scan
+import ./escapes { field_marks, unescape, without_comment }
+import ./fraction { Natural }
+import ./melody { Melody }
+import ./read_error { ReadError, ReadReason }
+import ./symbols { Symbol }
+import ./tune { Field, Tune, information_letters }
+
+pub fn read_tune(bytes: [u8]) -> Tune fails ReadError {
+  var reader = Reader { melody: Melody() }, last_line = 1, end_column = 1
+  for index, raw in split_lines(bytes) {
+    number = index + 1
+    text = raw.utf8() else fail ReadError { line: number, column: 1, reason: :not_utf8 }
+    if text.strip_prefix("%%") is some(directive) and changes_pitches(directive) {
+      fail ReadError { line: number, column: 1, reason: :unsupported_field }
+    }
+
+    line = without_comment(text).trim_end()
+    if line.is_empty() { continue }
+
+    if symbols.split_field(line.trim_start()) is some((letter, value)) {
+      reader.add_field(letter, value) catch reason {
+        fail ReadError { line: number, column: 1, reason }
+      }
+    } else {
+      reader.add_music(line, number)
+      (last_line, end_column) = (number, line.char_count() + 1)
+    }
+  }
+
+  reader.finish() catch reason {
+    fail ReadError { line: last_line, column: end_column, reason }
+  }
+}
+
+// A line may end with LF, CR LF or CR.
+fn split_lines(bytes: [u8]) -> List<List<u8>> {
+  unmarked = bytes.strip_prefix("\u{feff}") else bytes
+  unmarked.replace("\r\n", "\n").replace("\r", "\n").split('\n').map(line => copy line)
+}
+
+// Most directives are about printing, and can be skipped. Skipping these would give wrong notes.
+fn changes_pitches(directive: Str) -> Bool {
+  match directive.words().list() {
+    ["propagate-accidentals", "pitch", ..] => false
+    ["propagate-accidentals" | "transpose", ..] | ["MIDI", "transpose", ..] => true
+    else => false
+  }
+}
+
+type Reader {
+  melody: Melody,
+  is_in_header: Bool = true,
+  number: Natural? = none,
+  information: List<Field> = [],
+  continued: Continued = :nothing,
+}
+
+// What a line that begins with "+:" would add to.
+type Continued = nothing | information
+
+fn Reader.add_field(edit self, letter: u8, value: Str) fails ReadReason {
+  if letter == '+' { return @continue_field(value) }
+
+  @continued = :nothing
+  match letter {
+    'X' => {
+      if @number is not none or not @is_in_header { fail :second_tune }
+      number = value.to_int() else fail :bad_number
+      @number = Natural.of(number) else fail :bad_number
+    }
+    // This is a line of music, such as "G:|", that only looks like a field.
+    'A'..='G' if value.starts_with("|") or value.starts_with(":") => fail :unsupported_repeat
+    _ if information_letters.has(letter) => {
+      @information.push(Field { letter, text: unescape(value, field_marks) })
+      @continued = :information
+    }
+    // In the header, P gives the order in which parts are played. After that it's just a label.
+    'P' => if @is_in_header { fail :unsupported_repeat }
+    'I' => if changes_pitches(value) { fail :unsupported_field }
+    'r' | 's' => {}  // These are remarks and lines of decorations.
+    else => {
+      @melody.add(:field(letter, value))
+      if letter == 'K' { @is_in_header = false }
+    }
+  }
+}
+
+fn Reader.continue_field(edit self, value: Str) fails ReadReason {
+  match @continued {
+    :nothing => fail :unsupported_field
+    :information => @information[@information.size - 1].text += " {unescape(value, field_marks)}"
+  }
+}
+
+fn Reader.add_music(edit self, text: Str, number: Int) fails ReadError {
+  if @is_in_header {
+    fail ReadError { line: number, column: 1, reason: :missing_key }
+  }
+
+  var line = scan.new(text)
+  while not line.is_at_end() {
+    start = line.offset()
+    {
+      if symbols.next_symbol(edit line) is some(symbol) { @add_symbol(symbol) }
+    } catch reason {
+      fail ReadError { line: number, column: scan.position(text, start).column, reason }
+    }
+  }
+
+  @continued = :nothing
+}
+
+fn Reader.add_symbol(edit self, symbol: Symbol) fails ReadReason {
+  if symbol is :field(letter, value) { return @add_field(letter, value) }
+  @melody.add(symbol)
+}
+
+fn Reader.finish(take self) -> Tune fails ReadReason {
+  if @is_in_header { fail :missing_key }
+
+  var song = (take @melody).finish()
+  song.number = @number else 1
+  song.information = take @information
+  if song.information.find_where(field => field.letter == 'T') is some(at) {
+    song.title = song.information.remove(at).text
+  }
+
+  song
+}
