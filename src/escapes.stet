@@ -4,6 +4,9 @@
 // What a backslash escapes in a field such as a title.
 pub const field_marks = ascii_set("%\\")
 
+// What it escapes in lyrics.
+pub const lyric_marks = ascii_set("%\\-_*|~")
+
 // Returns the position of the first of `stops` that isn't escaped, or the size of the text.
 pub fn find_unescaped(text: Str, stops: AsciiSet, marks: AsciiSet) -> Size {
   var is_escaped = false

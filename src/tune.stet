@@ -37,3 +37,12 @@ pub data Note {
   // The meter from this note on. It starts a new bar.
   new_meter: Meter? = none,
 }
+
+// What one verse does on a note. `hold` goes on with the syllable before.
+pub type Lyric = wordless | syllable(Syllable) | hold
+
+pub data Syllable {
+  text: Text,
+  // Whether the next syllable is part of the same word.
+  joins_next: Bool = false,
+}

@@ -1,0 +1,87 @@
+// Reads a line of lyrics, and pairs its syllables with the notes above it.
+
+import ./escapes { find_unescaped, lyric_marks, unescape }
+import ./tune { Lyric, Syllable }
+
+pub type Step = sing(Lyric) | skip_to_next_bar
+
+const syllable_ends = ascii_set(" \t-_*|")
+
+pub fn parse_lyrics(line: Str) -> List<Step> {
+  var steps = List<Step>(), last_syllable: Size? = none, follows_lyric = false, rest = line
+  while rest.get(0) is some(first) {
+    size = max(find_unescaped(rest, syllable_ends, lyric_marks), 1)
+    match first {
+      ' ' | '\t' => {}
+      '|' => steps.push(:skip_to_next_bar)
+      '_' => steps.push(:sing(:hold))
+      '*' => steps.push(:sing(:wordless))
+      '-' => {
+        if last_syllable is some(at) and edit steps[at] is :sing(:syllable(syllable)) {
+          syllable.joins_next = true
+        }
+
+        // A hyphen after a space or another hyphen takes a note of its own.
+        if not follows_lyric { steps.push(:sing(:hold)) }
+      }
+      else => {
+        last_syllable = steps.size
+        steps.push(:sing(:syllable(Syllable { text: unescape(rest[..size], lyric_marks, '~') })))
+      }
+    }
+
+    follows_lyric = first is not ' ' | '\t' | '-' | '|'
+    rest = rest[size..]
+  }
+
+  steps
+}
+
+// The music as lyrics see it. A note has its index in the tune, and rests are left out.
+pub type Place = note(Size) | bar_line
+
+pub data Alignment {
+  // What's sung at each place, until the words run out.
+  lyrics: List<Lyric>,
+  leftovers: List<Syllable>,
+}
+
+spec fn syllables_in(lyrics: [Lyric]) -> [Syllable] {
+  lyrics.filter_map(lyric => if lyric is :syllable(syllable) { some(syllable) } else { none })
+}
+
+spec fn syllables_written(steps: [Step]) -> [Syllable] {
+  steps.filter_map(step => if step is :sing(:syllable(syllable)) { some(syllable) } else { none })
+}
+
+pub fn align(steps: [Step], places: [Place]) -> Alignment {
+  // **No lost words.** Each syllable is sung or left over, once and in order.
+  claim syllables_in(result.lyrics) + result.leftovers == syllables_written(steps)
+
+  // Only notes are sung, and nothing is left over until the last of them has been passed.
+  claim result.lyrics.size <= places.size
+  claim every at, lyric in result.lyrics { lyric is :wordless or places[at] is :note(_) }
+  claim result.leftovers.is_empty() or result.lyrics.size == places.size
+
+  var lyrics = List<Lyric>(), next = 0
+  for place in places {
+    step = steps.get(next) else break
+    match (step, place) {
+      (:sing(lyric), :note(_)) => {
+        lyrics.push(lyric)
+        next += 1
+      }
+      (:skip_to_next_bar, :bar_line) => {
+        lyrics.push(:wordless)
+        next += 1
+      }
+      (:sing(_), :bar_line) | (:skip_to_next_bar, :note(_)) => lyrics.push(:wordless)
+    }
+  }
+
+  Alignment { lyrics, leftovers: steps[next..].filter_map(step => step.syllable()) }
+}
+
+fn Step.syllable(self) -> Syllable? {
+  if self is :sing(:syllable(syllable)) { syllable } else { none }
+}
