@@ -98,6 +98,8 @@ fn Melody.push(edit self, sounded: Pitch?, written: Length) fails ReadReason {
     @tuplet = Positive.of(open.notes_left - 1).map(notes_left => OpenTuplet { ..open, notes_left })
   }
 
+  if pending.has_tie { @tune.notes[@tune.notes.size - 1].is_tied = true }
+
   if pending.meter is not none {
     @first_bar_start = @tune.notes.size
   } else if pending.has_bar_line and not @tune.notes.is_empty() {

@@ -6,10 +6,11 @@ import ./fraction { Natural }
 import ./melody { Melody }
 import ./read_error { ReadError, ReadReason }
 import ./symbols { Symbol }
-import ./tune { Field, Tune, information_letters }
+import ./tune { Field, Note, Tune, information_letters }
+import ./verses { Sheet }
 
 pub fn read_tune(bytes: [u8]) -> Tune fails ReadError {
-  var reader = Reader { melody: Melody() }, last_line = 1, end_column = 1
+  var reader = Reader { melody: Melody(), sheet: Sheet() }, last_line = 1, end_column = 1
   for index, raw in split_lines(bytes) {
     number = index + 1
     text = raw.utf8() else fail ReadError { line: number, column: 1, reason: :not_utf8 }
@@ -21,7 +22,7 @@ pub fn read_tune(bytes: [u8]) -> Tune fails ReadError {
     if line.is_empty() { continue }
 
     if symbols.split_field(line.trim_start()) is some((letter, value)) {
-      reader.add_field(letter, value) catch reason {
+      reader.add_field_line(letter, value, number) catch reason {
         fail ReadError { line: number, column: 1, reason }
       }
     } else {
@@ -52,6 +53,7 @@ fn changes_pitches(directive: Str) -> Bool {
 
 type Reader {
   melody: Melody,
+  sheet: Sheet,
   is_in_header: Bool = true,
   number: Natural? = none,
   information: List<Field> = [],
@@ -59,11 +61,22 @@ type Reader {
 }
 
 // What a line that begins with "+:" would add to.
-type Continued = nothing | information
+type Continued = nothing | information | lyrics
 
+fn Reader.add_field_line(edit self, letter: u8, value: Str, number: Int) fails ReadReason {
+  match letter {
+    '+' => @continue_field(value)
+    'w' => {
+      if @is_in_header { fail :missing_key }
+      @sheet.add_lyrics(number, value)
+      @continued = :lyrics
+    }
+    else => @add_field(letter, value)
+  }
+}
+
+// Adds one of the fields that may also be in brackets, in a line of music.
 fn Reader.add_field(edit self, letter: u8, value: Str) fails ReadReason {
-  if letter == '+' { return @continue_field(value) }
-
   @continued = :nothing
   match letter {
     'X' => {
@@ -92,6 +105,7 @@ fn Reader.continue_field(edit self, value: Str) fails ReadReason {
   match @continued {
     :nothing => fail :unsupported_field
     :information => @information[@information.size - 1].text += " {unescape(value, field_marks)}"
+    :lyrics => @sheet.continue_lyrics(value)
   }
 }
 
@@ -116,12 +130,15 @@ fn Reader.add_music(edit self, text: Str, number: Int) fails ReadError {
 fn Reader.add_symbol(edit self, symbol: Symbol) fails ReadReason {
   if symbol is :field(letter, value) { return @add_field(letter, value) }
   @melody.add(symbol)
+  @sheet.add_music(symbol)
 }
 
 fn Reader.finish(take self) -> Tune fails ReadReason {
   if @is_in_header { fail :missing_key }
 
   var song = (take @melody).finish()
+  @sheet.set_to(edit song)
+  song.notes = join_ties(song.notes)
   song.number = @number else 1
   song.information = take @information
   if song.information.find_where(field => field.letter == 'T') is some(at) {
@@ -129,4 +146,25 @@ fn Reader.finish(take self) -> Tune fails ReadReason {
   }
 
   song
+}
+
+// Makes tied notes into one, so that an edit can't leave a tie where a bar line used to be.
+fn join_ties(take notes: List<Note>) -> List<Note> fails ReadReason {
+  var joined = List<Note>()
+  for note in take notes {
+    if edit joined.last() is some(last) and last.is_tied and not starts_something(note) {
+      last.length = last.length.plus(note.length) else fail :too_large
+      last.is_tied = note.is_tied
+    } else {
+      joined.push(note)
+    }
+  }
+
+  joined
+}
+
+fn starts_something(note: Note) -> Bool {
+  note.new_key is not none
+    or note.new_meter is not none
+    or note.lyrics.any(lyric => lyric is :syllable(_))
 }

@@ -16,6 +16,7 @@ pub data Tune {
   // This is none if the text doesn't say how fast the tune goes.
   tempo: Tempo? = none,
   notes: List<Note> = [],
+  verses: List<Verse> = [],
 }
 
 // A field such as "C:Traditional". Its letter is one of A, B, C, D, F, G, H, N, O, R, S, T, W and
@@ -36,7 +37,11 @@ pub data Note {
   new_key: KeySignature? = none,
   // The meter from this note on. It starts a new bar.
   new_meter: Meter? = none,
+  // What each verse does on this note. Verses past the end of the list are wordless here.
+  lyrics: List<Lyric> = [],
 }
+
+pub fn Note.lyric(self, verse: Size) -> Lyric { @lyrics.get(verse) else :wordless }
 
 // What one verse does on a note. `hold` goes on with the syllable before.
 pub type Lyric = wordless | syllable(Syllable) | hold
@@ -46,3 +51,9 @@ pub data Syllable {
   // Whether the next syllable is part of the same word.
   joins_next: Bool = false,
 }
+
+// A verse's words are on the notes, apart from the syllables that had no note left for them.
+pub data Verse { leftovers: List<Leftover> = [] }
+
+// `line` is where the syllable's line of lyrics begins in the text, counted from 1.
+pub data Leftover { syllable: Syllable, line: Int }

@@ -1,0 +1,62 @@
+import ./fraction { Fraction }
+import ./read_error { ReadError }
+import ./reader { read_tune }
+
+// Returns what each verse does on each note, and then its leftovers with their lines.
+fn verses_of(body: Str) -> List<Text> {
+  song = read_tune("K:C\n{body}")
+  List.filled_by(song.verses.size, verse => {
+    sung: List<Text> = song.notes.map(note => match note.lyric(verse) {
+      :wordless => "*"
+      :hold => "_"
+      :syllable(syllable) => "{syllable.text}"
+    })
+
+    leftovers = song.verses[verse].leftovers.map(extra => "{extra.syllable.text}@{extra.line}")
+    (sung + leftovers).join(" ")
+  })
+}
+
+test "each line under the same music is another verse" {
+  expect verses_of("CD|\nw:a b\nw:e f\nEF|\nw:c d\n% note\nw:g h") == ["a b c d", "e f g h"]
+}
+
+test "too many or too few syllables don't disturb the next line, or another verse" {
+  expect verses_of("CD\nw:a\nw:e f x y\nEF\nw:c d\nw:g h z") == ["a * c d", "e f g h x@4 y@4 z@7"]
+}
+
+test "a verse is silent where it has no line" {
+  expect verses_of("C\nw:a\nD\nw:b\nw:c\nE\nw:\nw:d") == ["a b *", "* c d"]
+}
+
+test "lyrics go with all the music since the last lyrics" {
+  expect verses_of("C\nD\nw:a b") == ["a b"]
+  expect verses_of("C\nw:\nD\nw:a") == ["* a"]
+  expect verses_of("w:a\nC") == ["* a@2"]
+}
+
+test "rests aren't sung, but their bars count" {
+  expect verses_of("CzD\nw:a b") == ["a * b"]
+  expect verses_of("CD||z|E|F\nw:a||b") == ["a * * b *"]
+}
+
+test "a line of lyrics can be continued" {
+  expect verses_of("CDE\nw:a % first\n+:b\\\nw:c\\\\\nw:d\\") == [`a b c\`, "d * *"]
+}
+
+test "tied notes become one, unless a syllable, a key or a meter starts on the second" {
+  expect verses_of("C-|C-|CD\nw:a _ * b") == ["a b"]
+  expect read_tune("K:C\nC-|C-|CD").notes.map(note => (note.length, note.is_tied))
+    == [(Fraction(3, 8), false), (Fraction(1, 8), false)]
+
+  body = each("C-|C\nw:a _\nw:b c", "C-|[K:G]C", "C-|[M:C]C")
+  expect read_tune("K:C\n{body}").notes.map(note => note.is_tied) == [true, false]
+}
+
+test "lyrics need a line of their own, after the header" {
+  expect read_tune("w:a\nK:C") fails ReadError { reason: :missing_key, .. }
+  expect read_tune(each("K:C\nC[w:a]", "K:C\nC\nw:a\nD[+:b]")) fails ReadError {
+    reason: :unsupported_field,
+    ..,
+  }
+}
