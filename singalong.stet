@@ -1,12 +1,28 @@
 // Reads melodies and lyrics in a subset of ABC notation, says when each syllable is sung, and
 // writes edited melodies back. This file has all that C can call.
 
+import ./src/fraction { Fraction, Positive }
 import ./src/read_error { ReadError }
 import ./src/reader
+import ./src/rhythm { Tempo }
+import ./src/timeline { Timeline }
 import ./src/tune { Tune }
+import ./src/tune_error { TuneError }
 
 // Reads one tune from the bytes of a song file.
 export fn read_tune(text: [u8]) -> Tune fails ReadError { reader.read_tune(text) }
 
+// Returns the tune's pitches, and each verse's syllables, with their exact times.
+export fn timeline_of(song: Tune) -> Timeline fails TuneError { timeline.timeline_of(song) }
+
+// Converts a time to ticks of a clock, such as 1000 or 44100 a second, and rounds it down. Returns
+// none if the numbers don't fit in 64 bits.
+export fn ticks(time: Fraction, tempo: Tempo, ticks_per_second: Positive) -> Int? {
+  tempo.ticks(time, ticks_per_second)
+}
+
 // Returns a sentence such as "line 4, column 9: chords aren't supported".
 export fn read_error_message(error: ReadError) -> Text { "{error}" }
+
+// Returns a sentence such as "note 3: a syllable can't be sung on a rest", counting notes from 1.
+export fn tune_error_message(error: TuneError) -> Text { "{error}" }

@@ -164,7 +164,5 @@ fn join_ties(take notes: List<Note>) -> List<Note> fails ReadReason {
 }
 
 fn starts_something(note: Note) -> Bool {
-  note.new_key is not none
-    or note.new_meter is not none
-    or note.lyrics.any(lyric => lyric is :syllable(_))
+  note.new_key is not none or note.new_meter is not none or note.starts_syllable()
 }

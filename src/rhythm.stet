@@ -16,3 +16,18 @@ pub data TimeSignature {
 pub fn TimeSignature.bar_length(self) -> Length { Fraction(@beats, @beat_unit) }
 
 pub data Tempo { beat: Length, beats_per_minute: Positive }
+
+// Converts a time to ticks of a clock, such as 1000 or 44100 a second, and rounds it down. Returns
+// none if the numbers don't fit in 64 bits.
+pub fn Tempo.ticks(self, time: Fraction, ticks_per_second: Positive) -> Int? {
+  // **Exact time.** The answer is less than one tick early, however long the tune has run.
+  spec above = time.numerator * @beat.denominator * 60 * ticks_per_second
+  spec below = time.denominator * @beat.numerator * @beats_per_minute
+  claim if result is some(ticks) { ticks * below <= above < (ticks + 1) * below }
+
+  beats = try time.times(Fraction { numerator: @beat.denominator, denominator: @beat.numerator })
+  ticks_per_minute = try ticks_per_second.checked_mul(60)
+  numerator = try beats.numerator.checked_mul(ticks_per_minute)
+  denominator = try beats.denominator.checked_mul(@beats_per_minute)
+  numerator / denominator
+}

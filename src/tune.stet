@@ -43,6 +43,8 @@ pub data Note {
 
 pub fn Note.lyric(self, verse: Size) -> Lyric { @lyrics.get(verse) else :wordless }
 
+pub fn Note.starts_syllable(self) -> Bool { @lyrics.any(lyric => lyric is :syllable(_)) }
+
 // What one verse does on a note. `hold` goes on with the syllable before.
 pub type Lyric = wordless | syllable(Syllable) | hold
 

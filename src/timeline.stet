@@ -1,0 +1,104 @@
+// When each sound and each syllable of a tune starts and ends.
+
+import ./fraction { Fraction, is_sum, zero }
+import ./pitch { Pitch }
+import ./tune { Note, Syllable, Tune }
+import ./tune_error { TuneError, TuneReason }
+
+// Times are in whole notes from the start of the tune, and each list is in order of time.
+pub data Timeline { tones: List<Tone>, verses: List<TimedVerse>, length: Fraction }
+
+// One unbroken sound. Tied notes make a single tone, and a rest is a gap between two.
+pub data Tone { pitch: Pitch, start: Fraction, end: Fraction }
+
+pub data TimedVerse { cues: List<Cue>, leftovers: List<Syllable> }
+
+// A syllable as it's sung. It starts on `pitch`, and ends with the last note that holds it.
+pub data Cue { syllable: Syllable, pitch: Pitch, start: Fraction, end: Fraction }
+
+pub fn timeline_of(song: Tune) -> Timeline fails TuneError {
+  for at in 0..song.notes.size {
+    if fault_in_note(song, at) is some(reason) { fail TuneError { reason, note: at } }
+  }
+
+  times = times_of(song.notes)
+  verses = List.filled_by(song.verses.size, verse => TimedVerse {
+    cues: cues_of(song.notes, times, verse),
+    leftovers: song.verses[verse].leftovers.map(leftover => leftover.syllable),
+  })
+
+  Timeline { tones: tones_of(song.notes, times), verses, length: times[song.notes.size] }
+}
+
+fn fault_in_note(song: Tune, at: Size) -> TuneReason? {
+  require at < song.notes.size
+
+  note = song.notes[at]
+  is_rest = note.pitch is none
+  if note.is_tied and (is_rest or song.notes.get(at + 1)?.pitch != note.pitch) { return :bad_tie }
+  if is_rest and note.starts_syllable() { return :sung_rest }
+  if note.lyrics.size > song.verses.size { :unknown_verse } else { none }
+}
+
+// Returns when each note starts, and then when the last one ends.
+fn times_of(notes: [Note]) -> List<Fraction> fails TuneError {
+  // **Exact time.** Each note starts exactly when the one before it ends.
+  claim if succeeds {
+    result.size == notes.size + 1
+      and result[0] == zero
+      and every at, note in notes { is_sum(result[at + 1], result[at], note.length) }
+  }
+
+  var times: List<Fraction> = [zero]
+  for at, note in notes {
+    times.push(times[at].plus(note.length) else fail TuneError { reason: :too_large, note: at })
+  }
+
+  times
+}
+
+fn tones_of(notes: [Note], times: [Fraction]) -> List<Tone> {
+  require times.size == notes.size + 1
+
+  var tones = List<Tone>(), start = zero
+  for at, note in notes {
+    if note.is_tied { continue }
+    end = times[at + 1]
+    if note.pitch is some(sounded) { tones.push(Tone { pitch: sounded, start, end }) }
+    start = end
+  }
+
+  tones
+}
+
+spec fn onset(note: Note, start: Fraction, verse: Size) -> (Syllable, Pitch, Fraction)? {
+  :syllable(syllable) = note.lyric(verse) else return none
+  (syllable, try note.pitch, start)
+}
+
+fn cues_of(notes: [Note], times: [Fraction], verse: Size) -> List<Cue> {
+  require times.size == notes.size + 1
+
+  // Each of the verse's syllables has one cue, with its own note's pitch and start.
+  claim result.map(cue => (cue.syllable, cue.pitch, cue.start))
+    == range_list(0, notes.size).filter_map(at => onset(notes[at], times[at], verse))
+
+  var cues = List<Cue>(), is_singing = false
+  for at, note in notes {
+    sounded = note.pitch else continue
+    end = times[at + 1]
+    match note.lyric(verse) {
+      :syllable(syllable) => {
+        cues.push(Cue { syllable, pitch: sounded, start: times[at], end })
+        is_singing = true
+      }
+      // A tie holds a syllable whether or not the lyrics say so.
+      :wordless => is_singing = is_singing and at > 0 and notes[at - 1].is_tied
+      :hold => {}
+    }
+
+    if is_singing and edit cues.last() is some(cue) { cue.end = end }
+  }
+
+  cues
+}

@@ -1,0 +1,17 @@
+// What's wrong with a tune that can't be timed or written, usually because of an edit.
+
+pub table TuneReason | message: Str {
+  bad_tie            | "a tie has to join two notes of the same pitch"
+  sung_rest          | "a syllable can't be sung on a rest"
+  unknown_verse      | "there are lyrics for more verses than the tune has"
+  too_large          | "a length or a time doesn't fit in a fraction of 64-bit numbers"
+}
+
+// `note` is an index into the tune's notes, if the trouble is at one.
+pub data TuneError { reason: TuneReason, note: Size? = none }
+
+TuneError is Shown {
+  fn text(self) -> Text {
+    if @note is some(index) { "note {index + 1}: {@reason.message}" } else { @reason.message }
+  }
+}
