@@ -11,3 +11,13 @@ compile() {
 
 compile tests
 dist/tests
+
+compile hop
+dist/hop songs/bunny.abc > dist/bunny.hops
+diff test/bunny.hops dist/bunny.hops
+
+printf 'K:C\nC |: D\n' > dist/repeat.abc
+status=0
+dist/hop dist/repeat.abc 2> dist/errors || status=$?
+test "$status" = 1
+grep -qx "line 2, column 3: repeats aren't supported, so write them out" dist/errors
