@@ -94,7 +94,7 @@ pub fn Accidentals.sound(edit self, note: Spelling, tie: Tie? = none) -> Pitch? 
   Pitch.of(middle_c + 12 * note.octave + note.letter.semitones + @alteration(note.letter))
 }
 
-const middle_c = 60
+pub const middle_c = 60
 
 fn Spelling.is_level_with(self, other: Spelling) -> Bool {
   @letter == other.letter and @octave == other.octave
