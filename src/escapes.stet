@@ -32,6 +32,20 @@ pub fn unescape(written: Str, marks: AsciiSet, space: Char = ' ') -> Text {
   text
 }
 
+// The reverse of `unescape`. A backslash is only doubled where it could be taken for an escape.
+pub fn escape(text: Str, marks: AsciiSet, space: Char = ' ') -> Text {
+  chars = text.char_list()
+  var written = ""
+  for at, char in chars {
+    next = chars.get(at + 1) else ' '
+    is_plain_backslash = char == '\\' and next != ' ' and not is_mark(next, marks)
+    if is_mark(char, marks) and not is_plain_backslash { written.push('\\') }
+    written.push_char(if char == ' ' { space } else { char })
+  }
+
+  written
+}
+
 fn is_mark(char: Char, marks: AsciiSet) -> Bool {
   u8.of(Int(char)) is some(byte) and marks.has(byte)
 }

@@ -3,6 +3,7 @@
 import ./fraction { Fraction, Length, Positive }
 import ./pitch { KeySignature, Letter, Mode, Sharps }
 import ./rhythm { Meter, Tempo, TimeSignature }
+import ./speller { name_by_fifths }
 
 // Reads a key such as "G", "F#m" or "Bb mixolydian".
 pub fn parse_key(text: Str) -> KeySignature? {
@@ -13,6 +14,12 @@ pub fn parse_key(text: Str) -> KeySignature? {
   alteration = if name.get(1) == '#' { 1 } else if name.get(1) == 'b' { -1 } else { 0 }
   mode = try parse_mode(name[1 + alteration.abs()..].lower_ascii())
   KeySignature { sharps: try Sharps.of(tonic.fifths + 7 * alteration - mode.fifths), mode }
+}
+
+pub fn key_text(key: KeySignature) -> Text {
+  (tonic, alteration) = name_by_fifths(key.sharps + key.mode.fifths)
+  sign = if alteration > 0 { "#" } else if alteration < 0 { "b" } else { "" }
+  "{Char(tonic.symbol)}{sign}{key.mode.suffix}"
 }
 
 // These only change how a tune is drawn. Others, such as "treble-8", would change its pitches.
@@ -41,6 +48,13 @@ pub fn parse_meter(text: Str) -> Meter? {
   :regular(TimeSignature { beats, beat_unit })
 }
 
+pub fn meter_text(meter: Meter) -> Text {
+  match meter {
+    :free => "none"
+    :regular(signature) => "{signature.beats}/{signature.beat_unit}"
+  }
+}
+
 // Reads a length such as "1/8", or "1" for a whole note.
 pub fn parse_length(text: Str) -> Length? {
   if parse_positive(text) is some(whole_notes) { return Fraction(whole_notes, 1) }
@@ -58,6 +72,10 @@ pub fn default_unit(meter: Meter) -> Length {
 pub fn parse_tempo(text: Str) -> Tempo? {
   (beat, rate) = text.cut('=')
   Tempo { beat: try parse_length(beat), beats_per_minute: try parse_positive(try rate) }
+}
+
+pub fn tempo_text(tempo: Tempo) -> Text {
+  "{tempo.beat.numerator}/{tempo.beat.denominator}={tempo.beats_per_minute}"
 }
 
 // Removes the quoted words, such as "Gently", that may come before or after a tempo.

@@ -20,6 +20,11 @@ test "a key that isn't fully understood is refused" {
     is none
 }
 
+test "every key reads back as itself" {
+  key = KeySignature { sharps: each(-7..8), mode: each(Mode.all) }
+  expect parse_key(key_text(key)) == key
+}
+
 test parse_meter {
   "6/8"   => some(:regular(TimeSignature { beats: 6, beat_unit: 8, .. }))
   "C"     => some(:regular(TimeSignature { beats: 4, beat_unit: 4, .. }))

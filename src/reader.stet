@@ -84,8 +84,6 @@ fn Reader.add_field(edit self, letter: u8, value: Str) fails ReadReason {
       number = value.to_int() else fail :bad_number
       @number = Natural.of(number) else fail :bad_number
     }
-    // This is a line of music, such as "G:|", that only looks like a field.
-    'A'..='G' if value.starts_with("|") or value.starts_with(":") => fail :unsupported_repeat
     _ if information_letters.has(letter) => {
       @information.push(Field { letter, text: unescape(value, field_marks) })
       @continued = :information

@@ -116,6 +116,9 @@ fn finish_bracket(edit line: Scanner) -> Symbol fails ReadReason {
 // Splits a field such as "K: G" into its letter and its value.
 pub fn split_field(text: Str) -> (u8, Str)? {
   [letter, ':', ..] = text.bytes else return none
+
+  // "G:|" is a note before a repeat sign.
+  if letter.upper_ascii() is 'A'..='G' | 'Z' and text.get(2) is some('|' | ':') { return none }
   if letter.is_letter() or letter == '+' { (letter, text[2..].trim()) } else { none }
 }
 

@@ -5,6 +5,7 @@ pub table TuneReason | message: Str {
   sung_rest          | "a syllable can't be sung on a rest"
   unknown_verse      | "there are lyrics for more verses than the tune has"
   too_large          | "a length or a time doesn't fit in a fraction of 64-bit numbers"
+  bad_field          | "a title or a field has a line break, or a letter that isn't for information"
   long_pickup        | "a pickup has to be shorter than a bar"
   too_many_bars      | "the tune has more bars than max_bars allows"
 }

@@ -1,0 +1,155 @@
+// Writes a tune as ABC.
+
+import ./bars { Bar, Piece, bars_of }
+import ./escapes { escape, field_marks }
+import ./fields { key_text, meter_text, tempo_text }
+import ./fraction { Fraction, Length, Natural, Positive, zero }
+import ./pitch { KeySignature, Tie }
+import ./speller { Speller, spelling_text }
+import ./tune { Note, Tune, information_letters }
+import ./tune_error { TuneError }
+
+const units_per_whole_note = 8
+const bars_per_line = 4
+
+// A bar with more notes than this, as in free meter, goes on over several lines.
+const notes_per_line = 32
+
+pub fn write_tune(song: Tune, max_bars: Natural) -> Text fails TuneError {
+  var text = header_text(song), staff = Staff { key: song.key, speller: Speller(song.key) }
+  for line in lines_of(bars_of(song, max_bars)) {
+    text += "{line.map(stretch => staff.stretch_text(stretch, song.notes)).join(" ")}\n"
+  }
+
+  text
+}
+
+fn header_text(song: Tune) -> Text fails TuneError {
+  var text = "X:{song.number}\n{field_line('T', song.title)}"
+  for field in song.information { text += field_line(field.letter, field.text) }
+  text += "M:{meter_text(song.meter)}\nL:1/{units_per_whole_note}\n"
+  if song.tempo is some(tempo) { text += "Q:{tempo_text(tempo)}\n" }
+  text + "K:{key_text(song.key)}\n"
+}
+
+fn field_line(letter: u8, text: Str) -> Text fails TuneError {
+  if not information_letters.has(letter) or text.has('\n') or text.has('\r') {
+    fail TuneError { reason: :bad_field }
+  }
+
+  // Without the space, a line such as "C:|" would be music.
+  gap = if text.starts_with("|") or text.starts_with(":") { " " } else { "" }
+  "{Char(letter)}:{gap}{escape(text, field_marks)}\n"
+}
+
+// A bar, or as much of it as is on one line, and the bar line that follows, if any.
+type Stretch { pieces: List<Piece>, ending: Ending }
+
+table Ending     | text: Str {
+  mid_bar        | ""
+  bar_line       | " |"
+  final_bar_line | " |]"
+}
+
+fn lines_of(all_bars: [Bar]) -> List<List<Stretch>> {
+  var lines = List<List<Stretch>>(), line = List<Stretch>()
+  for at, bar in all_bars {
+    var pieces = bar.pieces[..]
+    while pieces.size > notes_per_line {
+      line.push(Stretch { pieces: pieces[..notes_per_line], ending: :mid_bar })
+      lines.push(replace(edit line, []))
+      pieces = pieces[notes_per_line..]
+    }
+
+    is_last = at == all_bars.size - 1
+    line.push(Stretch { pieces, ending: if is_last { :final_bar_line } else { :bar_line } })
+    if is_last or line.size == bars_per_line { lines.push(replace(edit line, [])) }
+  }
+
+  lines
+}
+
+// What has to be remembered from one note to the next.
+type Staff { key: KeySignature, speller: Speller, tie: Tie? = none }
+
+fn Staff.stretch_text(edit self, stretch: Stretch, notes: [Note]) -> Text fails TuneError {
+  var words = List<Text>(), pieces = stretch.pieces[..]
+  while not pieces.is_empty() {
+    group = first_group(pieces)
+    for at, piece in pieces[..group.count] {
+      note = notes[piece.note]
+      if piece.starts_note { @add_changes(edit words, note) }
+      units = piece.length.times(Fraction(units_per_whole_note * group.notes, group.in_time_of))
+        else fail TuneError { reason: :too_large, note: piece.note }
+      mark = if at == 0 { group.mark() } else { "" }
+      words.push(mark + @note_text(note, units, is_tied: note.is_tied or not piece.ends_note))
+    }
+
+    pieces = pieces[group.count..]
+  }
+
+  if stretch.ending is not :mid_bar { @speller = Speller(@key) }
+  words.join(" ") + stretch.ending.text
+}
+
+fn Staff.add_changes(edit self, edit words: List<Text>, note: Note) {
+  if note.new_meter is some(meter) { words.push("[M:{meter_text(meter)}]") }
+  if note.new_key is some(key) {
+    words.push("[K:{key_text(key)}]")
+    (@key, @speller) = (key, Speller(key))
+  }
+}
+
+fn Staff.note_text(edit self, note: Note, units: Length, is_tied: Bool) -> Text {
+  sounded = note.pitch else return "z{length_text(units)}"
+  spelling = if @tie is some(tie) { @speller.spell_tied(tie) } else { @speller.spell(sounded) }
+  @tie = if is_tied { Tie { spelling, pitch: sounded } } else { none }
+  "{spelling_text(spelling)}{length_text(units)}{if is_tied { "-" } else { "" }}"
+}
+
+fn length_text(units: Length) -> Text {
+  above = if units.numerator == 1 { "" } else { "{units.numerator}" }
+  if units.denominator == 1 { above } else { "{above}/{units.denominator}" }
+}
+
+// `count` pieces that are played as `notes` in the time of some other number. A piece that isn't in
+// a tuplet is a group by itself.
+type Group { count: Positive = 1, notes: Positive = 1, in_time_of: Positive = 1 }
+
+// A length such as 2/3 would read back exactly too, but only a tuplet can be printed as music.
+fn first_group(pieces: [Piece]) -> Group fails TuneError {
+  require pieces.size > 0
+
+  notes = odd_factor(pieces[0].length)
+  in_time_of = match notes {
+    3 => 2
+    5 | 7 => 4
+    9 => 8
+    else => return Group {}
+  }
+
+  // The tuplet ends when its notes add up to an ordinary length.
+  var count = 1, total: Fraction = pieces[0].length
+  for piece in pieces[1..] {
+    if odd_factor(total) == 1 or odd_factor(piece.length) != notes { break }
+    total = total.plus(piece.length) else fail TuneError { reason: :too_large, note: piece.note }
+    count += 1
+  }
+
+  Group { count, notes, in_time_of }
+}
+
+// Returns what's left of a length's denominator after halving it as often as possible.
+fn odd_factor(length: Fraction) -> Positive {
+  var factor = Fraction(length.numerator, length.denominator).denominator
+  while factor % 2 == 0 { factor /= 2 }
+  factor
+}
+
+fn Group.mark(self) -> Text {
+  match (@notes, @count) {
+    (1, _) => ""
+    (3, 3) => "(3"
+    else => "({@notes}:{@in_time_of}:{@count}"
+  }
+}

@@ -1,0 +1,52 @@
+import ./reader { read_tune }
+import ./tune { Field }
+
+// Returns what's written after the header.
+fn body_of(song: Tune) -> Text {
+  lines = write_tune(song, 100).lines()
+  key = lines.find_where(line => line.starts_with("K:")) else panic("every tune has a key")
+  lines[key + 1..].join("\n")
+}
+
+fn rewritten(body: Str) -> Text { body_of(read_tune("M:2/4\nL:1/8\nK:C\n{body}")) }
+
+test "a tune's header is kept" {
+  text = """
+    X:4
+    T:100\\% Sheep
+    T:Another name
+    C: :-) Caf\\'e\\\\
+    M:6/8
+    L:1/8
+    Q:3/8=60
+    K:F#m
+
+    """
+  expect write_tune(read_tune(text), 100) == text
+}
+
+test rewritten {
+  "G | C3/2 D/ z2 | c'4"    => "G | C3/2 D/2 z2 | c'4 |]"
+  "C4 D4 E4 F4 G4"          => "C4 | D4 | E4 | F4 |\nG4 |]"
+  "Z2"                      => "z4 | z4 |]"
+  "^F2 F2 F2"               => "^F2 F2 | ^F2 |]"
+  "C4 | ^F | F"             => "C4 | ^F =F |]"
+  "C2 ^F4 =F2"              => "C2 ^F2- | F2 =F2 |]"
+  "C4 | D-|D"               => "C4 | D2 |]"
+  "F- [K:G] F F [M:3/8] F4" => "F- [K:G] F ^F | [M:3/8] F3- | F |]"
+  "(3CDE (3:2:2F2G"         => "(3C D E (3:2:2F2 G |]"
+  "(6C/D/E/F/G/A/ C/11"     => "(3C/4 D/4 E/4 (3F/4 G/4 A/4 C/11 |]"
+}
+
+test "a long bar keeps its accidentals over a line break" {
+  expect rewritten("[M:none] ^{"F".repeat(33)} =F") == "^F{" F".repeat(31)}\nF =F |]"
+}
+
+test "a field that would change the music is refused" {
+  field = each(
+    Field { letter: 'K', text: "G" },
+    Field { letter: 'C', text: "me\nK:G" },
+    Field { letter: 'C', text: "me\rK:G" },
+  )
+  expect write_tune(Tune { information: [field] }, 100) fails TuneError { reason: :bad_field, .. }
+}
