@@ -1,18 +1,21 @@
-// Reads a line of lyrics, and pairs its syllables with the notes above it.
+// Reads and writes a line of lyrics, and pairs its syllables with the notes above it.
 
-import ./escapes { find_unescaped, lyric_marks, unescape }
+import ./escapes { escape, find_unescaped, lyric_marks, unescape }
 import ./tune { Lyric, Syllable }
 
 pub type Step = sing(Lyric) | skip_to_next_bar
 
-const syllable_ends = ascii_set(" \t-_*|")
+const syllable_ends = ascii_set(" \t\u{c}-_*|")
+
+// These would end a syllable or its line, and have no escape.
+const unwritable = ascii_set("\t\n\u{c}\r")
 
 pub fn parse_lyrics(line: Str) -> List<Step> {
   var steps = List<Step>(), last_syllable: Size? = none, follows_lyric = false, rest = line
   while rest.get(0) is some(first) {
     size = max(find_unescaped(rest, syllable_ends, lyric_marks), 1)
     match first {
-      ' ' | '\t' => {}
+      _ if first.is_space() => {}
       '|' => steps.push(:skip_to_next_bar)
       '_' => steps.push(:sing(:hold))
       '*' => steps.push(:sing(:wordless))
@@ -30,11 +33,34 @@ pub fn parse_lyrics(line: Str) -> List<Step> {
       }
     }
 
-    follows_lyric = first is not ' ' | '\t' | '-' | '|'
+    follows_lyric = not first.is_space() and first is not '-' | '|'
     rest = rest[size..]
   }
 
   steps
+}
+
+// The reverse of `parse_lyrics`. Returns none if a syllable can't be written.
+pub fn lyrics_text(line: [Lyric]) -> Text? {
+  var text = "", is_after_hyphen = false
+  for lyric in line {
+    if not text.is_empty() and not is_after_hyphen { text.push(' ') }
+    match lyric {
+      :syllable(syllable) => {
+        if syllable.text.is_empty() or syllable.text.find_in(unwritable) is not none { return none }
+        text += escape(syllable.text, lyric_marks, '~')
+        if syllable.joins_next { text.push('-') }
+        is_after_hyphen = syllable.joins_next
+      }
+      :hold => text += if is_after_hyphen { "-" } else { "_" }
+      :wordless => {
+        text.push('*')
+        is_after_hyphen = false
+      }
+    }
+  }
+
+  text
 }
 
 // The music as lyrics see it. A note has its index in the tune, and rests are left out.

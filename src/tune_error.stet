@@ -6,6 +6,7 @@ pub table TuneReason | message: Str {
   unknown_verse      | "there are lyrics for more verses than the tune has"
   too_large          | "a length or a time doesn't fit in a fraction of 64-bit numbers"
   bad_field          | "a title or a field has a line break, or a letter that isn't for information"
+  bad_syllable       | "a syllable is empty, or has a tab or a line break"
   long_pickup        | "a pickup has to be shorter than a bar"
   too_many_bars      | "the tune has more bars than max_bars allows"
 }

@@ -4,9 +4,10 @@ import ./bars { Bar, Piece, bars_of }
 import ./escapes { escape, field_marks }
 import ./fields { key_text, meter_text, tempo_text }
 import ./fraction { Fraction, Length, Natural, Positive, zero }
+import ./lyrics { lyrics_text }
 import ./pitch { KeySignature, Tie }
 import ./speller { Speller, spelling_text }
-import ./tune { Note, Tune, information_letters }
+import ./tune { Lyric, Note, Tune, information_letters }
 import ./tune_error { TuneError }
 
 const units_per_whole_note = 8
@@ -17,9 +18,13 @@ const notes_per_line = 32
 
 pub fn write_tune(song: Tune, max_bars: Natural) -> Text fails TuneError {
   var text = header_text(song), staff = Staff { key: song.key, speller: Speller(song.key) }
-  for line in lines_of(bars_of(song, max_bars)) {
+  lines = lines_of(bars_of(song, max_bars))
+  for at, line in lines {
     text += "{line.map(stretch => staff.stretch_text(stretch, song.notes)).join(" ")}\n"
+    text += verse_lines(song, line, is_last: at == lines.size - 1)
   }
+
+  if lines.is_empty() { text += verse_lines(song, [], is_last: true) }
 
   text
 }
@@ -67,6 +72,34 @@ fn lines_of(all_bars: [Bar]) -> List<List<Stretch>> {
   }
 
   lines
+}
+
+// Every verse gets a line, even an empty one, or the verses after it would move up.
+fn verse_lines(song: Tune, line: [Stretch], is_last: Bool) -> Text fails TuneError {
+  pieces = line.flat_map(stretch => stretch.pieces)
+  var text = ""
+  for index, verse in song.verses {
+    var sung = pieces.filter_map(piece => lyric_under(piece, song.notes[piece.note], index))
+
+    // After the last note, leftovers will be left over again when the tune is read.
+    if is_last {
+      for leftover in verse.leftovers { sung.push(:syllable(leftover.syllable)) }
+    }
+
+    while sung.last() is some(:wordless) { _ = sung.pop() }
+    words = lyrics_text(sung) else fail TuneError { reason: :bad_syllable }
+    text += "w:{words}\n"
+  }
+
+  text
+}
+
+// Each piece of a note takes a place in the lyrics, so one that's cut at a bar line needs a hold to
+// keep the later syllables where they were. A rest takes no place.
+fn lyric_under(piece: Piece, note: Note, verse: Size) -> Lyric? {
+  if note.pitch is none { return none }
+  lyric = note.lyric(verse)
+  if piece.starts_note or lyric is :wordless { lyric } else { :hold }
 }
 
 // What has to be remembered from one note to the next.

@@ -1,5 +1,5 @@
 import ./reader { read_tune }
-import ./tune { Field }
+import ./tune { Field, Syllable }
 
 // Returns what's written after the header.
 fn body_of(song: Tune) -> Text {
@@ -49,4 +49,30 @@ test "a field that would change the music is refused" {
     Field { letter: 'C', text: "me\rK:G" },
   )
   expect write_tune(Tune { information: [field] }, 100) fails TuneError { reason: :bad_field, .. }
+}
+
+test "a note that's cut at a bar line holds its syllable" {
+  expect rewritten("C2 D4 E2\nw:a b c\nw:d e-f\nw:g * h")
+    == "C2 D2- | D2 E2 |]\nw:a b _ c\nw:d e--f\nw:g * * h"
+}
+
+test "every verse has a line under each line of music" {
+  expect rewritten("C4 z8 D8 E4\nw:a\nw:* b c")
+    == "C4 | z4 | z4 | D4- |\nw:a\nw:* b\nD4 | E4 |]\nw:\nw:_ c"
+}
+
+test "leftovers are written after the verse's last note" {
+  expect rewritten("C\nw:a ex-tra\nDE\nw:b") == "C D E |]\nw:a b * ex-tra"
+  expect rewritten("w:no notes") == "w:no notes"
+}
+
+test "signs in a syllable are escaped" {
+  words = `of~the e\-i\_\*\|\~\% caf\'e\\`
+  expect rewritten("CDE\nw:{words}") == "C D E |]\nw:{words}"
+}
+
+test "a syllable that would move the others is refused" {
+  var song = read_tune("K:C\nCD\nw:a b")
+  song.notes[0].lyrics[0] = :syllable(Syllable { text: each("", "a\tb", "a\nb", "a\r", "\u{c}") })
+  expect write_tune(song, 100) fails TuneError { reason: :bad_syllable, .. }
 }
