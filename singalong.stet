@@ -1,10 +1,11 @@
 // Reads melodies and lyrics in a subset of ABC notation, says when each syllable is sung, and
 // writes edited melodies back. This file has all that C can call.
 
-import ./src/fraction { Fraction, Positive }
+import ./src/fraction { Fraction, Natural, Positive }
 import ./src/read_error { ReadError }
 import ./src/reader
 import ./src/rhythm { Tempo }
+import ./src/round_trip
 import ./src/timeline { Timeline }
 import ./src/tune { Tune }
 import ./src/tune_error { TuneError }
@@ -19,6 +20,13 @@ export fn timeline_of(song: Tune) -> Timeline fails TuneError { timeline.timelin
 // none if the numbers don't fit in 64 bits.
 export fn ticks(time: Fraction, tempo: Tempo, ticks_per_second: Positive) -> Int? {
   tempo.ticks(time, ticks_per_second)
+}
+
+// Writes a tune as ABC, working out its bar lines, ties and accidentals. The text has been read
+// back and found to have the same timeline. One very long note can fill any number of bars, so
+// `max_bars` says how many the caller is willing to have.
+export fn write_tune(song: Tune, max_bars: Natural) -> Text fails TuneError {
+  round_trip.write_checked(song, max_bars)
 }
 
 // Returns a sentence such as "line 4, column 9: chords aren't supported".

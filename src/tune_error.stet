@@ -9,6 +9,7 @@ pub table TuneReason | message: Str {
   bad_syllable       | "a syllable is empty, or has a tab or a line break"
   long_pickup        | "a pickup has to be shorter than a bar"
   too_many_bars      | "the tune has more bars than max_bars allows"
+  failed_check       | "the text didn't read back the same, which is a bug in the library"
 }
 
 // `note` is an index into the tune's notes, if the trouble is at one.
