@@ -1,3 +1,4 @@
+import scan
 import ./fraction { Fraction }
 import ./pitch { KeySignature, Pitch }
 import ./rhythm { Meter, TimeSignature }
@@ -122,4 +123,99 @@ test "any text is refused, or can be written unless it's too large" (choices: Li
   body = choices.map(choice => fragments[Int(choice) % fragments.size]).join("")
   song = read_tune("M:2/4\nK:C\n{body}") catch _ { return }
   expect refusal(song) is none | some(:too_large | :too_many_bars)
+}
+
+// The library's reader could share a mistake with its writer. This second reader shares no code
+// with either, and follows the rule of printed music, in which an accidental stays in its own
+// octave. It only knows the writer's own layout.
+type Musician {
+  sharps: Int,
+  // Whether an accidental that's tied into a bar stays for the rest of it. Musicians differ.
+  keeps_tied_accidentals: Bool,
+  accidentals: Map<Text, Int> = Map(),
+  tied_alteration: Int? = none,
+  tuplet: (Int, Int, Int) = (1, 1, 0),
+  pitches: List<Int> = [],
+  bar_lengths: List<Int> = [],
+  elapsed: Int = 0,
+}
+
+// Every length that these tests generate is a whole number of ticks.
+const ticks_per_eighth = 64 * 9 * 5 * 7 * 11
+
+fn number_in(text: Str) -> Int {
+  if text.is_empty() { 1 } else { text.to_int() else panic("{text}") }
+}
+
+fn Musician.play(edit self, word: Str) {
+  if word is "|" | "|]" {
+    @bar_lengths.push(replace(edit @elapsed, 0))
+    return @accidentals.clear()
+  }
+
+  digits = ascii_set("0123456789")
+  var rest = scan.new(word)
+  if rest.eat("(") {
+    ratio = rest.eat_while(ascii_set(":0123456789")).split(':').map(part => number_in(part))
+    @tuplet = if ratio == [3] { (3, 2, 3) } else { (ratio[0], ratio[1], ratio[2]) }
+  }
+
+  sign = rest.eat_while(ascii_set("^_="))
+  name = rest.eat_while(ascii_set("ABCDEFGabcdefgz,'"))
+  var ticks = ticks_per_eighth * number_in(rest.eat_while(digits))
+  if rest.eat("/") { ticks /= number_in(rest.eat_while(digits)) }
+  if @tuplet.2 > 0 {
+    ticks = ticks * @tuplet.1 / @tuplet.0
+    @tuplet.2 -= 1
+  }
+
+  @elapsed += ticks
+  if name != "z" { @sound(sign, name, is_tied: rest.eat("-")) }
+}
+
+fn Musician.sound(edit self, sign: Str, name: Str, is_tied: Bool) {
+  letter = name[0].upper_ascii()
+  if sign != "" { @accidentals[name] = sign.count("^") - sign.count("_") }
+  is_sharp = "FCGDAEB"[..max(@sharps, 0)].has(letter)
+  is_flat = "BEADGCF"[..max(-@sharps, 0)].has(letter)
+  in_key = if is_sharp { 1 } else if is_flat { -1 } else { 0 }
+  alteration = @tied_alteration else @accidentals.get(name) else in_key
+
+  if @tied_alteration is none {
+    natural = "C D EF G A Bc d ef g a b".bytes.find(name[0]) else panic("{name}")
+    @pitches.push(60 + natural + 12 * (name.count("'") - name.count(",")) + alteration)
+  } else if @keeps_tied_accidentals {
+    @accidentals[name] = alteration
+  }
+
+  @tied_alteration = if is_tied { alteration } else { none }
+}
+
+test "a musician finds full bars and the right pitches" (
+  key: KeySignature,
+  meter: MeterDraft,
+  drafts: List<NoteDraft>,
+  keeps_tied_accidentals: Bool,
+) {
+  song = tune_from(key, meter, drafts.map(draft => NoteDraft { ..draft, change: none }))
+  var musician = Musician { sharps: key.sharps, keeps_tied_accidentals }
+  for line in write_checked(song, 100_000).lines() {
+    if line.get(1) == ':' { continue }
+    for word in line.words() { musician.play(word) }
+  }
+
+  expect musician.pitches == timeline_of(song).tones.map(tone => Int(tone.pitch))
+
+  var expected = List<Int>()
+  var ticks_left =
+    song.notes.sum(note => 8 * ticks_per_eighth * note.length.numerator / note.length.denominator)
+  while ticks_left > 0 {
+    pickup = meter.pickup % meter.eighths
+    eighths = if expected.is_empty() and pickup > 0 { pickup } else { meter.eighths }
+    ticks = min(ticks_left, eighths * ticks_per_eighth)
+    expected.push(ticks)
+    ticks_left -= ticks
+  }
+
+  expect musician.bar_lengths == expected
 }
