@@ -21,3 +21,23 @@ status=0
 dist/hop dist/repeat.abc 2> dist/errors || status=$?
 test "$status" = 1
 grep -qx "line 2, column 3: repeats aren't supported, so write them out" dist/errors
+
+# Each song goes into every other key and back, and has to hop as it did.
+for song in songs/*.abc; do
+  dist/hop "$song" > dist/before.hops
+  for semitones in 1 2 3 4 5 6 7 8 9 10 11; do
+    dist/hop "$song" "$semitones" > dist/up.abc
+    dist/hop dist/up.abc "-$semitones" > dist/back.abc
+    dist/hop dist/back.abc | diff dist/before.hops -
+  done
+done
+
+# This is far longer than any song, with 200,000 notes on one line, so that slow code would show.
+{
+  printf 'M:2/4\nL:1/8\nQ:1/4=60\nK:C\n'
+  yes '(3C^FG F2 |' | head -n 50000 | tr '\n' ' '
+  printf '\nw:'
+  yes 'hip-pi-ty hop' | head -n 50000 | tr '\n' ' '
+} > dist/long.abc
+dist/hop dist/long.abc 2 > dist/long_up.abc
+dist/hop dist/long_up.abc | tail -n 1 | grep -qx '99999000 ms 99999/4   pitch 68  hop'

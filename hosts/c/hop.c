@@ -1,5 +1,5 @@
 // A small caller. It prints when the animal hops in each verse of a song, where a game would
-// start an animation.
+// start an animation. Given a number of semitones, it prints the song transposed instead.
 
 #include "singalong.h"
 #include <inttypes.h>
@@ -8,6 +8,9 @@
 
 // The game chooses how fast to play a song that doesn't say.
 static const singalong_Tempo default_tempo = {.beat = {1, 4}, .beats_per_minute = 100};
+
+// It also chooses how long a song it's willing to write.
+static const int64_t max_bars = 1000000;
 
 // The library's text has no zero byte after it.
 static void put_text(singalong_Text text, FILE *file) { fwrite(text.data, 1, text.size, file); }
@@ -95,15 +98,60 @@ static bool print_hops(const singalong_Tune *tune) {
   return printed;
 }
 
+// Each semitone is seven steps around the circle of fifths. This keeps to 5 flats or 6 sharps.
+static void transpose_key(singalong_KeySignature *key, long semitones) {
+  int64_t sharps = ((key->sharps + 7 * semitones) % 12 + 12) % 12;
+  key->sharps = sharps > 6 ? sharps - 12 : sharps;
+}
+
+// A tune is plain data, so it's edited in place. The library works out the accidentals again.
+static bool transpose(singalong_Tune *tune, long semitones) {
+  transpose_key(&tune->key, semitones);
+  for (size_t i = 0; i < tune->notes.size; i++) {
+    singalong_Note *note = &tune->notes.data[i];
+    if (note->new_key.is_some) transpose_key(&note->new_key.value, semitones);
+    if (!note->pitch.is_some) continue;
+
+    int64_t pitch = note->pitch.value + semitones;
+    if (pitch < 0 || pitch > 127) {
+      fprintf(stderr, "note %zu would be outside MIDI's range\n", i + 1);
+      return false;
+    }
+
+    note->pitch.value = pitch;
+  }
+
+  return true;
+}
+
+static bool print_tune(const singalong_Tune *tune) {
+  singalong_TextOrTuneError text = singalong_write_tune(tune, max_bars);
+  if (text.kind != singalong_TextOrTuneError_ok) {
+    report(singalong_tune_error_message(&text.failed));
+    return false;
+  }
+
+  put_text(text.ok, stdout);
+  singalong_drop_Text(&text.ok);
+  return true;
+}
+
+static bool parse_semitones(const char *text, long *semitones) {
+  char *end;
+  *semitones = strtol(text, &end, 10);
+  return end != text && *end == '\0' && -127 <= *semitones && *semitones <= 127;
+}
+
 int main(int argc, char **argv) {
-  if (argc != 2) {
-    fputs("usage: hop SONG.abc\n", stderr);
+  long semitones = 0;
+  if (argc != 2 && !(argc == 3 && parse_semitones(argv[2], &semitones))) {
+    fputs("usage: hop SONG.abc [SEMITONES]\n", stderr);
     return 2;
   }
 
   singalong_Tune tune;
   if (!load(argv[1], &tune)) return 1;
-  bool succeeded = print_hops(&tune);
+  bool succeeded = argc == 2 ? print_hops(&tune) : transpose(&tune, semitones) && print_tune(&tune);
   singalong_drop_Tune(&tune);
   if (fflush(stdout) != 0 || ferror(stdout)) {
     perror("standard output");

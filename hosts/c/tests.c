@@ -52,7 +52,74 @@ static void test_bad_text_is_refused(void) {
   CHECK(result.failed.reason == singalong_ReadReason_not_utf8);
 }
 
+static bool writes_as(const singalong_Tune *tune, const char *expected) {
+  singalong_TextOrTuneError text = singalong_write_tune(tune, 100);
+  CHECK(text.kind == singalong_TextOrTuneError_ok);
+  bool is_same = text_is(text.ok, expected);
+  singalong_drop_Text(&text.ok);
+  return is_same;
+}
+
+static void test_editing_in_place(void) {
+  singalong_Tune tune = tune_of("T:Hop\nM:2/4\nL:1/4\nK:C\nC D | F2\nw:up we go");
+  tune.notes.data[1].pitch.value = 66;
+  tune.notes.data[1].length = (singalong_Fraction){2, 4};
+  CHECK(writes_as(&tune, "X:1\nT:Hop\nM:2/4\nL:1/8\nK:C\n"
+                         "C2 ^F2- | F2 =F2- | F2 |]\nw:up we _ go _\n"));
+
+  singalong_TimelineOrTuneError timeline = singalong_timeline_of(&tune);
+  CHECK(timeline.kind == singalong_TimelineOrTuneError_ok);
+  singalong_drop_Tune(&tune);  // The timeline has its own copy of the words.
+  CHECK(timeline.ok.tones.size == 3 && timeline.ok.tones.data[1].pitch == 66);
+  const singalong_Cue *cue = &timeline.ok.verses.data[0].cues.data[2];
+  CHECK(text_is(cue->syllable.text, "go") && cue->pitch == 65);
+  CHECK(fraction_is(cue->start, 3, 4) && fraction_is(cue->end, 5, 4));
+  singalong_drop_Timeline(&timeline.ok);
+}
+
+static void test_inserting_a_note(void) {
+  singalong_Tune tune = tune_of("K:C\nC E\nw:up go");
+  singalong_Lyric lyric = {.kind = singalong_Lyric_syllable, .syllable = {.text = {"we", 2, 0}}};
+  singalong_Note added = {.pitch = {true, 62}, .length = {1, 4}, .lyrics = {&lyric, 1, 0}};
+  singalong_Note notes[] = {tune.notes.data[0], added, tune.notes.data[1]};
+
+  // The copy only borrows, so it's the original that's freed.
+  singalong_Tune edited = tune;
+  edited.notes = (singalong_NoteList){notes, 3, 0};
+  CHECK(writes_as(&edited, "X:1\nT:\nM:none\nL:1/8\nK:C\nC D2 E |]\nw:up we go\n"));
+  singalong_drop_Tune(&tune);
+}
+
+static void test_bad_edit_is_refused(void) {
+  singalong_Tune tune = tune_of("K:C\nC E\nw:up go");
+  tune.notes.data[1].pitch.is_some = false;
+  singalong_TextOrTuneError text = singalong_write_tune(&tune, 100);
+  CHECK(text.kind == singalong_TextOrTuneError_failed);
+  singalong_Text message = singalong_tune_error_message(&text.failed);
+  CHECK(text_is(message, "note 2: a syllable can't be sung on a rest"));
+  singalong_drop_Text(&message);
+  singalong_drop_Tune(&tune);
+}
+
+static singalong_TryStatus try_writing(singalong_Note note) {
+  singalong_Tune tune = {.notes = {&note, 1, 0}};
+  return singalong_TRY(NULL, writes_as(&tune, ""));
+}
+
+static void test_number_out_of_range_stops_the_call(void) {
+  singalong_Note note = {.pitch = {true, 127}, .length = {1, 4}};
+  CHECK(try_writing(note) == singalong_RETURNED);
+  note.pitch.value = 128;
+  CHECK(try_writing(note) == singalong_PANICKED);
+  CHECK(try_writing((singalong_Note){.length = {0, 4}}) == singalong_PANICKED);
+  CHECK(try_writing((singalong_Note){.length = {1, 0}}) == singalong_PANICKED);
+}
+
 int main(void) {
   test_reading();
   test_bad_text_is_refused();
+  test_editing_in_place();
+  test_inserting_a_note();
+  test_bad_edit_is_refused();
+  test_number_out_of_range_stops_the_call();
 }
