@@ -59,7 +59,8 @@ table Ending     | text: Str {
 fn lines_of(all_bars: [Bar]) -> List<List<Stretch>> {
   var lines = List<List<Stretch>>(), line = List<Stretch>()
   for at, bar in all_bars {
-    var pieces = bar.pieces[..]
+    printable = bar.pieces.flat_map(piece => printable_pieces(piece))
+    var pieces = printable[..]
     while pieces.size > notes_per_line {
       line.push(Stretch { pieces: pieces[..notes_per_line], ending: :mid_bar })
       lines.push(replace(edit line, []))
@@ -72,6 +73,36 @@ fn lines_of(all_bars: [Bar]) -> List<List<Stretch>> {
   }
 
   lines
+}
+
+// No single note can be printed for a length such as 5/8, so it's cut into dotted notes and a last
+// plain one. The lengths in a tuplet are left alone.
+fn printable_pieces(piece: Piece) -> List<Piece> {
+  if odd_factor(piece.length) != 1 { return [piece] }
+
+  whole = Fraction(piece.length.numerator, piece.length.denominator)
+  var parts = List<Piece>(), remaining = whole.numerator
+  while remaining > 0 {
+    size = first_printable_part(remaining)
+    remaining -= size
+    parts.push(Piece {
+      note: piece.note,
+      length: Fraction(size, whole.denominator),
+      starts_note: piece.starts_note and parts.is_empty(),
+      ends_note: piece.ends_note and remaining == 0,
+    })
+  }
+
+  parts
+}
+
+fn first_printable_part(size: Positive) -> Positive {
+  claim result <= size
+
+  if size < 3 or u64(size).is_power_of_two() { return size }
+  var dotted = 3
+  while dotted <= size / 2 { dotted *= 2 }
+  dotted
 }
 
 // Every verse gets a line, even an empty one, or the verses after it would move up.

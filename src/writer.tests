@@ -38,6 +38,11 @@ test rewritten {
   "(6C/D/E/F/G/A/ C/11"     => "(3C/4 D/4 E/4 (3F/4 G/4 A/4 C/11 |]"
 }
 
+test "a length that no single note has is written as tied notes" {
+  expect rewritten("[M:9/8] ^C5 D4 | E9 | z7\nw:a b c")
+    == "^C3- C2 D4 | E6- E3 | z6 z |]\nw:a _ b c _"
+}
+
 test "a long bar keeps its accidentals over a line break" {
   expect rewritten("[M:none] ^{"F".repeat(33)} =F") == "^F{" F".repeat(31)}\nF =F |]"
 }
