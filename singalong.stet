@@ -1,6 +1,9 @@
 // Reads melodies and lyrics in a subset of ABC notation, says when each syllable is sung, and
 // writes edited melodies back. This file has all that C can call.
 
+// A panic would end the game, so no number or index in a song may cause one.
+must only panic explicitly
+
 import ./src/fraction { Fraction, Natural, Positive }
 import ./src/read_error { ReadError }
 import ./src/reader

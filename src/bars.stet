@@ -2,13 +2,17 @@
 
 import ./fraction { Fraction, Length, Natural, is_sum, zero }
 import ./rhythm { Meter }
-import ./tune { Tune }
+import ./tune { Note, Tune }
 import ./tune_error { TuneError, TuneReason }
 
 pub data Bar { pieces: List<Piece> }
 
 // As much of a note as lies in one bar. `note` is its index in the tune.
 pub data Piece { note: Size, length: Length, starts_note: Bool, ends_note: Bool }
+
+pub fn Piece.note_in(self, notes: [Note]) -> read Note {
+  notes.get(@note) else panic("a piece is cut from one of its tune's notes")
+}
 
 pub fn bars_of(song: Tune, max_bars: Natural) -> List<Bar> fails TuneError {
   var layout = Layout { max_bars }
@@ -57,7 +61,8 @@ fn Layout.add_note(edit self, note: Size, length: Length) fails TuneReason {
 
     (placed, beyond) = @advance(remaining)
     piece = Piece { note, length: placed, starts_note, ends_note: beyond.is_zero() }
-    @bars[@bars.size - 1].pieces.push(piece)
+    edit bar = @bars.last() else panic("the first piece starts a bar")
+    bar.pieces.push(piece)
     (remaining, starts_note) = (beyond, false)
   }
 }

@@ -98,7 +98,10 @@ fn Melody.push(edit self, sounded: Pitch?, written: Length) fails ReadReason {
     @tuplet = Positive.of(open.notes_left - 1).map(notes_left => OpenTuplet { ..open, notes_left })
   }
 
-  if pending.has_tie { @tune.notes[@tune.notes.size - 1].is_tied = true }
+  if pending.has_tie {
+    edit last = @tune.notes.last() else panic("a tie is only accepted after a note")
+    last.is_tied = true
+  }
 
   if pending.meter is not none {
     @first_bar_start = @tune.notes.size
@@ -111,7 +114,8 @@ fn Melody.push(edit self, sounded: Pitch?, written: Length) fails ReadReason {
 
 // The notes from `start` on are a meter's first bar. If they don't fill it, they're a pickup.
 fn measure_pickup(edit tune: Tune, start: Size) fails ReadReason {
-  :regular(signature) = (tune.notes[start].new_meter else tune.meter) else return
+  first = tune.notes.get(start) else panic("a bar is only measured once it has a note")
+  :regular(signature) = (first.new_meter else tune.meter) else return
   var pickup = zero
   for note in tune.notes[start..] { pickup = pickup.plus(note.length) else fail :too_large }
   if not pickup.is_less_than(signature.bar_length()) { return }

@@ -102,7 +102,10 @@ fn Reader.add_field(edit self, letter: u8, value: Str) fails ReadReason {
 fn Reader.continue_field(edit self, value: Str) fails ReadReason {
   match @continued {
     :nothing => fail :unsupported_field
-    :information => @information[@information.size - 1].text += " {unescape(value, field_marks)}"
+    :information => {
+      edit field = @information.last() else panic("the line before added a field")
+      field.text += " {unescape(value, field_marks)}"
+    }
     :lyrics => @sheet.continue_lyrics(value)
   }
 }

@@ -56,8 +56,9 @@ pub fn Sheet.set_to(self, edit song: Tune) {
       alignment = align(parse_lyrics(line.words()), passage.places)
       for at, lyric in alignment.lyrics {
         if lyric is not :wordless and passage.places[at] is :note(index) {
-          song.notes[index].lyrics.grow_to(verse, :wordless)
-          song.notes[index].lyrics.push(lyric)
+          edit note = song.notes.get(index) else panic("the tune has the same notes as the sheet")
+          note.lyrics.grow_to(verse, :wordless)
+          note.lyrics.push(lyric)
         }
       }
 

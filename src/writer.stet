@@ -110,7 +110,7 @@ fn verse_lines(song: Tune, line: [Stretch], is_last: Bool) -> Text fails TuneErr
   pieces = line.flat_map(stretch => stretch.pieces)
   var text = ""
   for index, verse in song.verses {
-    var sung = pieces.filter_map(piece => lyric_under(piece, song.notes[piece.note], index))
+    var sung = pieces.filter_map(piece => lyric_under(piece, piece.note_in(song.notes), index))
 
     // After the last note, leftovers will be left over again when the tune is read.
     if is_last {
@@ -141,7 +141,7 @@ fn Staff.stretch_text(edit self, stretch: Stretch, notes: [Note]) -> Text fails 
   while not pieces.is_empty() {
     group = first_group(pieces)
     for at, piece in pieces[..group.count] {
-      note = notes[piece.note]
+      note = piece.note_in(notes)
       if piece.starts_note { @add_changes(edit words, note) }
       units = piece.length.times(Fraction(units_per_whole_note * group.notes, group.in_time_of))
         else fail TuneError { reason: :too_large, note: piece.note }
