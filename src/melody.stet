@@ -2,7 +2,7 @@
 
 import ./fields
 import ./fraction { Fraction, Length, Positive, zero }
-import ./pitch { Accidentals, KeySignature, Pitch, Spelling, Tie }
+import ./pitch { Accidentals, KeySignature, Letter, Pitch, Spelling, Tie }
 import ./read_error { ReadReason }
 import ./rhythm { Meter }
 import ./symbols { Symbol, Tuplet }
@@ -38,6 +38,15 @@ pub fn Melody.new() -> Melody {
 }
 
 pub fn Melody.add(edit self, symbol: Symbol) fails ReadReason {
+  // **Accidentals.** A bar line leaves nothing but the key. Rests, ties and ornaments end none.
+  claim if symbol is :bar_line {
+    every letter: Letter {
+      @accidentals.alteration(letter) == (old @accidentals.key).alteration(letter)
+    }
+  }
+
+  claim symbol is :bar_line | :note(_, _) | :field('K', _) or @accidentals == old @accidentals
+
   match symbol {
     :note(spelling, units) => @add_note(spelling, units)
     :rest(units) => @add_rest(@length_of(units))
