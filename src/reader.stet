@@ -81,7 +81,7 @@ fn Reader.add_field(edit self, letter: u8, value: Str) fails ReadReason {
   match letter {
     'X' => {
       if @number is not none or not @is_in_header { fail :second_tune }
-      number = value.to_int() else fail :bad_number
+      number = if value.is_empty() { 1 } else { value.to_int() else fail :bad_number }
       @number = Natural.of(number) else fail :bad_number
     }
     _ if information_letters.has(letter) => {

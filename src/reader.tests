@@ -20,6 +20,8 @@ test "the header describes the tune" {
   expect song.notes[0].length == Fraction(1, 4)
 }
 
+test "a tune with no number is number 1" { expect read_tune(each("K:C", "X:\nK:C")).number == 1 }
+
 test "a meter after the header doesn't change how long a letter is" {
   expect read_tune("K:C\nM:2/4\nC").notes[0].length == Fraction(1, 8)
 }
