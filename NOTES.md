@@ -16,3 +16,21 @@ SPEC.md doesn't say which subset of ABC is meant. Where it's silent, the library
 5. **No lost words.** Every syllable is either sung on a note or reported as a leftover of its own verse.
 6. **Full bars.** Every bar that's written is as long as its meter says. Only a pickup, the last bar, and the bar before a change of meter may be shorter.
 7. **No crash on a bad song.** A song file that can't be read is refused, with the place and the reason.
+
+## Other rules
+Reading:
+- Times come from the notes' lengths alone. A bar that's too long or too short is accepted, and a short first bar in any meter is a pickup.
+- Lyrics go with all the music since the last lyrics, so an introduction with no words needs an empty `w:` under it.
+- A line's spare syllables don't run on into the next line's notes. A spare `_` or `*` isn't a leftover.
+- A syllable lasts through a tie even with no `_`, and a `_` holds it across a rest.
+- Verse numbers such as `1.~`, and accents spelled as `\'e`, stay in a syllable as they're written.
+- A change of key cancels the bar's accidentals. A line break doesn't.
+- A sharp that's tied into a bar doesn't apply to that bar's later notes.
+- A tie between different pitches is refused, and isn't taken for a slur.
+- A blank line doesn't end the tune, so any prose after it has to be a comment or a `W:` field.
+
+Writing:
+- Bar lines are laid out again from the meter and the pickup, so those after a wrong bar move. A tune with no meter gets only the final one.
+- The text has `L:1/8` and four bars to a line, and pitches are spelled for the key, so `_A` in C major comes back as `^G`.
+- A verse's leftovers move to its end, where they're still left over.
+- A rest that's cut, as at a bar line, reads back as several rests.
