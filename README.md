@@ -22,7 +22,7 @@ Verse 1
 ```
 
 ## Calling it
-Include `singalong.h`, which the build writes with a comment on each type, and link as above. Pitches are MIDI numbers. Lengths and times are fractions of a whole note.
+Include `singalong.h`, which the build writes with all the types and their comments, and link as above. Pitches are MIDI numbers. Lengths and times are fractions of a whole note.
 
 | Function | What it does |
 |-|-|
@@ -70,8 +70,8 @@ NOTES.md has the choices that were made where ABC can be read in more than one w
 ## What's proved, checked and tested
 **Proved** for every input:
 - Adding, subtracting and multiplying fractions never rounds, and each note starts exactly when the one before it ends. A time in ticks is less than one tick early. Any of these may be refused if the numbers don't fit in 64 bits.
-- Each key signature has the right sharps or flats. An accidental changes only its own letter, lasts past other notes and rests, and is gone after a bar line. A note that a tie leads to keeps its pitch in any bar or key, if it has the same letter and octave and no accidental of its own. Finding the notes, ties and bar lines in the text is only tested.
-- When a line's syllables are paired with notes, each is sung or left over, once and in order, and none is left over until the last note has been passed. Each syllable on a note gets one cue, with that note's pitch and start. Splitting the line, choosing each syllable's note and verse, and finding where a cue ends are only tested.
+- Each key signature has the right sharps or flats. An accidental changes only its own letter, lasts past other notes and rests, and is gone after a bar line. A note that a tie leads to keeps its pitch in any bar or key, if it has the same letter and octave and no accidental of its own. Finding the notes, ties and bar lines in the text, and passing each note through these rules into the tune, are only tested.
+- When a line's syllables are paired with notes, each is sung or left over, once and in order, and none is left over until the last note has been passed. Each syllable on a note gets one cue, with that note's pitch and start. Splitting the line, storing each syllable with its note and verse, finding where a cue ends, and putting the tones and verses into a timeline are only tested.
 - The letter, octave and accidental that are chosen for a note mean its pitch, in any key and after any other accidentals. One cut at a bar line keeps the note's length, and exactly fills the room that was left. Keeping count of that room from bar to bar, and turning it all into text, are only tested.
 - No song can overflow a number or put an index out of range, apart from a count of notes that memory limits, and seven assertions about the library's own lists, which are checked at run time.
 
