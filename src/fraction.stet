@@ -17,6 +17,7 @@ pub const zero = Fraction { numerator: 0, denominator: 1 }
 pub fn Fraction.new(numerator: Natural, denominator: Positive) -> Fraction {
   claim result.numerator * denominator == numerator * result.denominator
   claim (result.numerator > 0) == (numerator > 0)
+  claim result.numerator <= numerator and result.denominator <= denominator
 
   divisor = numerator.gcd(denominator)
   Fraction { numerator: numerator / divisor, denominator: denominator / divisor }
@@ -29,7 +30,7 @@ pub fn Fraction.is_less_than(self, other: Fraction) -> Bool {
 }
 
 // Arithmetic on fractions like these always has an answer.
-spec fn is_modest(value: Fraction) -> Bool {
+pub spec fn is_modest(value: Fraction) -> Bool {
   value.numerator <= 1_000_000_000 and value.denominator <= 1_000_000_000
 }
 

@@ -52,6 +52,13 @@ static void test_bad_text_is_refused(void) {
   CHECK(result.failed.reason == singalong_ReadReason_not_utf8);
 }
 
+static void test_ticks(void) {
+  singalong_Tempo tempo = {.beat = {3, 8}, .beats_per_minute = 90};
+  singalong_IntOrNone samples = singalong_ticks(&(singalong_Fraction){1, 8}, &tempo, 48000);
+  CHECK(samples.is_some && samples.value == 10666);
+  CHECK(!singalong_ticks(&(singalong_Fraction){INT64_MAX, 1}, &tempo, 48000).is_some);
+}
+
 static bool writes_as(const singalong_Tune *tune, const char *expected) {
   singalong_TextOrTuneError text = singalong_write_tune(tune, 100);
   CHECK(text.kind == singalong_TextOrTuneError_ok);
@@ -118,6 +125,7 @@ static void test_number_out_of_range_stops_the_call(void) {
 int main(void) {
   test_reading();
   test_bad_text_is_refused();
+  test_ticks();
   test_editing_in_place();
   test_inserting_a_note();
   test_bad_edit_is_refused();
