@@ -29,6 +29,10 @@ export fn ticks(time: Fraction, tempo: Tempo, ticks_per_second: Positive) -> Int
 // back and found to have the same timeline. One very long note can fill any number of bars, so
 // `max_bars` says how many the caller is willing to have.
 export fn write_tune(song: Tune, max_bars: Natural) -> Text fails TuneError {
+  // **Round trip.** No text is returned unless it reads back with the same timeline. That a good
+  // tune is written, and not refused, is only tested.
+  claim if succeeds { timeline_of(read_tune(result.bytes)) == timeline_of(song) }
+
   round_trip.write_checked(song, max_bars)
 }
 

@@ -3,7 +3,7 @@
 
 import ./fraction { Natural }
 import ./reader { read_tune }
-import ./timeline { timeline_of }
+import ./timeline { Timeline, timeline_of }
 import ./tune { Tune }
 import ./tune_error { TuneError }
 import ./writer { write_tune }
@@ -11,7 +11,11 @@ import ./writer { write_tune }
 pub fn write_checked(song: Tune, max_bars: Natural) -> Text fails TuneError {
   expected = timeline_of(song)
   text = write_tune(song, max_bars)
+  check_reads_back(text, expected)
+  text
+}
 
+fn check_reads_back(text: Str, expected: Timeline) fails TuneError {
   // Reading adds up lengths in another order, so near the limit of 64 bits only it may overflow.
   reread = read_tune(text) catch error {
     fail TuneError { reason: if error.reason is :too_large { :too_large } else { :failed_check } }
@@ -20,7 +24,5 @@ pub fn write_checked(song: Tune, max_bars: Natural) -> Text fails TuneError {
   // An index into the notes that were read back would mean nothing to the caller.
   actual = timeline_of(reread) catch error { fail TuneError { reason: error.reason } }
 
-  // **Round trip.**
   if actual != expected { fail TuneError { reason: :failed_check } }
-  text
 }

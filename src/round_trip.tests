@@ -108,6 +108,40 @@ test "a tune that can't be timed isn't written" {
   expect write_checked(song, 100) fails TuneError { reason: :sung_rest, note: some(0) }
 }
 
+test "a text that differs in any one way doesn't pass the check" {
+  text = "K:C\nC D z E F-|F G A z\nw:up we-ee * * _ go\nw:a _ b c _ d e f"
+  expected = timeline_of(read_tune(text))
+  expect check_reads_back(text, expected) succeeds
+
+  (right, wrong) = each(
+    ("C D", "^C D"),         // A pitch.
+    ("D z E", "D/ z3/2 E"),  // When a tone ends.
+    ("z E", "z/ E3/2"),      // When it starts.
+    ("F-|F", "F|F"),
+    ("A z", "A z2"),     // The tune's length.
+    ("* _ go", "* go"),  // When a syllable starts.
+    ("a _ b", "a * b"),  // When it ends.
+    ("up", "down"),
+    ("we-ee", "we ee"),
+    ("e f", "e"),  // A leftover.
+    ("e f", "e g"),
+    ("e f", "e f\nw:"),  // The number of verses.
+    ("F-|F", "F-|G"),    // This can't be read at all.
+  )
+  expect check_reads_back(text.replace(right, wrong), expected) fails TuneError {
+    reason: :failed_check,
+    note: none,
+  }
+}
+
+test "a text whose numbers don't fit isn't called a bug" {
+  music = each("C/4000000007 C/4000000009", "C/4000000007-C/4000000009")
+  expect check_reads_back("K:C\n{music}", timeline_of(Tune {})) fails TuneError {
+    reason: :too_large,
+    note: none,
+  }
+}
+
 // Random text is seldom a tune, but random runs of these often are.
 const fragments: List<Text> =
   "C,^F,F,_b,z,Z,2,3,/,-,|,>,(3,[K:D],[M:3/8],[M:none],4000000007".split(',')
