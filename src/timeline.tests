@@ -36,9 +36,11 @@ test "one verse may start a syllable in the middle of a tie" {
 }
 
 test "leftovers stay with their verse" {
-  verses = timeline_of(read_tune("K:C\nC\nw:a\nw:b c d")).verses
+  verses = timeline_of(read_tune("K:C\nC\nw:a\nw:b c d\nw:e\nw:f g")).verses
   expect verses[0].leftovers.is_empty()
   expect verses[1].leftovers == [Syllable { text: "c" }, Syllable { text: "d" }]
+  expect verses[2].leftovers.is_empty()
+  expect verses[3].leftovers == [Syllable { text: "g" }]
 }
 
 test "an edit that breaks a tie is refused" {

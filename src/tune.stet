@@ -59,3 +59,25 @@ pub data Verse { leftovers: List<Leftover> = [] }
 
 // `line` is where the syllable's line of lyrics begins in the text, counted from 1.
 pub data Leftover { syllable: Syllable, line: Int }
+
+pub spec fn syllable_on(note: Note, verse: Size) -> Syllable? {
+  if note.lyrics.get(verse) is some(:syllable(syllable)) { syllable } else { none }
+}
+
+// A verse's syllables that have a note, in order.
+pub spec fn sung_words(notes: [Note], verse: Size) -> [Syllable] {
+  notes.filter_map(note => syllable_on(note, verse))
+}
+
+pub spec fn leftover_words(verses: [Verse], verse: Size) -> [Syllable] {
+  if verse < verses.size { verses[verse].leftovers.map(leftover => leftover.syllable) } else { [] }
+}
+
+// Whether each tie joins two notes of the same pitch.
+pub spec fn has_sound_ties(notes: [Note]) -> Bool {
+  every at, note in notes {
+    if note.is_tied {
+      note.pitch is not none and at + 1 < notes.size and notes[at + 1].pitch == note.pitch
+    }
+  }
+}
