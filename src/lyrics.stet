@@ -72,11 +72,11 @@ pub data Alignment {
   leftovers: List<Syllable>,
 }
 
-spec fn syllables_in(lyrics: [Lyric]) -> [Syllable] {
+pub spec fn syllables_in(lyrics: [Lyric]) -> [Syllable] {
   lyrics.filter_map(lyric => if lyric is :syllable(syllable) { some(syllable) } else { none })
 }
 
-spec fn syllables_written(steps: [Step]) -> [Syllable] {
+pub spec fn syllables_written(steps: [Step]) -> [Syllable] {
   steps.filter_map(step => if step is :sing(:syllable(syllable)) { some(syllable) } else { none })
 }
 

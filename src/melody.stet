@@ -21,6 +21,7 @@ pub type Melody {
   tuplet: OpenTuplet? = none,
   pending: Pending = Pending {},
 }
+  claim @tune.has_no_words()
 
 type OpenTuplet { scale: Length, notes_left: Positive }
 

@@ -6,7 +6,7 @@ import ./fraction { Natural }
 import ./melody { Melody }
 import ./read_error { ReadError, ReadReason }
 import ./symbols { Symbol }
-import ./tune { Field, Note, Tune, information_letters }
+import ./tune { Field, Note, Syllable, Tune, information_letters, sung_words, times_kept }
 import ./verses { Sheet }
 
 pub fn read_tune(bytes: [u8]) -> Tune fails ReadError {
@@ -135,6 +135,17 @@ fn Reader.add_symbol(edit self, symbol: Symbol) fails ReadReason {
 }
 
 fn Reader.finish(take self) -> Tune fails ReadReason {
+  // **No lost words.** Each syllable in a verse's lines is on a note or left over, just once and in
+  // that verse.
+  claim if succeeds {
+    every verse: Size {
+      every word: Syllable {
+        times_kept(result.notes, result.verses, word, verse)
+          == (old @sheet).times_written(word, verse)
+      }
+    }
+  }
+
   if @is_in_header { fail :missing_key }
 
   var song = (take @melody).finish()
@@ -151,6 +162,11 @@ fn Reader.finish(take self) -> Tune fails ReadReason {
 
 // Makes tied notes into one, so that an edit can't leave a tie where a bar line used to be.
 fn join_ties(take notes: List<Note>) -> List<Note> fails ReadReason {
+  // **No lost words.**
+  claim if succeeds {
+    every verse: Size { sung_words(result, verse) == sung_words(old notes, verse) }
+  }
+
   var joined = List<Note>()
   for note in take notes {
     if edit joined.last() is some(last) and last.is_tied and not starts_something(note) {

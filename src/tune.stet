@@ -73,6 +73,39 @@ pub spec fn leftover_words(verses: [Verse], verse: Size) -> [Syllable] {
   if verse < verses.size { verses[verse].leftovers.map(leftover => leftover.syllable) } else { [] }
 }
 
+pub spec fn times_sung(notes: [Note], word: Syllable, verse: Size) -> Int {
+  claim result == sung_words(notes, verse).count_of(word) by { counts_agree(notes, word, verse) }
+
+  notes.count(note => syllable_on(note, verse) == word)
+}
+
+proof fn counts_agree(notes: [Note], word: Syllable, verse: Size) {
+  claim notes.count(note => syllable_on(note, verse) == word)
+    == sung_words(notes, verse).count_of(word)
+
+  if notes.last() is some(last) {
+    before = notes[..notes.size - 1]
+    counts_agree(before, word, verse)
+    prove notes == before + [last]
+    prove sung_words(notes, verse) == sung_words(before, verse) + sung_words([last], verse)
+  }
+}
+
+// How many times a syllable is either sung in a verse or left over from it.
+pub spec fn times_kept(notes: [Note], verses: [Verse], word: Syllable, verse: Size) -> Int {
+  times_sung(notes, word, verse) + leftover_words(verses, verse).count_of(word)
+}
+
+pub spec fn Tune.has_no_words(self) -> Bool {
+  @verses.is_empty() and every note in @notes { note.lyrics.is_empty() }
+}
+
+// Whether two lists of notes differ in nothing but their lyrics.
+pub spec fn is_same_music(notes: [Note], others: [Note]) -> Bool {
+  notes.size == others.size
+    and every at, note in notes { note == Note { ..others[at], lyrics: note.lyrics } }
+}
+
 // Whether each tie joins two notes of the same pitch.
 pub spec fn has_sound_ties(notes: [Note]) -> Bool {
   every at, note in notes {

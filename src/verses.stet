@@ -1,12 +1,26 @@
 // Works out which notes and which verse each line of lyrics belongs to.
 
-import ./lyrics { Place, align, parse_lyrics }
+import ./lyrics { Place, align, parse_lyrics, syllables_in, syllables_written }
 import ./symbols { Symbol }
-import ./tune { Leftover, Tune, Verse }
+import ./tune {
+  Leftover, Lyric, Note, Syllable, Tune, Verse, is_same_music, times_kept, times_sung,
+}
 
 // A song's music and lyrics, as they alternate down the page.
 pub type Sheet { passages: List<Passage>, note_count: Size = 0, is_at_bar_line: Bool = false }
   where passages.size > 0
+  // No note has two places, so no lyric can be put on top of another.
+  claim every passage in @passages { is_in_order(passage.places) }
+  claim every passage in @passages {
+    every place in passage.places {
+      if place is :note(index) { index < @note_count }
+    }
+  }
+  claim every j, later in @passages {
+    every i in 0..j {
+      every place in later.places { place is :bar_line or not @passages[i].places.has(place) }
+    }
+  }
 
 // Some music, and the lines of lyrics under it. The first line is the first verse's.
 type Passage { places: List<Place> = [], lines: List<LyricLine> = [] }
@@ -48,24 +62,141 @@ pub fn Sheet.continue_lyrics(edit self, text: Str) {
   last.continue_with(text)
 }
 
+// How many times a syllable is in a verse's lines of lyrics.
+pub spec fn Sheet.times_written(self, word: Syllable, verse: Size) -> Int {
+  @passages.sum(passage => passage.times_written(word, verse))
+}
+
+spec fn Passage.times_written(self, word: Syllable, verse: Size) -> Int {
+  line = @lines.get(verse) else return 0
+  syllables_written(parse_lyrics(line.words())).count_of(word)
+}
+
 // Gives the tune's notes their lyrics, and its verses their leftovers.
 pub fn Sheet.set_to(self, edit song: Tune) {
-  for passage in @passages {
-    song.verses.grow_to(passage.lines.size, Verse {})
-    for verse, line in passage.lines {
-      alignment = align(parse_lyrics(line.words()), passage.places)
-      for at, lyric in alignment.lyrics {
-        if lyric is not :wordless and passage.places[at] is :note(index) {
-          edit note = song.notes.get(index) else panic("the tune has the same notes as the sheet")
-          note.lyrics.grow_to(verse, :wordless)
-          note.lyrics.push(lyric)
-        }
-      }
+  proved require song.has_no_words()
 
-      for syllable in alignment.leftovers {
-        song.verses[verse].leftovers.push(Leftover { syllable, line: line.number })
+  // **No lost words.** Each syllable in a verse's lines is on a note or left over, just once and in
+  // that verse.
+  claim every verse: Size {
+    every word: Syllable {
+      times_kept(song.notes, song.verses, word, verse) == @times_written(word, verse)
+    }
+  }
+
+  claim is_same_music(song.notes, old song.notes)
+
+  for at, passage in @passages {
+    invariant is_same_music(song.notes, old song.notes)
+    invariant every later in @passages[at..] { have_lyrics_up_to(song.notes, later.places, 0) }
+    invariant every verse: Size {
+      every word: Syllable {
+        times_kept(song.notes, song.verses, word, verse)
+          == @passages[..at].sum(done => done.times_written(word, verse))
       }
     }
+
+    passage.set_to(edit song.notes, edit song.verses)
+  }
+}
+
+fn Passage.set_to(self, edit notes: List<Note>, edit verses: List<Verse>) {
+  proved require is_in_order(@places) and have_lyrics_up_to(notes, @places, 0)
+  claim is_same_music(notes, old notes) and differ_only_at(@places, notes, old notes)
+  claim every verse: Size {
+    every word: Syllable {
+      times_kept(notes, verses, word, verse)
+        == times_kept(old notes, old verses, word, verse) + @times_written(word, verse)
+    }
+  }
+
+  verses.grow_to(@lines.size, Verse {})
+  for verse, line in @lines {
+    invariant verses.size >= @lines.size and have_lyrics_up_to(notes, @places, verse)
+    invariant is_same_music(notes, old notes) and differ_only_at(@places, notes, old notes)
+    invariant every other: Size {
+      every word: Syllable {
+        times_kept(notes, verses, word, other)
+          == times_kept(old notes, old verses, word, other)
+            + if other < verse { @times_written(word, other) } else { 0 }
+      }
+    }
+
+    alignment = align(parse_lyrics(line.words()), @places)
+    add_verse(edit notes, verse, alignment.lyrics, @places)
+    verses[verse].leftovers.append(alignment.leftovers.map(syllable => Leftover {
+      syllable,
+      line: line.number,
+    }))
+  }
+}
+
+fn add_verse(edit notes: List<Note>, verse: Size, lyrics: [Lyric], places: [Place]) {
+  require lyrics.size <= places.size
+  proved require is_in_order(places) and have_lyrics_up_to(notes, places, verse)
+  proved require every at, lyric in lyrics { lyric is :wordless or places[at] is :note(_) }
+
+  // Each lyric is on the note that it was paired with, and nothing else changes.
+  claim every at, lyric in lyrics {
+    if lyric is not :wordless and places[at] is :note(index) {
+      index < notes.size and notes[index].lyrics.get(verse) == lyric
+    }
+  }
+
+  claim is_same_music(notes, old notes) and differ_only_at(places, notes, old notes)
+  claim have_lyrics_up_to(notes, places, verse + 1)
+  claim every other: Size {
+    every word: Syllable {
+      times_sung(notes, word, other)
+        == times_sung(old notes, word, other)
+          + if other == verse { syllables_in(lyrics).count_of(word) } else { 0 }
+    }
+  }
+
+  for at, lyric in lyrics {
+    invariant every i in 0..at {
+      if lyrics[i] is not :wordless and places[i] is :note(index) {
+        index < notes.size and notes[index].lyrics.get(verse) == lyrics[i]
+      }
+    }
+
+    invariant is_same_music(notes, old notes) and differ_only_at(places[..at], notes, old notes)
+    invariant have_lyrics_up_to(notes, places, verse + 1)
+    invariant have_lyrics_up_to(notes, places[at..], verse)
+    invariant every other: Size {
+      every word: Syllable {
+        times_sung(notes, word, other)
+          == times_sung(old notes, word, other)
+            + if other == verse { syllables_in(lyrics[..at]).count_of(word) } else { 0 }
+      }
+    }
+
+    if lyric is not :wordless and places[at] is :note(index) {
+      edit note = notes.get(index) else panic("the tune has the same notes as the sheet")
+      note.lyrics.grow_to(verse, :wordless)
+      note.lyrics.push(lyric)
+    }
+  }
+}
+
+spec fn is_in_order(places: [Place]) -> Bool {
+  every j, later in places {
+    every i in 0..j {
+      if places[i] is :note(a) and later is :note(b) { a < b }
+    }
+  }
+}
+
+// Whether the notes at these places have nothing yet for `verse`, or for any after it.
+spec fn have_lyrics_up_to(notes: [Note], places: [Place], verse: Int) -> Bool {
+  every place in places {
+    if place is :note(index) and index < notes.size { notes[index].lyrics.size <= verse }
+  }
+}
+
+spec fn differ_only_at(places: [Place], notes: [Note], others: [Note]) -> Bool {
+  every index: Size {
+    places.has(:note(index)) or notes.get(index) == others.get(index)
   }
 }
 
