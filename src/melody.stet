@@ -6,7 +6,7 @@ import ./pitch { Accidentals, KeySignature, Letter, Pitch, Spelling, Tie }
 import ./read_error { ReadReason }
 import ./rhythm { Meter }
 import ./symbols { Symbol, Tuplet }
-import ./tune { Note, Tune }
+import ./tune { Note, Tune, has_sound_ties }
 
 pub type Melody {
   tune: Tune = Tune {},
@@ -22,6 +22,12 @@ pub type Melody {
   pending: Pending = Pending {},
 }
   claim @tune.has_no_words()
+  // **Ties.** A tie only ever joins two notes of the same pitch.
+  claim has_sound_ties(@tune.notes)
+  claim @previous?.pitch == @tune.notes.last()?.pitch
+  claim not @pending.has_tie or @previous is not none
+
+pub spec fn Melody.notes(self) -> [Note] { @tune.notes }
 
 type OpenTuplet { scale: Length, notes_left: Positive }
 
@@ -38,6 +44,22 @@ pub fn Melody.new() -> Melody {
   Melody { accidentals: Accidentals(KeySignature { sharps: 0 }) }
 }
 
+spec fn pitches_of(notes: [Note]) -> [Pitch?] { notes.map(note => note.pitch) }
+
+// Whether a tie leads to this note from the same letter and octave, and it has no accidental.
+spec fn Melody.is_tied_to(self, note: Spelling) -> Bool {
+  @pending.has_tie
+    and @previous is some(first)
+    and note == Spelling { ..first.spelling, accidental: none }
+}
+
+// The pitch that this note would have if it came next.
+spec fn Melody.pitch_of(self, note: Spelling) -> Pitch? {
+  if @is_tied_to(note) { return @tune.notes.last()?.pitch }
+  alteration = note.accidental else @accidentals.alteration(note.letter)
+  Pitch.of(60 + 12 * note.octave + note.letter.semitones + alteration)
+}
+
 pub fn Melody.add(edit self, symbol: Symbol) fails ReadReason {
   // **Accidentals.** A bar line leaves nothing but the key. Rests, ties and ornaments end none.
   claim if symbol is :bar_line {
@@ -47,6 +69,57 @@ pub fn Melody.add(edit self, symbol: Symbol) fails ReadReason {
   }
 
   claim symbol is :bar_line | :note(_, _) | :field('K', _) or @accidentals == old @accidentals
+
+  // A key ends them too, and a note changes only its own letter.
+  claim if succeeds and symbol is :field('K', value) {
+    fields.parse_key(value) is some(key) and @accidentals == Accidentals(key)
+  }
+
+  claim symbol is :field('K', _) or @accidentals.key == old @accidentals.key
+  claim if succeeds and symbol is :note(spelling, _) {
+    every letter: Letter {
+      @accidentals.alteration(letter)
+        == if letter == spelling.letter {
+          spelling.accidental else (old @accidentals).alteration(letter)
+        } else {
+          (old @accidentals).alteration(letter)
+        }
+    }
+  }
+
+  // Each note goes into the tune with the pitch that those rules give, and it stays that way.
+  claim if succeeds {
+    pitches_of(@tune.notes)
+      == pitches_of(old @tune.notes) + match symbol {
+        :note(spelling, _) => [(old self).pitch_of(spelling)]
+        :rest(_) | :rest_for_bars(_) => [none]
+        else => []
+      }
+  }
+
+  // **Ties.** A tie waits for the next note, past any bar line or field, and joins just those two.
+  spec is_timed = symbol is :note(_, _) | :rest(_) | :rest_for_bars(_)
+  claim if succeeds {
+    @pending.has_tie == (symbol is :tie or (old @pending.has_tie and not is_timed))
+  }
+
+  claim if succeeds {
+    every at, before in old @tune.notes {
+      at < @tune.notes.size
+        and @tune.notes[at].is_tied
+          == (before.is_tied
+            or (is_timed and old @pending.has_tie and at == old @tune.notes.size - 1))
+    }
+  }
+
+  claim if succeeds and symbol is :note(spelling, _) { @previous?.spelling == spelling }
+  claim if not is_timed { @previous == old @previous }
+
+  // The bar line has cancelled the first note's accidental, but that's no reason to refuse the
+  // second.
+  claim if symbol is :note(spelling, _) and (old self).is_tied_to(spelling) {
+    not fails :bad_tie and not fails :pitch_out_of_range
+  }
 
   match symbol {
     :note(spelling, units) => @add_note(spelling, units)
@@ -71,6 +144,8 @@ pub fn Melody.add(edit self, symbol: Symbol) fails ReadReason {
 }
 
 pub fn Melody.finish(take self) -> Tune fails ReadReason {
+  claim if succeeds { result.notes == (old self).notes() }
+
   if @pending.has_tie { fail :bad_tie }
   if @pending.broken_rhythm is not none { fail :bad_broken_rhythm }
   if @tuplet is not none { fail :bad_tuplet }
@@ -89,17 +164,17 @@ fn Melody.add_note(edit self, spelling: Spelling, units: Length) fails ReadReaso
   tie = if @pending.has_tie { @previous } else { none }
   sounded = @accidentals.sound(spelling, tie) else fail :pitch_out_of_range
   if tie is some(first) and first.pitch != sounded { fail :bad_tie }
-  @push(sounded, @length_of(units))
-  @previous = Tie { spelling, pitch: sounded }
+  @push(Tie { spelling, pitch: sounded }, @length_of(units))
 }
 
 fn Melody.add_rest(edit self, length: Length) fails ReadReason {
   if @pending.has_tie { fail :bad_tie }
   @push(none, length)
-  @previous = none
 }
 
-fn Melody.push(edit self, sounded: Pitch?, written: Length) fails ReadReason {
+fn Melody.push(edit self, sound: Tie?, written: Length) fails ReadReason {
+  proved require not @pending.has_tie or sound?.pitch == @previous?.pitch
+
   pending = replace(edit @pending, Pending {})
   var length = written
   if pending.broken_rhythm is some(scale) { length = scaled(length, scale) }
@@ -108,18 +183,25 @@ fn Melody.push(edit self, sounded: Pitch?, written: Length) fails ReadReason {
     @tuplet = Positive.of(open.notes_left - 1).map(notes_left => OpenTuplet { ..open, notes_left })
   }
 
-  if pending.has_tie {
-    edit last = @tune.notes.last() else panic("a tie is only accepted after a note")
-    last.is_tied = true
-  }
-
   if pending.meter is not none {
     @first_bar_start = @tune.notes.size
   } else if pending.has_bar_line and not @tune.notes.is_empty() {
     if @first_bar_start.take() is some(start) { measure_pickup(edit @tune, start) }
   }
 
-  @tune.notes.push(Note { pitch: sounded, length, new_key: pending.key, new_meter: pending.meter })
+  if pending.has_tie {
+    edit last = @tune.notes.last() else panic("a tie is only accepted after a note")
+    last.is_tied = true
+  }
+
+  @tune.notes.push(Note {
+    pitch: sound?.pitch,
+    length,
+    new_key: pending.key,
+    new_meter: pending.meter,
+  })
+
+  @previous = sound
 }
 
 // The notes from `start` on are a meter's first bar. If they don't fill it, they're a pickup.

@@ -4,12 +4,19 @@ import scan
 import ./escapes { field_marks, unescape, without_comment }
 import ./fraction { Natural }
 import ./melody { Melody }
+import ./pitch { Pitch }
 import ./read_error { ReadError, ReadReason }
 import ./symbols { Symbol }
-import ./tune { Field, Note, Syllable, Tune, information_letters, sung_words, times_kept }
+import ./tune {
+  Field, Note, Syllable, Tune, has_sound_ties, information_letters, is_same_music, sung_words,
+  times_kept,
+}
 import ./verses { Sheet }
 
 pub fn read_tune(bytes: [u8]) -> Tune fails ReadError {
+  // **Ties.** In any song, each tie joins two notes of the same pitch.
+  claim if succeeds { has_sound_ties(result.notes) }
+
   var reader = Reader { melody: Melody(), sheet: Sheet() }, last_line = 1, end_column = 1
   for index, raw in split_lines(bytes) {
     number = index + 1
@@ -146,10 +153,18 @@ fn Reader.finish(take self) -> Tune fails ReadReason {
     }
   }
 
+  // The tune has the melody's pitches, and is tied where that is.
+  claim if succeeds {
+    has_sound_ties(result.notes)
+      and tone_pitches(result.notes) == tone_pitches((old @melody).notes())
+  }
+
   if @is_in_header { fail :missing_key }
 
   var song = (take @melody).finish()
+  spec melody = song.notes
   @sheet.set_to(edit song)
+  proof lyrics_change_no_pitch(song.notes, melody)
   song.notes = join_ties(song.notes)
   song.number = @number else 1
   song.information = take @information
@@ -160,6 +175,20 @@ fn Reader.finish(take self) -> Tune fails ReadReason {
   song
 }
 
+// The pitch of each tone or rest, in which tied notes count as one.
+spec fn tone_pitches(notes: [Note]) -> [Pitch?] {
+  notes.flat_map(note => if note.is_tied { [] } else { [note.pitch] })
+}
+
+proof fn lyrics_change_no_pitch(notes: [Note], others: [Note]) {
+  require is_same_music(notes, others)
+  claim tone_pitches(notes) == tone_pitches(others)
+
+  if not notes.is_empty() {
+    lyrics_change_no_pitch(notes[..notes.size - 1], others[..others.size - 1])
+  }
+}
+
 // Makes tied notes into one, so that an edit can't leave a tie where a bar line used to be.
 fn join_ties(take notes: List<Note>) -> List<Note> fails ReadReason {
   // **No lost words.**
@@ -167,8 +196,28 @@ fn join_ties(take notes: List<Note>) -> List<Note> fails ReadReason {
     every verse: Size { sung_words(result, verse) == sung_words(old notes, verse) }
   }
 
+  // **Ties.**
+  claim if succeeds and has_sound_ties(old notes) {
+    has_sound_ties(result) and tone_pitches(result) == tone_pitches(old notes)
+  }
+
   var joined = List<Note>()
-  for note in take notes {
+  for at, note in take notes {
+    invariant tone_pitches(joined) == tone_pitches((old notes)[..at])
+      or not has_sound_ties(old notes)
+    invariant joined.is_empty() == (at == 0)
+    invariant if has_sound_ties(old notes) and joined.last() is some(last) and at > 0 {
+      last.pitch == (old notes)[at - 1].pitch and last.is_tied == (old notes)[at - 1].is_tied
+    }
+
+    invariant if has_sound_ties(old notes) {
+      every i in 1..joined.size {
+        if joined[i - 1].is_tied {
+          joined[i].pitch is not none and joined[i].pitch == joined[i - 1].pitch
+        }
+      }
+    }
+
     if edit joined.last() is some(last) and last.is_tied and not starts_something(note) {
       last.length = last.length.plus(note.length) else fail :too_large
       last.is_tied = note.is_tied
