@@ -1,6 +1,8 @@
 // Divides a tune into bars, cutting each note that crosses a bar line.
 
-import ./fraction { Fraction, Length, Natural, is_sum, zero }
+import ./fraction {
+  Fraction, Length, Natural, add_up, fit_in, is_sum, no_parts, one_more_part, parts_fit, zero,
+}
 import ./rhythm { Meter }
 import ./tune { Note, Tune }
 import ./tune_error { TuneError, TuneReason }
@@ -14,13 +16,69 @@ pub fn Piece.note_in(self, notes: [Note]) -> read Note {
   notes.get(@note) else panic("a piece is cut from one of its tune's notes")
 }
 
+spec fn meter_at(song: Tune, note: Int) -> Meter {
+  decreases note + 1
+
+  if note < 0 { return song.meter }
+  song.notes.get(note)?.new_meter else meter_at(song, note - 1)
+}
+
+spec fn is_first_in_meter(song: Tune, note: Int) -> Bool {
+  note == 0 or song.notes.get(note)?.new_meter is not none
+}
+
+spec fn starts_meter(song: Tune, piece: Piece) -> Bool {
+  piece.starts_note and is_first_in_meter(song, piece.note)
+}
+
+// How long a meter's first bar is, or else its others. In free meter that's none.
+spec fn length_in(meter: Meter, is_first_bar: Bool) -> Fraction? {
+  :regular(signature) = meter else return none
+  if is_first_bar and signature.pickup.numerator > 0 {
+    signature.pickup
+  } else {
+    signature.bar_length()
+  }
+}
+
+spec fn due_length(song: Tune, bar: Bar) -> Fraction? {
+  first = try bar.pieces.first()
+  length_in(meter_at(song, first.note), starts_meter(song, first))
+}
+
+spec fn lengths(pieces: [Piece]) -> [Fraction] { pieces.map(piece => piece.length) }
+
+// Whether a bar has some notes, all in one meter, and isn't too long for that.
+spec fn is_within_meter(song: Tune, bar: Bar) -> Bool {
+  bar.pieces.size > 0
+    and (every at in 1..bar.pieces.size { not starts_meter(song, bar.pieces[at]) })
+    and if due_length(song, bar) is some(due) { fit_in(lengths(bar.pieces), due) }
+}
+
+spec fn is_full(song: Tune, bar: Bar) -> Bool {
+  due_length(song, bar) is some(due) and add_up(lengths(bar.pieces), zero, due)
+}
+
+// No bar is too long, and each is full unless it's the last or the meter changes after it.
+spec fn are_full_bars(song: Tune, bars: [Bar]) -> Bool {
+  (every bar in bars { is_within_meter(song, bar) }) and every at in 1..bars.size {
+    is_full(song, bars[at - 1]) or starts_meter(song, bars[at].pieces[0])
+  }
+}
+
 pub fn bars_of(song: Tune, max_bars: Natural) -> List<Bar> fails TuneError {
+  // **Full bars.**
+  claim if succeeds { are_full_bars(song, result) }
+
   var layout = Layout { max_bars }
   layout.change_meter(song.meter) catch reason { fail TuneError { reason } }
   for at, note in song.notes {
+    invariant are_full_bars(song, layout.bars)
+    invariant layout.is_ready(song, meter_at(song, at - 1), at == 0)
+
     {
       if note.new_meter is some(meter) { layout.change_meter(meter) }
-      layout.add_note(at, note.length)
+      layout.add_note(proof_only(song), at, note.length)
     } catch reason {
       fail TuneError { reason, note: at }
     }
@@ -50,21 +108,78 @@ fn Layout.change_meter(edit self, meter: Meter) fails TuneReason {
   }
 }
 
-fn Layout.add_note(edit self, note: Size, length: Length) fails TuneReason {
+// Whether the next piece can be in `meter`, which either starts with it or has started already.
+spec fn Layout.is_ready(self, song: Tune, meter: Meter, is_new_meter: Bool) -> Bool {
+  if @bar_length != length_in(meter, false) { return false }
+  if @is_at_bar_line {
+    return @room == length_in(meter, is_new_meter)
+      and (is_new_meter or (@bars.last() is some(last) and is_full(song, last)))
+  }
+
+  bar = @bars.last() else return false
+  if is_new_meter { return false }
+  due = due_length(song, bar) else return @room is none and meter is :free
+  meter is not :free and @room is some(room) and add_up(lengths(bar.pieces), room, due)
+}
+
+fn Layout.add_note(edit self, song: ProofOnly<Tune>, note: Size, length: Length) fails TuneReason {
+  proved require are_full_bars(song, @bars)
+  proved require @is_ready(song, meter_at(song, note), is_first_in_meter(song, note))
+  claim if succeeds {
+    are_full_bars(song, @bars) and @is_ready(song, meter_at(song, note), false)
+  }
+
   var remaining: Fraction = length, starts_note = true
   while not remaining.is_zero() {
-    if @is_at_bar_line {
-      if @bars.size >= @max_bars { fail :too_many_bars }
-      @bars.push(Bar { pieces: [] })
-      @is_at_bar_line = false
-    }
+    invariant are_full_bars(song, @bars) and not (starts_note and remaining.is_zero())
+    invariant @is_ready(song, meter_at(song, note), starts_note and is_first_in_meter(song, note))
 
-    (placed, beyond) = @advance(remaining)
-    piece = Piece { note, length: placed, starts_note, ends_note: beyond.is_zero() }
-    edit bar = @bars.last() else panic("the first piece starts a bar")
-    bar.pieces.push(piece)
-    (remaining, starts_note) = (beyond, false)
+    remaining = @add_piece(song, note, remaining, starts_note)
+    starts_note = false
   }
+}
+
+// Adds as much of a note as the bar has room for, and returns the length that's left.
+fn Layout.add_piece(
+  edit self,
+  song: ProofOnly<Tune>,
+  note: Size,
+  length: Length,
+  starts_note: Bool,
+) -> Fraction fails TuneReason {
+  proved require are_full_bars(song, @bars)
+  proved require @is_ready(
+    song,
+    meter_at(song, note),
+    starts_note and is_first_in_meter(song, note),
+  )
+  claim if succeeds {
+    are_full_bars(song, @bars) and @is_ready(song, meter_at(song, note), false)
+  }
+
+  if @is_at_bar_line {
+    if @bars.size >= @max_bars { fail :too_many_bars }
+    @bars.push(Bar { pieces: [] })
+    @is_at_bar_line = false
+    proof if @room is some(room) { no_parts(room) }
+  }
+
+  spec room_before = @room
+  (placed, beyond) = @advance(length)
+  piece = Piece { note, length: placed, starts_note, ends_note: beyond.is_zero() }
+  edit bar = @bars.last() else panic("the first piece starts a bar")
+  spec earlier = lengths(bar.pieces)
+  bar.pieces.push(piece)
+  prove lengths(bar.pieces) == earlier + [placed]
+  proof if room_before is some(room)
+      and due_length(song, bar) is some(due)
+      and cut_at_bar_line(length, room) is some(cut) {
+    one_more_part(earlier, placed, room, cut.room_left, due)
+    parts_fit(earlier + [placed], cut.room_left, due)
+  }
+
+  prove is_within_meter(song, bar)
+  beyond
 }
 
 // Moves on by a length, or to the next bar line. Returns how far that was, and how far is left.

@@ -84,3 +84,80 @@ fn over_common_denominator(a: Fraction, b: Fraction) -> (Natural, Natural, Posit
   right = try b.numerator.checked_mul(a.denominator / divisor)
   (left, right, try a.denominator.checked_mul(b.denominator / divisor))
 }
+
+// A fraction whose numbers have no limit.
+pub spec data Total { numerator: Int, denominator: Int }
+
+pub spec fn total_of(parts: [Fraction]) -> Total {
+  claim result.numerator >= 0 and result.denominator > 0
+
+  last = parts.last() else return Total { numerator: 0, denominator: 1 }
+  with_part(total_of(parts[..parts.size - 1]), last)
+}
+
+spec fn with_part(total: Total, part: Fraction) -> Total {
+  Total {
+    numerator: total.numerator * part.denominator + part.numerator * total.denominator,
+    denominator: total.denominator * part.denominator,
+  }
+}
+
+spec fn is_equal(total: Total, whole: Fraction) -> Bool {
+  total.numerator * whole.denominator == whole.numerator * total.denominator
+}
+
+// Whether the parts and `rest` add up to exactly `whole`.
+pub spec fn add_up(parts: [Fraction], rest: Fraction, whole: Fraction) -> Bool {
+  opaque
+
+  is_equal(with_part(total_of(parts), rest), whole)
+}
+
+pub spec fn fit_in(parts: [Fraction], whole: Fraction) -> Bool {
+  opaque
+
+  total = total_of(parts)
+  total.numerator * whole.denominator <= whole.numerator * total.denominator
+}
+
+pub proof fn no_parts(whole: Fraction) { claim add_up([], whole, whole) }
+
+// A part may be cut from the rest.
+pub proof fn one_more_part(
+  parts: [Fraction],
+  part: Fraction,
+  rest: Fraction,
+  left: Fraction,
+  whole: Fraction,
+) {
+  require add_up(parts, rest, whole) and is_sum(rest, left, part)
+  claim add_up(parts + [part], left, whole)
+
+  prove total_of(parts + [part]) == with_part(total_of(parts), part)
+
+  regroup(total_of(parts), part, rest, left, whole)
+}
+
+proof fn regroup(total: Total, part: Fraction, rest: Fraction, left: Fraction, whole: Fraction) {
+  require is_equal(with_part(total, rest), whole) and is_sum(rest, left, part)
+  claim is_equal(with_part(with_part(total, part), left), whole)
+
+  before = with_part(total, rest)
+  after = with_part(with_part(total, part), left)
+  scale = part.denominator * left.denominator
+  prove after.numerator * rest.denominator == before.numerator * scale
+  prove after.denominator * rest.denominator == before.denominator * scale
+  prove after.numerator * whole.denominator * rest.denominator
+    == whole.numerator * after.denominator * rest.denominator
+}
+
+pub proof fn parts_fit(parts: [Fraction], rest: Fraction, whole: Fraction) {
+  require add_up(parts, rest, whole)
+  claim fit_in(parts, whole)
+  claim if rest.is_zero() { add_up(parts, zero, whole) }
+
+  total = total_of(parts)
+  prove rest.numerator * total.denominator * whole.denominator >= 0
+  prove total.numerator * whole.denominator * rest.denominator
+    <= whole.numerator * total.denominator * rest.denominator
+}

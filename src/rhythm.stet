@@ -13,7 +13,11 @@ pub data TimeSignature {
   pickup: Fraction = zero,
 }
 
-pub fn TimeSignature.bar_length(self) -> Length { Fraction(@beats, @beat_unit) }
+pub fn TimeSignature.bar_length(self) -> Length {
+  claim result.numerator * @beat_unit == @beats * result.denominator
+
+  Fraction(@beats, @beat_unit)
+}
 
 pub data Tempo { beat: Length, beats_per_minute: Positive }
 
