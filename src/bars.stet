@@ -66,15 +66,44 @@ spec fn are_full_bars(song: Tune, bars: [Bar]) -> Bool {
   }
 }
 
+spec fn all_pieces(bars: [Bar]) -> [Piece] { bars.flat_map(bar => bar.pieces) }
+
+spec fn pieces_of(bars: [Bar], note: Int) -> [Piece] {
+  all_pieces(bars).filter(piece => piece.note == note)
+}
+
+// Whether these pieces and `rest` make one note of this length.
+spec fn make_note(pieces: [Piece], rest: Fraction, length: Length) -> Bool {
+  add_up(lengths(pieces), rest, length) and every at, piece in pieces {
+    piece.starts_note == (at == 0) and piece.ends_note == (at == pieces.size - 1 and rest.is_zero())
+  }
+}
+
+// Whether the pieces are in the order of their notes, and are all from the first `count` of those.
+spec fn are_in_order(pieces: [Piece], count: Int) -> Bool {
+  (every piece in pieces { piece.note < count })
+    and every at in 1..pieces.size { pieces[at - 1].note <= pieces[at].note }
+}
+
 pub fn bars_of(song: Tune, max_bars: Natural) -> List<Bar> fails TuneError {
   // **Full bars.**
   claim if succeeds { are_full_bars(song, result) }
+
+  // **Exact time.** No bar is filled by moving, stretching or dropping a note.
+  claim if succeeds { are_in_order(all_pieces(result), song.notes.size) }
+  claim if succeeds {
+    every at, note in song.notes { make_note(pieces_of(result, at), zero, note.length) }
+  }
 
   var layout = Layout { max_bars }
   layout.change_meter(song.meter) catch reason { fail TuneError { reason } }
   for at, note in song.notes {
     invariant are_full_bars(song, layout.bars)
     invariant layout.is_ready(song, meter_at(song, at - 1), at == 0)
+    invariant are_in_order(all_pieces(layout.bars), at)
+    invariant every done in 0..at {
+      make_note(pieces_of(layout.bars, done), zero, song.notes[done].length)
+    }
 
     {
       if note.new_meter is some(meter) { layout.change_meter(meter) }
@@ -129,24 +158,44 @@ fn Layout.add_note(edit self, song: ProofOnly<Tune>, note: Size, length: Length)
     are_full_bars(song, @bars) and @is_ready(song, meter_at(song, note), false)
   }
 
+  proved require are_in_order(all_pieces(@bars), note)
+  claim if succeeds { are_in_order(all_pieces(@bars), note + 1) }
+  claim if succeeds { make_note(pieces_of(@bars, note), zero, length) }
+  claim if succeeds {
+    every other in 0..note { pieces_of(@bars, other) == pieces_of(old @bars, other) }
+  }
+
   var remaining: Fraction = length, starts_note = true
+  proof no_parts(length)
+  prove pieces_of(@bars, note).is_empty()
   while not remaining.is_zero() {
     invariant are_full_bars(song, @bars) and not (starts_note and remaining.is_zero())
     invariant @is_ready(song, meter_at(song, note), starts_note and is_first_in_meter(song, note))
+    invariant are_in_order(all_pieces(@bars), note + 1)
+    invariant make_note(pieces_of(@bars, note), remaining, length)
+    invariant starts_note == pieces_of(@bars, note).is_empty()
+    invariant every other in 0..note { pieces_of(@bars, other) == pieces_of(old @bars, other) }
 
-    remaining = @add_piece(song, note, remaining, starts_note)
-    starts_note = false
+    spec earlier = pieces_of(@bars, note)
+    (placed, beyond) = @add_piece(song, note, remaining, starts_note)
+    prove pieces_of(@bars, note)
+      == earlier + [Piece { note, length: placed, starts_note, ends_note: beyond.is_zero() }]
+    prove lengths(pieces_of(@bars, note)) == lengths(earlier) + [placed]
+    proof one_more_part(lengths(earlier), placed, remaining, beyond, length)
+    (remaining, starts_note) = (beyond, false)
   }
+
+  proof parts_fit(lengths(pieces_of(@bars, note)), remaining, length)
 }
 
-// Adds as much of a note as the bar has room for, and returns the length that's left.
+// Adds as much of a note as the bar has room for, and returns that length and what's left.
 fn Layout.add_piece(
   edit self,
   song: ProofOnly<Tune>,
   note: Size,
   length: Length,
   starts_note: Bool,
-) -> Fraction fails TuneReason {
+) -> (Length, Fraction) fails TuneReason {
   proved require are_full_bars(song, @bars)
   proved require @is_ready(
     song,
@@ -155,6 +204,13 @@ fn Layout.add_piece(
   )
   claim if succeeds {
     are_full_bars(song, @bars) and @is_ready(song, meter_at(song, note), false)
+  }
+
+  claim if succeeds {
+    is_sum(length, result.1, result.0)
+      and all_pieces(@bars)
+        == all_pieces(old @bars)
+          + [Piece { note, length: result.0, starts_note, ends_note: result.1.is_zero() }]
   }
 
   if @is_at_bar_line {
@@ -179,7 +235,7 @@ fn Layout.add_piece(
   }
 
   prove is_within_meter(song, bar)
-  beyond
+  (placed, beyond)
 }
 
 // Moves on by a length, or to the next bar line. Returns how far that was, and how far is left.
