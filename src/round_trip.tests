@@ -13,7 +13,10 @@ type Change = key(KeySignature) | meter(MeterDraft?)
 type MeterDraft { eighths: Small, pickup: Small }
 type LyricDraft = skip | hold | sing(Small, List<Small>, Bool)
 
-type NoteDraft { sound: Sound, units: Small, unit: Small, change: Change?, lyrics: [LyricDraft; 2] }
+type NoteDraft { sound: Sound, units: Small, unit: Small, change: Change?, lyrics: [LyricDraft; 5] }
+
+// What each verse has left over.
+type VerseDrafts = List<List<LyricDraft>> where it.size <= 5
 
 const denominators = [8, 8, 4, 16, 12, 24, 20, 28, 36, 44, 32, 3]
 const characters = ["a", "é", " ", "-", "_", "*", "|", "~", "%", "\\", "\\", ":"]
@@ -35,7 +38,12 @@ fn lyric_from(draft: LyricDraft) -> Lyric {
   }
 }
 
-fn tune_from(key: KeySignature, meter: MeterDraft?, drafts: [NoteDraft]) -> Tune {
+fn tune_from(
+  key: KeySignature,
+  meter: MeterDraft?,
+  drafts: [NoteDraft],
+  verses: [Verse] = [],
+) -> Tune {
   var notes = List<Note>()
   for draft in drafts {
     length = Fraction { numerator: draft.units, denominator: denominators[draft.unit - 1] }
@@ -52,26 +60,44 @@ fn tune_from(key: KeySignature, meter: MeterDraft?, drafts: [NoteDraft]) -> Tune
 
     if draft.change is some(:key(new_key)) { note.new_key = new_key }
     if draft.change is some(:meter(new_meter)) { note.new_meter = meter_from(new_meter) }
-    if note.pitch is not none { note.lyrics = draft.lyrics.map(lyric => lyric_from(lyric)) }
+    if note.pitch is not none {
+      note.lyrics = draft.lyrics.first_items(verses.size).map(lyric => lyric_from(lyric))
+    }
+
     notes.push(note)
   }
 
-  Tune { key, meter: meter_from(meter), notes, verses: [Verse {}, Verse {}] }
+  Tune { key, meter: meter_from(meter), notes, verses }
+}
+
+fn verse_from(extras: [LyricDraft]) -> Verse {
+  leftovers = extras.filter_map(extra => {
+    :syllable(syllable) = lyric_from(extra) else return none
+    some(Leftover { syllable, line: 1 })
+  })
+
+  Verse { leftovers }
 }
 
 test "writing and then reading keeps every pitch, syllable and time" (
   key: KeySignature,
   meter: MeterDraft?,
   drafts: List<NoteDraft>,
-  extra: LyricDraft,
+  verses: VerseDrafts,
 ) {
-  var song = tune_from(key, meter, drafts)
-  if lyric_from(extra) is :syllable(syllable) {
-    song.verses[1].leftovers.push(Leftover { syllable, line: 1 })
-  }
-
+  song = tune_from(key, meter, drafts, verses.map(extras => verse_from(extras)))
   reread = read_tune(write_checked(song, 100_000))
   expect timeline_of(reread) == timeline_of(song)
+}
+
+test "a syllable of any characters is kept, unless it's empty or has a tab or a line break" (
+  syllable: Syllable,
+) {
+  var song = read_tune("K:C\nC D\nw:a b c")
+  song.notes[0].lyrics[0] = :syllable(syllable)
+  song.verses[0].leftovers[0].syllable = syllable
+  is_bad = syllable.text.is_empty() or syllable.text.bytes.any(byte => "\t\n\r\u{c}".has(byte))
+  expect refusal(song) == if is_bad { some(TuneReason.bad_syllable) } else { none }
 }
 
 test "it keeps titles and fields, whatever signs they have" (choices: List<Small>) {
@@ -163,15 +189,19 @@ test "any text is refused, or can be written unless it's too large" (choices: Li
 // with either, and follows the rule of printed music, in which an accidental stays in its own
 // octave. It only knows the writer's own layout.
 type Musician {
-  sharps: Int,
+  sharps: Int = 0,
+  meter: Text = "",
   // Whether an accidental that's tied into a bar stays for the rest of it. Musicians differ.
   keeps_tied_accidentals: Bool,
   accidentals: Map<Text, Int> = Map(),
   tied_alteration: Int? = none,
   tuplet: (Int, Int, Int) = (1, 1, 0),
-  pitches: List<Int> = [],
-  bar_lengths: List<Int> = [],
-  elapsed: Int = 0,
+  // Each sound's pitch, start and end.
+  tones: List<(Int, Int, Int)> = [],
+  // Each bar's meter and length.
+  bars: List<(Text, Int)> = [],
+  now: Int = 0,
+  bar_start: Int = 0,
 }
 
 // Every length that these tests generate is a whole number of ticks.
@@ -181,9 +211,50 @@ fn number_in(text: Str) -> Int {
   if text.is_empty() { 1 } else { text.to_int() else panic("{text}") }
 }
 
+fn ticks_in(length: Fraction) -> Int {
+  8 * ticks_per_eighth * length.numerator / length.denominator
+}
+
+// Each mode's tonics, from seven flats to seven sharps.
+const key_names = """
+  Cb Gb Db Ab Eb Bb F C G D A E B F# C#
+  Abm Ebm Bbm Fm Cm Gm Dm Am Em Bm F#m C#m G#m D#m A#m
+  DbDor AbDor EbDor BbDor FDor CDor GDor DDor ADor EDor BDor F#Dor C#Dor G#Dor D#Dor
+  EbPhr BbPhr FPhr CPhr GPhr DPhr APhr EPhr BPhr F#Phr C#Phr G#Phr D#Phr A#Phr E#Phr
+  FbLyd CbLyd GbLyd DbLyd AbLyd EbLyd BbLyd FLyd CLyd GLyd DLyd ALyd ELyd BLyd F#Lyd
+  GbMix DbMix AbMix EbMix BbMix FMix CMix GMix DMix AMix EMix BMix F#Mix C#Mix G#Mix
+  BbLoc FLoc CLoc GLoc DLoc ALoc ELoc BLoc F#Loc C#Loc G#Loc D#Loc A#Loc E#Loc B#Loc
+  """
+
+fn Musician.read(edit self, text: Str) {
+  for line in text.lines() {
+    if line.get(1) == ':' {
+      @read_field(line)
+    } else {
+      for word in line.words() { @play(word) }
+    }
+  }
+}
+
+fn Musician.read_field(edit self, field: Str) {
+  if field.strip_prefix("L:") is some(unit) and unit != "1/8" { panic("{field}") }
+  if field.strip_prefix("M:") is some(meter) {
+    if @now != @bar_start { panic("the meter changes in the middle of a bar") }
+    @meter = meter
+  }
+
+  if field.strip_prefix("K:") is some(name) {
+    place = key_names.words().list().find(name) else panic("{field}")
+    @sharps = place % 15 - 7
+    @accidentals.clear()
+  }
+}
+
 fn Musician.play(edit self, word: Str) {
+  if word.starts_with("[") { return @read_field(word[1..word.size - 1]) }
   if word is "|" | "|]" {
-    @bar_lengths.push(replace(edit @elapsed, 0))
+    @bars.push((@meter, @now - @bar_start))
+    @bar_start = @now
     return @accidentals.clear()
   }
 
@@ -203,11 +274,11 @@ fn Musician.play(edit self, word: Str) {
     @tuplet.2 -= 1
   }
 
-  @elapsed += ticks
-  if name != "z" { @sound(sign, name, is_tied: rest.eat("-")) }
+  if name != "z" { @sound(sign, name, ticks, is_tied: rest.eat("-")) }
+  @now += ticks
 }
 
-fn Musician.sound(edit self, sign: Str, name: Str, is_tied: Bool) {
+fn Musician.sound(edit self, sign: Str, name: Str, ticks: Int, is_tied: Bool) {
   letter = name[0].upper_ascii()
   if sign != "" { @accidentals[name] = sign.count("^") - sign.count("_") }
   is_sharp = "FCGDAEB"[..max(@sharps, 0)].has(letter)
@@ -217,39 +288,80 @@ fn Musician.sound(edit self, sign: Str, name: Str, is_tied: Bool) {
 
   if @tied_alteration is none {
     natural = "C D EF G A Bc d ef g a b".bytes.find(name[0]) else panic("{name}")
-    @pitches.push(60 + natural + 12 * (name.count("'") - name.count(",")) + alteration)
+    @tones.push((60 + natural + 12 * (name.count("'") - name.count(",")) + alteration, @now, @now))
   } else if @keeps_tied_accidentals {
     @accidentals[name] = alteration
   }
 
+  @tones[@tones.size - 1].2 += ticks
+
   @tied_alteration = if is_tied { alteration } else { none }
 }
 
-test "a musician finds full bars and the right pitches" (
+// Fills each meter's bars in turn, until its notes run out.
+fn expected_bars(song: Tune) -> List<(Text, Int)> {
+  var sections: List<(Meter, Int)> = [(song.meter, 0)]
+  for note in song.notes {
+    if note.new_meter is some(meter) { sections.push((meter, 0)) }
+    sections[sections.size - 1].1 += ticks_in(note.length)
+  }
+
+  var bars = List<(Text, Int)>()
+  for (meter, ticks) in sections {
+    if meter is :free and ticks > 0 { bars.push(("none", ticks)) }
+    :regular(signature) = meter else continue
+    full = ticks_in(Fraction(signature.beats, signature.beat_unit))
+    var ticks_left = ticks
+    var due = if signature.pickup.is_zero() { full } else { ticks_in(signature.pickup) }
+    while ticks_left > 0 {
+      bars.push(("{signature.beats}/{signature.beat_unit}", min(due, ticks_left)))
+      (ticks_left, due) = (ticks_left - due, full)
+    }
+  }
+
+  bars
+}
+
+fn expect_musician_to_agree(song: Tune, keeps_tied_accidentals: Bool) {
+  var musician = Musician { keeps_tied_accidentals }
+  text = write_checked(song, 100_000)
+  musician.read(text)
+  expect musician.bars == expected_bars(song)
+
+  // Reading finds each meter and pickup again, so a second saving wouldn't move a bar line.
+  expect expected_bars(read_tune(text)) == musician.bars
+  expect musician.tones == timeline_of(song).tones
+    .map(tone => (Int(tone.pitch), ticks_in(tone.start), ticks_in(tone.end)))
+}
+
+test "a musician finds full bars, and the right pitches and times" (
   key: KeySignature,
-  meter: MeterDraft,
+  meter: MeterDraft?,
   drafts: List<NoteDraft>,
   keeps_tied_accidentals: Bool,
 ) {
-  song = tune_from(key, meter, drafts.map(draft => NoteDraft { ..draft, change: none }))
-  var musician = Musician { sharps: key.sharps, keeps_tied_accidentals }
-  for line in write_checked(song, 100_000).lines() {
-    if line.get(1) == ':' { continue }
-    for word in line.words() { musician.play(word) }
+  steady = drafts.map(draft => NoteDraft { ..draft, change: none })
+  for notes in [drafts, steady] {
+    expect_musician_to_agree(
+      tune_from(key, meter, notes, [Verse {}, Verse {}]),
+      keeps_tied_accidentals,
+    )
   }
+}
 
-  expect musician.pitches == timeline_of(song).tones.map(tone => Int(tone.pitch))
+// Generated lists are short, so this repeats one, and lets each key or meter last a while.
+test "so does one who plays a long tune" (
+  key: KeySignature,
+  meter: MeterDraft?,
+  phrase: List<NoteDraft>,
+  notes_per_change: Small,
+  keeps_tied_accidentals: Bool,
+) {
+  if phrase.is_empty() { return }
+  drafts = List.filled_by(150, at => {
+    draft = phrase[at % phrase.size]
+    if at % (4 * notes_per_change + 1) == 0 { draft } else { NoteDraft { ..draft, change: none } }
+  })
 
-  var expected = List<Int>()
-  var ticks_left =
-    song.notes.sum(note => 8 * ticks_per_eighth * note.length.numerator / note.length.denominator)
-  while ticks_left > 0 {
-    pickup = meter.pickup % meter.eighths
-    eighths = if expected.is_empty() and pickup > 0 { pickup } else { meter.eighths }
-    ticks = min(ticks_left, eighths * ticks_per_eighth)
-    expected.push(ticks)
-    ticks_left -= ticks
-  }
-
-  expect musician.bar_lengths == expected
+  expect_musician_to_agree(tune_from(key, meter, drafts, [Verse {}]), keeps_tied_accidentals)
 }
