@@ -1,0 +1,254 @@
+// Tests reading on songs that the library didn't write. A composer makes each one up at random, and
+// keeps its own account of what the text means. It follows NOTES.md, and shares no code with src/.
+
+import sim
+
+// Every length that the composer writes is a whole number of ticks.
+const ticks_per_whole_note = 16_384 * 27 * 5 * 7
+
+// A key's name, and the letters that it makes sharp and flat.
+const keys: List<(Text, Text, Text)> = [
+  ("C", "", ""),
+  ("G", "F", ""),
+  ("F#m", "FCG", ""),
+  ("E dorian", "FC", ""),
+  ("C#", "ABCDEFG", ""),
+  ("F clef=treble", "", "B"),
+  ("Cmin", "", "BEA"),
+  ("EbMix", "", "BEAD"),
+  ("Abm", "", "ABCDEFG"),
+]
+
+// A meter's name, and its beats and their unit.
+const meters: List<(Text, Int, Int)> = [
+  ("none", 0, 1),
+  ("2/4", 2, 4),
+  ("3/4", 3, 4),
+  ("C", 4, 4),
+  ("C|", 2, 2),
+  ("5/8", 5, 8),
+  ("6/8", 6, 8),
+  ("9/8", 9, 8),
+  ("12/8", 12, 8),
+]
+
+// These are each written as some text, and multiply a length by a ratio.
+type Scale = (Text, Int, Int)
+
+const lengths: List<Scale> = [
+  ("", 1, 1),
+  ("2", 2, 1),
+  ("3", 3, 1),
+  ("12", 12, 1),
+  ("/", 1, 2),
+  ("//", 1, 4),
+  ("/4", 1, 4),
+  ("3/2", 3, 2),
+  ("3/", 3, 2),
+  ("2/3", 2, 3),
+]
+
+const arrows: List<Scale> = [
+  (">", 3, 2),
+  (">>", 7, 4),
+  (">>>", 15, 8),
+  ("<", 1, 2),
+  ("<<", 1, 4),
+  ("<<<", 1, 8),
+]
+
+const ornaments: List<Text> = [" ", `"Am7"`, "!fermata!", "~", ".", "( ", ")", "[P:B]", "[r:a C]"]
+
+// A note or a rest as it's written, so a tie has two.
+type Sound { pitch: Int?, start: Int, end: Int, is_tied_from_last: Bool }
+
+type Composer {
+  text: Text = "",
+  sounds: List<Sound> = [],
+  key: (Text, Text, Text) = ("", "", ""),
+  meter: (Text, Int, Int) = ("none", 0, 1),
+  unit: Int = 0,
+  // The accidentals in this bar.
+  marked: Map<u8, Int> = Map(),
+  // The letter, octave and alteration of a note whose tie is still open.
+  tie: (u8, Int, Int)? = none,
+}
+
+fn one_in(count: Positive) -> Bool { Sim.below(count) == count - 1 }
+
+fn Composer.now(self) -> Int { @sounds.last()?.end else 0 }
+
+fn Composer.write_header(edit self) {
+  if not one_in(4) { @text += "{@new_meter()}\n" }
+  if one_in(2) {
+    @text += "{@new_unit()}\n"
+  } else {
+    is_short = @meter.0 is "2/4" | "5/8"
+    @unit = ticks_per_whole_note / if is_short { 16 } else { 8 }
+  }
+
+  @text += "{@new_key()}\n"
+}
+
+fn Composer.new_key(edit self) -> Text {
+  @key = sim.one_of(keys)
+  @marked.clear()
+  "K:{@key.0}"
+}
+
+fn Composer.new_meter(edit self) -> Text {
+  @meter = sim.one_of(meters)
+  "M:{@meter.0}"
+}
+
+fn Composer.new_unit(edit self) -> Text {
+  parts = sim.one_of([2, 4, 8, 16])
+  @unit = ticks_per_whole_note / parts
+  "L:1/{parts}"
+}
+
+fn Composer.write_music(edit self, figures: Int) {
+  @write_sound(1, 1)
+  for _ in 0..figures {
+    match Sim.below(16) {
+      0..=6 => @write_sound(1, 1)
+      7..=9 => @write_bar_line()
+      10 => @write_broken_rhythm(1, 1)
+      11 => @write_tuplet()
+      12 => @write_change()
+      13 => @text += sim.one_of(["\n", " % ^C |\n", "\\\n", "\n\n"])
+      14 => @text += sim.one_of(ornaments)
+      else => @write_rest_for_bars()
+    }
+  }
+}
+
+fn Composer.write_bar_line(edit self) {
+  @text += sim.one_of(["|", " | ", "||", "|]", "[|"])
+  @marked.clear()
+}
+
+fn Composer.write_change(edit self) {
+  field = match Sim.below(4) {
+    0 => @new_meter()
+    1 => @new_unit()
+    else => @new_key()
+  }
+
+  @text += if one_in(3) { "\n{field}\n" } else { "[{field}]" }
+}
+
+fn Composer.write_rest_for_bars(edit self) {
+  if @meter.1 == 0 or @tie is not none { return }
+  (written, bars) = sim.one_of([("Z", 1), ("Z3", 3), ("X2", 2)])
+  @text += written
+  @add(none, bars * ticks_per_whole_note * @meter.1 / @meter.2)
+}
+
+fn Composer.write_broken_rhythm(edit self, above: Int, below: Int) {
+  (written, share, parts) = sim.one_of(arrows)
+  @write_sound(above * share, below * parts)
+  @text += written
+  @write_sound(above * (2 * parts - share), below * parts)
+}
+
+fn Composer.write_tuplet(edit self) {
+  notes = 2 + Sim.below(8)
+  is_compound = @meter.0 is "6/8" | "9/8" | "12/8"
+  usual = if notes is 2 | 4 | 8 or (notes is 5 | 7 | 9 and is_compound) { 3 } else { 2 }
+  (ending, in_time_of, count) =
+    sim.one_of([("", usual, notes), (":4", 4, notes), ("::2", usual, 2), (":5:3", 5, 3)])
+  @text += "({notes}{ending}"
+
+  is_broken = one_in(4)
+  if is_broken { @write_broken_rhythm(in_time_of, notes) }
+  for _ in (if is_broken { 2 } else { 0 })..count {
+    @write_sound(in_time_of, notes)
+    if one_in(8) { @write_bar_line() }
+  }
+}
+
+// Writes a note or a rest, which the rhythm around it makes longer or shorter by some ratio.
+fn Composer.write_sound(edit self, above: Int, below: Int) {
+  (written, units, parts) = sim.one_of(lengths)
+  ticks = @unit * units * above / (parts * below)
+  if @tie is none and one_in(8) {
+    @text += "{sim.one_of(["z", "x"])}{written}"
+    return @add(none, ticks)
+  }
+
+  (letter, octave, alteration) = if @tie is some(tied) { @repeat(tied) } else { @choose_note() }
+  name = Char(if octave > 0 { letter.lower_ascii() } else { letter })
+  @text += "{name}{"'".repeat(max(octave - 1, 0))}{",".repeat(max(-octave, 0))}{written}"
+  natural = "C D EF G A B".find(letter) else panic("not a letter")
+  @add(60 + 12 * octave + natural + alteration, ticks)
+
+  @tie = if one_in(4) { (letter, octave, alteration) } else { none }
+  if @tie is not none { @text += "-" }
+}
+
+// Most notes are an F or a B, so that accidentals often meet in a bar.
+fn Composer.choose_note(edit self) -> (u8, Int, Int) {
+  letter = sim.one_of("FFFFBBBACDEG".bytes)
+  if one_in(3) { @write_accidental(letter, Sim.below(5) - 2) }
+  in_key = if @key.1.has(letter) { 1 } else if @key.2.has(letter) { -1 } else { 0 }
+  (letter, sim.one_of([0, 0, 0, 1, 1, -1, -3, 3]), @marked.get(letter) else in_key)
+}
+
+// The second note of a tie has the first one's pitch, whether or not it's marked again.
+fn Composer.repeat(edit self, tied: (u8, Int, Int)) -> (u8, Int, Int) {
+  if one_in(4) { @write_accidental(tied.0, tied.2) }
+  tied
+}
+
+fn Composer.write_accidental(edit self, letter: u8, alteration: Int) {
+  @text += ["__", "_", "=", "^", "^^"][alteration + 2]
+  @marked[letter] = alteration
+}
+
+fn Composer.add(edit self, pitch: Int?, ticks: Int) {
+  start = @now()
+  @sounds.push(Sound { pitch, start, end: start + ticks, is_tied_from_last: @tie is not none })
+}
+
+fn Composer.close_tie(edit self) {
+  while @tie is not none { @write_sound(1, 1) }
+}
+
+// Each tone's pitch, start and end.
+fn Composer.tones(self) -> List<(Int, Int, Int)> {
+  var tones = List<(Int, Int, Int)>()
+  for sound in @sounds {
+    pitch = sound.pitch else continue
+    if not sound.is_tied_from_last { tones.push((pitch, sound.start, sound.end)) }
+    tones[tones.size - 1].2 = sound.end
+  }
+
+  tones
+}
+
+fn ticks_in(time: Fraction) -> Int {
+  expect ticks_per_whole_note % time.denominator == 0
+  ticks_per_whole_note / time.denominator * time.numerator
+}
+
+fn expect_tones(heard: Timeline, composer: Composer) {
+  tones = heard.tones.map(tone => (Int(tone.pitch), ticks_in(tone.start), ticks_in(tone.end)))
+
+  // The text is here so that a failure shows it.
+  expect (composer.text, tones) == (composer.text, composer.tones())
+  expect ticks_in(heard.length) == composer.now()
+}
+
+type Figures = Int where 0 <= it <= 120
+
+test "a melody has the pitches and times that its composer meant" (figures: Figures) {
+  var composer = Composer {}
+  composer.write_header()
+  composer.write_music(figures)
+  composer.close_tie()
+
+  song = read_tune(composer.text)
+  expect_tones(timeline_of(song), composer)
+  expect_tones(timeline_of(read_tune(write_tune(song, 100_000))), composer)
+}
