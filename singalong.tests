@@ -59,8 +59,36 @@ const arrows: List<Scale> = [
 
 const ornaments: List<Text> = [" ", `"Am7"`, "!fermata!", "~", ".", "( ", ")", "[P:B]", "[r:a C]"]
 
+// How a syllable is written, and what that means.
+const spellings: List<(Text, Text)> = [
+  ("la", "la"),
+  ("é", "é"),
+  ("of~the", "of the"),
+  (`e\-i`, "e-i"),
+  (`\%\*\|`, "%*|"),
+  (`caf\'e`, `caf\'e`),
+]
+
+// What may follow a syllable, whether that joins it to the next, and how many more notes it holds.
+const endings: List<(Text, Bool, Int)> = [
+  (" ", false, 0),
+  ("\t", false, 0),
+  ("-", true, 0),
+  ("- ", true, 0),
+  ("__", false, 2),
+  ("--", true, 1),
+  (" - ", true, 1),
+  ("_-", true, 1),
+]
+
 // A note or a rest as it's written, so a tie has two.
 type Sound { pitch: Int?, start: Int, end: Int, is_tied_from_last: Bool }
+
+// What's under a note in one verse.
+type Word = skip | hold | syllable(Text, Bool)
+
+// `words` is by the index of a sound, and each leftover has its line.
+type Singer { words: Map<Int, Word> = Map(), leftovers: List<(Text, Bool, Int)> = [] }
 
 type Composer {
   text: Text = "",
@@ -72,6 +100,10 @@ type Composer {
   marked: Map<u8, Int> = Map(),
   // The letter, octave and alteration of a note whose tie is still open.
   tie: (u8, Int, Int)? = none,
+  // The bars since the last lyrics, each with the indexes of its notes and rests.
+  bars: List<List<Int>> = [[]],
+  singers: List<Singer> = [],
+  syllable_count: Int = 0,
 }
 
 fn one_in(count: Positive) -> Bool { Sim.below(count) == count - 1 }
@@ -125,6 +157,7 @@ fn Composer.write_music(edit self, figures: Int) {
 
 fn Composer.write_bar_line(edit self) {
   @text += sim.one_of(["|", " | ", "||", "|]", "[|"])
+  if @bars.size == 1 or not @bars[@bars.size - 1].is_empty() { @bars.push([]) }
   @marked.clear()
 }
 
@@ -208,11 +241,86 @@ fn Composer.write_accidental(edit self, letter: u8, alteration: Int) {
 
 fn Composer.add(edit self, pitch: Int?, ticks: Int) {
   start = @now()
+  @bars[@bars.size - 1].push(@sounds.size)
   @sounds.push(Sound { pitch, start, end: start + ticks, is_tied_from_last: @tie is not none })
 }
 
 fn Composer.close_tie(edit self) {
   while @tie is not none { @write_sound(1, 1) }
+}
+
+fn Composer.write_verses(edit self, count: Int) {
+  @text += "\n"
+  for verse in 0..count {
+    if verse == @singers.size { @singers.push(Singer {}) }
+    @write_lyrics(verse)
+    if one_in(6) { @text += sim.one_of(["% w:no\n", "\n", "N:a note\n"]) }
+  }
+
+  @bars = [[]]
+}
+
+// Writes one verse's line, which may have too many words or too few.
+fn Composer.write_lyrics(edit self, verse: Int) {
+  line = @text.count("\n") + 1
+  var bars = @bars.map(bar => bar.filter(at => @sounds[at].pitch is not none))
+  @text += "w:"
+  for _ in 0..Sim.below(bars.sum(bar => bar.size) + 4) {
+    if one_in(12) { @text += sim.one_of([" % so\n+:", "\\\nw:"]) }
+    if one_in(8) {
+      @text += "| "
+      if not bars.is_empty() { _ = bars.remove(0) }
+      continue
+    }
+
+    for word in @write_word() {
+      while bars.size > 0 and bars[0].is_empty() { _ = bars.remove(0) }
+      if bars.size > 0 {
+        @singers[verse].words[bars[0].remove(0)] = word
+      } else if word is :syllable(text, joins_next) {
+        @singers[verse].leftovers.push((text, joins_next, line))
+      }
+    }
+  }
+
+  @text += "\n"
+}
+
+// Returns what the word puts under each note. No two syllables are alike, so none can be mistaken.
+fn Composer.write_word(edit self) -> List<Word> {
+  if one_in(4) {
+    (written, word) = sim.one_of([("* ", Word.skip), ("_ ", Word.hold)])
+    @text += written
+    return [word]
+  }
+
+  @syllable_count += 1
+  (spelled, meant) = sim.one_of(spellings)
+  (ending, joins_next, holds) = sim.one_of(endings)
+  @text += "{spelled}{@syllable_count}{ending}"
+  [Word.syllable("{meant}{@syllable_count}", joins_next)] + List.filled(holds, Word.hold)
+}
+
+// Each cue's text, whether it joins the next, and its pitch, start and end.
+fn Composer.cues(self, singer: Singer) -> List<(Text, Bool, Int, Int, Int)> {
+  var cues = List<(Text, Bool, Int, Int, Int)>()
+  for at, sound in @sounds {
+    some(:syllable(text, joins_next)) = singer.words.get(at) else continue
+    var end = sound.end
+    for later in at + 1..@sounds.size {
+      if @sounds[later].pitch is none { continue }
+      word = singer.words.get(later) else :skip
+      if word is :syllable(_, _) or (word is :skip and not @sounds[later].is_tied_from_last) {
+        break
+      }
+
+      end = @sounds[later].end
+    }
+
+    cues.push((text, joins_next, sound.pitch else panic("a rest isn't sung"), sound.start, end))
+  }
+
+  cues
 }
 
 // Each tone's pitch, start and end.
@@ -251,4 +359,45 @@ test "a melody has the pitches and times that its composer meant" (figures: Figu
   song = read_tune(composer.text)
   expect_tones(timeline_of(song), composer)
   expect_tones(timeline_of(read_tune(write_tune(song, 100_000))), composer)
+}
+
+fn expect_verses(heard: Timeline, composer: Composer) {
+  expect heard.verses.size == composer.singers.size
+  for verse, singer in composer.singers {
+    cues = heard.verses[verse].cues.map(
+      cue => (
+        cue.syllable.text,
+        cue.syllable.joins_next,
+        Int(cue.pitch),
+        ticks_in(cue.start),
+        ticks_in(cue.end),
+      )
+    )
+    expect (composer.text, cues) == (composer.text, composer.cues(singer))
+    expect heard.verses[verse].leftovers.map(extra => (extra.text, extra.joins_next))
+      == singer.leftovers.map(extra => (extra.0, extra.1))
+  }
+}
+
+type Passages = Int where 1 <= it <= 8
+type Verses = Int where 1 <= it <= 12
+
+test "each verse has the words that its composer meant" (passages: Passages, verses: Verses) {
+  var composer = Composer {}
+  composer.write_header()
+  for _ in 0..passages {
+    composer.write_music(Sim.below(20))
+    composer.write_verses(verses - Sim.below(verses))
+  }
+
+  composer.close_tie()
+
+  song = read_tune(composer.text)
+  for heard in [timeline_of(song), timeline_of(read_tune(write_tune(song, 100_000)))] {
+    expect_tones(heard, composer)
+    expect_verses(heard, composer)
+  }
+
+  expect song.verses.map(verse => verse.leftovers.map(extra => extra.line))
+    == composer.singers.map(singer => singer.leftovers.map(extra => extra.2))
 }
