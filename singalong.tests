@@ -2,6 +2,7 @@
 // keeps its own account of what the text means. It follows NOTES.md, and shares no code with src/.
 
 import sim
+import ./src/read_error { ReadReason }
 
 // Every length that the composer writes is a whole number of ticks.
 const ticks_per_whole_note = 16_384 * 27 * 5 * 7
@@ -400,4 +401,36 @@ test "each verse has the words that its composer meant" (passages: Passages, ver
 
   expect song.verses.map(verse => verse.leftovers.map(extra => extra.line))
     == composer.singers.map(singer => singer.leftovers.map(extra => extra.2))
+}
+
+const mistakes: List<(Text, ReadReason)> = [
+  ("[CEG]", :unsupported_chord),
+  (":|", :unsupported_repeat),
+  ("=a''''", :pitch_out_of_range),
+  ("C0", :zero),
+  ("[K:H]", :bad_key),
+  ("[Q:1/4=90]", :unsupported_tempo_change),
+  ("♪", :unexpected_character),
+]
+
+fn refusal(text: Str) -> ReadError? {
+  _ = read_tune(text) catch error { return error }
+  none
+}
+
+test "a mistake anywhere in a song is refused, with its place and its reason" (figures: Figures) {
+  var composer = Composer {}
+  composer.write_header()
+  composer.write_music(figures)
+  composer.write_verses(Sim.below(3))
+  composer.write_music(Sim.below(10))
+  composer.text += `"é" `
+
+  lines = composer.text.lines()
+  (line, column) = (lines.size, lines[lines.size - 1].char_count() + 1)
+  (mistake, reason) = sim.one_of(mistakes)
+  composer.text += mistake
+  composer.write_music(5)
+  expect (composer.text, refusal(composer.text))
+    == (composer.text, ReadError { line, column, reason })
 }

@@ -33,3 +33,8 @@ test "the caller's limit stops one long note from filling memory with bars" {
   song = read_tune("M:C\nK:C\nC Z{each(10, 999_999_999_999)}")
   expect bars_of(song, 10) fails TuneError { reason: :too_many_bars, note: some(1) }
 }
+
+test "a cut that can't be exact is refused" {
+  song = read_tune("M:1/4000000007\nK:C\nC/4000000009")
+  expect bars_of(song, 10) fails TuneError { reason: :too_large, note: some(0) }
+}
