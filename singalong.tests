@@ -141,6 +141,7 @@ fn Composer.new_unit(edit self) -> Text {
 }
 
 fn Composer.write_music(edit self, figures: Int) {
+  if one_in(4) { @write_bar_line() }
   @write_sound(1, 1)
   for _ in 0..figures {
     match Sim.below(16) {

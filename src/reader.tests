@@ -55,6 +55,7 @@ test refusal {
   "K:C\n+:minor"                       => some((2, 1, :unsupported_field))
   "%%propagate-accidentals not\nK:C"   => some((1, 1, :unsupported_field))
   "K:C\nC [I:transpose 2]"             => some((2, 3, :unsupported_field))
+  "K:C\nC\nw:a\nM:C\n+:b"              => some((5, 1, :unsupported_field))
   "X:-1"                               => some((1, 1, :bad_number))
   "%%transpose 2\nK:C"                 => some((1, 1, :unsupported_field))
   "%%MIDI transpose 2\nK:C"            => some((1, 1, :unsupported_field))

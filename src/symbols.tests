@@ -36,7 +36,9 @@ test "letters in chord names and decorations aren't notes" {
 }
 
 test "what can't be followed is refused" {
-  expect symbols(each("|:", ":|", "|1", "[2", "!D.C.!")) fails :unsupported_repeat
+  expect symbols(
+    each("|:", ":|", "|1", "[2", "!D.C.!", "!D.S.!", "!dacapo!", "!dacoda!")
+  ) fails :unsupported_repeat
   expect symbols("[CEG]") fails :unsupported_chord
   expect symbols(`{g}A`) fails :unsupported_grace_notes
   expect symbols(each(`"Gm`, "!trill", "! CDE !", "[K:G")) fails :unclosed

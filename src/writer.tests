@@ -34,6 +34,7 @@ test rewritten {
   "C2 ^F4 =F2"              => "C2 ^F2- | F2 =F2 |]"
   "C4 | D-|D"               => "C4 | D2 |]"
   "F- [K:G] F F [M:3/8] F4" => "F- [K:G] F ^F | [M:3/8] F3- | F |]"
+  "[M:none] C32 D10/3"      => "C32 (3:2:1D5 |]"
   "(3CDE (3:2:2F2G"         => "(3C D E (3:2:2F2 G |]"
   "(6C/D/E/F/G/A/ C/11"     => "(3C/4 D/4 E/4 (3F/4 G/4 A/4 C/11 |]"
 }
@@ -45,6 +46,7 @@ test "a length that no single note has is written as tied notes" {
 
 test "a long bar keeps its accidentals over a line break" {
   expect rewritten("[M:none] ^{"F".repeat(33)} =F") == "^F{" F".repeat(31)}\nF =F |]"
+  expect rewritten("[M:none] {"F".repeat(32)}") == "F{" F".repeat(31)} |]"
 }
 
 test "a field that would change the music is refused" {
