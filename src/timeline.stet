@@ -42,6 +42,9 @@ pub fn timeline_of(song: Tune) -> Timeline fails TuneError {
       and every verse, timed in result.verses { are_cues_of(timed.cues, song.notes, starts, verse) }
   }
 
+  // A tune that makes sense is only refused if its times can't be added up.
+  claim if makes_sense(song) and times_of(song.notes) returns _ { succeeds }
+
   for at in 0..song.notes.size {
     if fault_in_note(song, at) is some(reason) { fail TuneError { reason, note: at } }
   }
@@ -53,6 +56,13 @@ pub fn timeline_of(song: Tune) -> Timeline fails TuneError {
   })
 
   Timeline { tones: tones_of(song.notes, times), verses, length: times[song.notes.size] }
+}
+
+spec fn makes_sense(song: Tune) -> Bool {
+  has_sound_ties(song.notes) and every note in song.notes {
+    note.lyrics.size <= song.verses.size
+      and (note.pitch is not none or every lyric in note.lyrics { lyric is not :syllable(_) })
+  }
 }
 
 fn fault_in_note(song: Tune, at: Size) -> TuneReason? {
