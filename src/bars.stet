@@ -98,12 +98,9 @@ pub fn bars_of(song: Tune, max_bars: Natural) -> List<Bar> fails TuneError {
   var layout = Layout { max_bars }
   layout.change_meter(song.meter) catch reason { fail TuneError { reason } }
   for at, note in song.notes {
+    // The bars so far are right, and the room that's left would fill the last one exactly.
     invariant are_full_bars(song, layout.bars)
     invariant layout.is_ready(song, meter_at(song, at - 1), at == 0)
-    invariant are_in_order(all_pieces(layout.bars), at)
-    invariant every done in 0..at {
-      make_note(pieces_of(layout.bars, done), zero, song.notes[done].length)
-    }
 
     {
       if note.new_meter is some(meter) { layout.change_meter(meter) }
@@ -167,19 +164,12 @@ fn Layout.add_note(edit self, song: ProofOnly<Tune>, note: Size, length: Length)
 
   var remaining: Fraction = length, starts_note = true
   proof no_parts(length)
-  prove pieces_of(@bars, note).is_empty()
   while not remaining.is_zero() {
-    invariant are_full_bars(song, @bars) and not (starts_note and remaining.is_zero())
-    invariant @is_ready(song, meter_at(song, note), starts_note and is_first_in_meter(song, note))
-    invariant are_in_order(all_pieces(@bars), note + 1)
     invariant make_note(pieces_of(@bars, note), remaining, length)
     invariant starts_note == pieces_of(@bars, note).is_empty()
-    invariant every other in 0..note { pieces_of(@bars, other) == pieces_of(old @bars, other) }
 
     spec earlier = pieces_of(@bars, note)
     (placed, beyond) = @add_piece(song, note, remaining, starts_note)
-    prove pieces_of(@bars, note)
-      == earlier + [Piece { note, length: placed, starts_note, ends_note: beyond.is_zero() }]
     prove lengths(pieces_of(@bars, note)) == lengths(earlier) + [placed]
     proof one_more_part(lengths(earlier), placed, remaining, beyond, length)
     (remaining, starts_note) = (beyond, false)

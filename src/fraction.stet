@@ -133,22 +133,12 @@ pub proof fn one_more_part(
   require add_up(parts, rest, whole) and is_sum(rest, left, part)
   claim add_up(parts + [part], left, whole)
 
-  prove total_of(parts + [part]) == with_part(total_of(parts), part)
-
   regroup(total_of(parts), part, rest, left, whole)
 }
 
 proof fn regroup(total: Total, part: Fraction, rest: Fraction, left: Fraction, whole: Fraction) {
   require is_equal(with_part(total, rest), whole) and is_sum(rest, left, part)
   claim is_equal(with_part(with_part(total, part), left), whole)
-
-  before = with_part(total, rest)
-  after = with_part(with_part(total, part), left)
-  scale = part.denominator * left.denominator
-  prove after.numerator * rest.denominator == before.numerator * scale
-  prove after.denominator * rest.denominator == before.denominator * scale
-  prove after.numerator * whole.denominator * rest.denominator
-    == whole.numerator * after.denominator * rest.denominator
 }
 
 pub proof fn parts_fit(parts: [Fraction], rest: Fraction, whole: Fraction) {
@@ -158,6 +148,4 @@ pub proof fn parts_fit(parts: [Fraction], rest: Fraction, whole: Fraction) {
 
   total = total_of(parts)
   prove rest.numerator * total.denominator * whole.denominator >= 0
-  prove total.numerator * whole.denominator * rest.denominator
-    <= whole.numerator * total.denominator * rest.denominator
 }

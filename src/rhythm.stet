@@ -45,5 +45,14 @@ pub fn Tempo.ticks(self, time: Fraction, ticks_per_second: Positive) -> Int? {
   ticks_per_minute = try ticks_per_second.checked_mul(60)
   numerator = try beats.numerator.checked_mul(ticks_per_minute)
   denominator = try beats.denominator.checked_mul(@beats_per_minute)
+
+  // Reducing the beats changed both numbers, but not their ratio.
+  proof same_quotient(numerator, denominator, above, below)
   numerator / denominator
+}
+
+proof fn same_quotient(numerator: Int, denominator: Int, above: Int, below: Int) {
+  require numerator >= 0 and denominator > 0 and below > 0
+  require numerator * below == above * denominator
+  claim numerator / denominator * below <= above < (numerator / denominator + 1) * below
 }

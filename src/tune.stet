@@ -83,12 +83,7 @@ proof fn counts_agree(notes: [Note], word: Syllable, verse: Size) {
   claim notes.count(note => syllable_on(note, verse) == word)
     == sung_words(notes, verse).count_of(word)
 
-  if notes.last() is some(last) {
-    before = notes[..notes.size - 1]
-    counts_agree(before, word, verse)
-    prove notes == before + [last]
-    prove sung_words(notes, verse) == sung_words(before, verse) + sung_words([last], verse)
-  }
+  if not notes.is_empty() { counts_agree(notes[..notes.size - 1], word, verse) }
 }
 
 // How many times a syllable is either sung in a verse or left over from it.

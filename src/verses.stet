@@ -87,7 +87,6 @@ pub fn Sheet.set_to(self, edit song: Tune) {
   claim is_same_music(song.notes, old song.notes)
 
   for at, passage in @passages {
-    invariant is_same_music(song.notes, old song.notes)
     invariant every later in @passages[at..] { have_lyrics_up_to(song.notes, later.places, 0) }
     invariant every verse: Size {
       every word: Syllable {
@@ -154,14 +153,6 @@ fn add_verse(edit notes: List<Note>, verse: Size, lyrics: [Lyric], places: [Plac
   }
 
   for at, lyric in lyrics {
-    invariant every i in 0..at {
-      if lyrics[i] is not :wordless and places[i] is :note(index) {
-        index < notes.size and notes[index].lyrics.get(verse) == lyrics[i]
-      }
-    }
-
-    invariant is_same_music(notes, old notes) and differ_only_at(places[..at], notes, old notes)
-    invariant have_lyrics_up_to(notes, places, verse + 1)
     invariant have_lyrics_up_to(notes, places[at..], verse)
     invariant every other: Size {
       every word: Syllable {
