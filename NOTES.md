@@ -3,6 +3,7 @@
 ## Open questions
 SPEC.md doesn't say which subset of ABC is meant. Where it's silent, the library follows ABC 2.1.
 
+- **Do songs ever come from strangers?** They're taken to be the game's own, so there's no limit on notes or verses. Memory can grow with the two multiplied: a 20 KB file made to have 4,000 of each takes 630 MB, and a larger one could end the game, against rule 7. If players can add songs, the owner should choose limits.
 - **Does each half of a tie take a place in the lyrics?** It does here, as in ABC, so `G2-|G2 A` is sung as `star _ how`. Without the `_`, "how" starts halfway through the G.
 - **Does an accidental reach other octaves?** It does here, as in ABC, so both notes of `^F f` are sharp. Printed music says otherwise, so tunes are written back in a way that means the same under either rule.
 - **Is a chorus with one `w:` line sung in every verse?** Here it belongs to the first verse alone, since it can't be told from a line that later verses leave out.

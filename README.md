@@ -53,7 +53,7 @@ int main(void) {
 ```
 - A `Tune` is plain data, so change its numbers in place. To add or remove notes or words, point a copy of the struct at an array of your own, with a `capacity` of 0, as `test_inserting_a_note` does in hosts/c/tests.c.
 - Free each `Tune`, `Timeline` and `Text` that the library returns with its `singalong_drop_` function. Text has no zero byte after it.
-- An edit that makes no musical sense, such as a syllable on a rest, is returned as a `TuneError`. **A value that the header rules out aborts the program,** unless the call is inside `singalong_TRY`. Examples are a pitch of 128, a length of 0, and a syllable that isn't UTF-8. `singalong_read_tune` may be given any bytes.
+- An edit that makes no musical sense, such as a syllable on a rest, is returned as a `TuneError`. **A value that the header rules out aborts the program,** unless the call is inside `singalong_TRY`. Examples are a pitch of 128, a length of 0, and a syllable that isn't UTF-8. `singalong_read_tune` may be given any bytes, but it sets no limit on the memory that a song needs.
 
 ## The ABC that it reads
 | | |
@@ -69,12 +69,20 @@ NOTES.md has the choices that were made where ABC can be read in more than one w
 
 ## What's proved, checked and tested
 **Proved** for every input:
-- Adding, subtracting and multiplying fractions never rounds, and each note starts exactly when the one before it ends. A time in ticks is less than one tick early. Any of these may be refused if the numbers don't fit in 64 bits.
-- Each key signature has the right sharps or flats. An accidental changes only its own letter, lasts past other notes and rests, and is gone after a bar line. A note that a tie leads to keeps its pitch in any bar or key, if it has the same letter and octave and no accidental of its own. Finding the notes, ties and bar lines in the text, and passing each note through these rules into the tune, are only tested.
-- When a line's syllables are paired with notes, each is sung or left over, once and in order, and none is left over until the last note has been passed. Each syllable on a note gets one cue, with that note's pitch and start. Splitting the line, storing each syllable with its note and verse, finding where a cue ends, and putting the tones and verses into a timeline are only tested.
-- The letter, octave and accidental that are chosen for a note mean its pitch, in any key and after any other accidentals. One cut at a bar line keeps the note's length, and exactly fills the room that was left. Keeping count of that room from bar to bar, and turning it all into text, are only tested.
-- No song can overflow a number or put an index out of range, apart from a count of notes that memory limits, and seven assertions about the library's own lists, which are checked at run time.
+- **Exact time.** Adding, subtracting and multiplying fractions never rounds, and always has an answer if no number is over a billion. Each note starts exactly when the one before it ends, each tone starts and ends with its tied notes, and each syllable has its own note's pitch and start. A time in ticks is less than one tick early, and is only refused if its numbers don't fit in 64 bits. That never happens on a clock of up to a million ticks a second, if the time's numbers are at most a billion, the beat's at most 64, and there are at most 1000 beats a minute. Working out a note's length from the text, adding up tied notes as they're read, and finding where a syllable ends are only tested.
+- **Accidentals and ties.** Each key signature has the right sharps or flats. An accidental changes only its own letter, lasts past other notes and rests, and is gone after a bar line or a new key. A note that a tie leads to keeps its pitch in any bar or key, if it has the same letter and octave and no accidental of its own. Each note goes into the tune with the pitch that those rules give, and adding lyrics and joining ties change no tone's pitch. In any tune that's read or timed, a tie joins two notes of the same pitch. Finding the notes, ties, keys and bar lines in the text, and handing them on in order, are only tested.
+- **No lost words.** Each syllable in a verse's lines is on a note or left over, just once and in that verse, in the tune that's read. A timeline has exactly each verse's syllables and leftovers, in the tune's order. Within a line, syllables are paired with notes in order, and none is left over until the last note has been passed. Finding each line of lyrics, its verse and the notes above it, splitting it into syllables, and the order of the words from line to line are only tested.
+- **Full bars.** When a tune is divided into bars, each is exactly as long as its meter or its pickup says, through any changes of meter. Only the last bar and one before a change may be shorter, and none is longer. Every note keeps its whole length and its place in the order. Turning those bars into text, with its tuplets, bar lines and meters, is only tested.
+- **Spelling.** The letter, octave and accidental that are chosen for a note mean its pitch, in any key and after any other accidentals. Starting again at each bar line, and turning them into text, are only tested.
+- **No crash.** No song can overflow a number or put an index out of range, apart from a count of notes that memory limits, and seven assertions about the library's own lists, which are checked at run time. Running out of memory isn't ruled out (see the first question in NOTES.md).
 
-**Checked on every call:** `singalong_write_tune` reads its text back, and fails unless it has the same tones, cues and leftovers.
+Most of these are about the calls that succeed. That a good song is read, timed and written, and not refused, is only tested.
 
-**Tested:** that generated tunes pass that check; that a second, plain reader finds full bars and the same pitches in them; that damaged text never causes a crash; and the calls from C, up to a song of 200,000 notes (test/hosts.sh). It hasn't been compared with another ABC program.
+**Checked on every call: the round trip.** `singalong_write_tune` reads its text back, and fails unless it has the same tones, cues, leftovers and length. It's proved that no text is returned without passing that check.
+
+**Tested:**
+- Songs are made up at random by a composer that shares no code with the library (singalong.tests). They have changes of key, meter and unit, ties, tuplets and up to 12 verses, and must be read with every pitch, time, syllable and leftover that it meant. A mistake that's put in one must be refused at its line and column.
+- Generated tunes pass the round trip's check, and texts that are wrong in one way fail it. A second, plain reader finds full bars and the right pitches and times in what's written, through changes of key and meter (src/round_trip.tests).
+- Damaged text never causes a crash, and the calls work from C, up to a song of 200,000 notes (test/hosts.sh).
+
+The composer and the second reader follow the same reading of ABC as the library. It hasn't been compared with another ABC program.
