@@ -77,3 +77,13 @@ test "a length that can't be exact is refused wherever it's worked out" {
   )
   expect read_tune("M:C\nK:C\n{music}") fails ReadError { line: 3, reason: :too_large, .. }
 }
+
+test "a backslash before a quote doesn't end the quoted words" {
+  words = each(`"^Sheep says \"baa\""`, `"^M\"adchen"`)
+  expect read_tune("K:C\n{words} C D E\nw:one two three")
+    == read_tune("K:C\nC D E\nw:one two three")
+}
+
+test "nor does it end a tempo's label" {
+  expect read_tune(`Q:"M\"a\ssig" 1/4=60` + "\nK:C").tempo?.beats_per_minute == 60
+}
