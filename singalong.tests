@@ -60,6 +60,9 @@ const arrows: List<Scale> = [
 
 const ornaments: List<Text> = [" ", `"Am7"`, "!fermata!", "~", ".", "( ", ")", "[P:B]", "[r:a C]"]
 
+// Pieces of text that would mean something if they were taken for music.
+const lookalikes: List<Text> = ["baa", "^F-", "z2", "(3", "|", ":", "[", " ", "é", `\"`, `\\`, `\%`]
+
 // How a syllable is written, and what that means.
 const spellings: List<(Text, Text)> = [
   ("la", "la"),
@@ -97,6 +100,8 @@ type Composer {
   key: (Text, Text, Text) = ("", "", ""),
   meter: (Text, Int, Int) = ("none", 0, 1),
   unit: Int = 0,
+  // A beat's length in ticks, and how many there are in a minute.
+  tempo: (Int, Int)? = none,
   // The accidentals in this bar.
   marked: Map<u8, Int> = Map(),
   // The letter, octave and alteration of a note whose tie is still open.
@@ -120,7 +125,21 @@ fn Composer.write_header(edit self) {
     @unit = ticks_per_whole_note / if is_short { 16 } else { 8 }
   }
 
+  if one_in(2) { @text += "{@new_tempo()}\n" }
   @text += "{@new_key()}\n"
+}
+
+fn words_like_music() -> Text {
+  List.filled_by(Sim.below(6), _ => sim.one_of(lookalikes)).join("")
+}
+
+fn quoted_words() -> Text { "\"{words_like_music()}\"" }
+
+fn Composer.new_tempo(edit self) -> Text {
+  (eighths, rate) = (1 + Sim.below(8), 1 + Sim.below(300))
+  @tempo = (eighths * ticks_per_whole_note / 8, rate)
+  speed = "{eighths}/8={rate}"
+  sim.one_of(["Q:{speed}", "Q:{quoted_words()} {speed}", "Q:{speed} {quoted_words()}"])
 }
 
 fn Composer.new_key(edit self) -> Text {
@@ -144,7 +163,7 @@ fn Composer.write_music(edit self, figures: Int) {
   if one_in(4) { @write_bar_line() }
   @write_sound(1, 1)
   for _ in 0..figures {
-    match Sim.below(16) {
+    match Sim.below(17) {
       0..=6 => @write_sound(1, 1)
       7..=9 => @write_bar_line()
       10 => @write_broken_rhythm(1, 1)
@@ -152,8 +171,18 @@ fn Composer.write_music(edit self, figures: Int) {
       12 => @write_change()
       13 => @text += sim.one_of(["\n", " % ^C |\n", "\\\n", "\n\n"])
       14 => @text += sim.one_of(ornaments)
+      15 => @write_remark()
       else => @write_rest_for_bars()
     }
+  }
+}
+
+// Writes words that are only for people to read, and so change no note.
+fn Composer.write_remark(edit self) {
+  @text += match Sim.below(4) {
+    0 => "[Q:{quoted_words()}]"
+    1 => "[r:{words_like_music()}]"
+    else => quoted_words()
   }
 }
 
@@ -359,8 +388,11 @@ test "a melody has the pitches and times that its composer meant" (figures: Figu
   composer.close_tie()
 
   song = read_tune(composer.text)
-  expect_tones(timeline_of(song), composer)
-  expect_tones(timeline_of(read_tune(write_tune(song, 100_000))), composer)
+  for version in [song, read_tune(write_tune(song, 100_000))] {
+    expect_tones(timeline_of(version), composer)
+    expect version.tempo.map(tempo => (ticks_in(tempo.beat), Int(tempo.beats_per_minute)))
+      == composer.tempo
+  }
 }
 
 fn expect_verses(heard: Timeline, composer: Composer) {
