@@ -1,6 +1,8 @@
 // Backslashes, which let text have characters that would otherwise mean something. A backslash
 // before any other character is kept, so a spelling such as caf\'e passes through unchanged.
 
+import scan { Scanner }
+
 // What a backslash escapes in a field such as a title.
 pub const field_marks = ascii_set("%\\")
 
@@ -19,6 +21,17 @@ pub fn find_unescaped(text: Str, stops: AsciiSet, marks: AsciiSet) -> Size {
 }
 
 pub fn without_comment(line: Str) -> Str { line[..find_unescaped(line, "%", field_marks)] }
+
+// Moves from just after an opening quote to just after the next one that isn't escaped. Returns
+// false if there's none.
+pub fn skip_quoted(edit line: Scanner) -> Bool {
+  while line.next() is some(char) {
+    if char == '"' { return true }
+    if char == '\\' { _ = line.next() }
+  }
+
+  false
+}
 
 // Removes the backslash from each escaped mark. If `space` isn't escaped, it stands for a space.
 pub fn unescape(written: Str, marks: AsciiSet, space: Char = ' ') -> Text {

@@ -1,5 +1,7 @@
 // The values of the fields that change how a tune sounds: K, M, L and Q.
 
+import scan
+import ./escapes { skip_quoted }
 import ./fraction { Fraction, Length, Positive }
 import ./pitch { KeySignature, Letter, Mode, Sharps }
 import ./rhythm { Meter, Tempo, TimeSignature }
@@ -80,9 +82,10 @@ pub fn tempo_text(tempo: Tempo) -> Text {
 
 // Removes the quoted words, such as "Gently", that may come before or after a tempo.
 pub fn without_label(text: Str) -> Text {
-  (before, rest) = text.cut('"')
-  after = rest?.cut('"').1 else return text
-  "{before} {after}".trim()
+  (before, quoted) = text.cut('"')
+  var label = scan.new(quoted else return text)
+  if not skip_quoted(edit label) { return text }
+  "{before} {label.rest}".trim()
 }
 
 fn parse_ratio(text: Str) -> (Positive, Positive)? {

@@ -1,6 +1,7 @@
 // Splits a line of music into notes, rests and the marks between them.
 
 import scan { Scanner }
+import ./escapes { skip_quoted }
 import ./fraction { Fraction, Length, Positive }
 import ./pitch { Alteration, Letter, Octave, Spelling }
 import ./read_error { ReadReason }
@@ -139,8 +140,7 @@ fn finish_broken_rhythm(edit line: Scanner, arrow: Str) -> Symbol {
 }
 
 fn finish_annotation(edit line: Scanner) -> Symbol fails ReadReason {
-  _ = line.eat_until('"')
-  if not line.eat("\"") { fail :unclosed }
+  if not skip_quoted(edit line) { fail :unclosed }
   :ornament
 }
 

@@ -41,7 +41,7 @@ test "what can't be followed is refused" {
   ) fails :unsupported_repeat
   expect symbols("[CEG]") fails :unsupported_chord
   expect symbols(`{g}A`) fails :unsupported_grace_notes
-  expect symbols(each(`"Gm`, "!trill", "! CDE !", "[K:G")) fails :unclosed
+  expect symbols(each(`"Gm`, `"Gm\"`, "!trill", "! CDE !", "[K:G")) fails :unclosed
   expect symbols(each("C0", "C/0", "(0", "Z0")) fails :zero
   expect symbols(each("C99999999999999999999", "C" + "/".repeat(63))) fails :too_large
   expect symbols(each("^", "^z", "^_C")) fails :missing_letter
