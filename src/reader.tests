@@ -87,3 +87,9 @@ test "a backslash before a quote doesn't end the quoted words" {
 test "nor does it end a tempo's label" {
   expect read_tune(`Q:"M\"a\ssig" 1/4=60` + "\nK:C").tempo?.beats_per_minute == 60
 }
+
+test "a block of text between lines of music isn't played" {
+  words = each("Baa, baa", "Clap your hands!", "w:moo")
+  expect read_tune("K:C\nC\n%%begintext\n{words}\n%%endtext\nD\nw:up go")
+    == read_tune("K:C\nC D\nw:up go")
+}
