@@ -117,6 +117,7 @@ fn one_in(count: Positive) -> Bool { Sim.below(count) == count - 1 }
 fn Composer.now(self) -> Int { @sounds.last()?.end else 0 }
 
 fn Composer.write_header(edit self) {
+  if one_in(4) { @text += lines_to_print() }
   if not one_in(4) { @text += "{@new_meter()}\n" }
   if one_in(2) {
     @text += "{@new_unit()}\n"
@@ -134,6 +135,17 @@ fn words_like_music() -> Text {
 }
 
 fn quoted_words() -> Text { "\"{words_like_music()}\"" }
+
+// Returns whole lines, in each of the ways that ABC has for text that isn't sung.
+fn lines_to_print() -> Text {
+  if one_in(2) {
+    return "{sim.one_of(["%", "%%text ", "%%center ", "W:", "N: "])}{words_like_music()}\n"
+  }
+
+  starts = ["", "%%", "w:", "K:", "X:", "%%transpose "]
+  lines = List.filled_by(Sim.below(4), _ => "{sim.one_of(starts)}{words_like_music()}\n")
+  "%%begintext{sim.one_of(["", " center", "% rhyme"])}\n{lines.join("")}%%endtext\n"
+}
 
 fn Composer.new_tempo(edit self) -> Text {
   (eighths, rate) = (1 + Sim.below(8), 1 + Sim.below(300))
@@ -179,9 +191,10 @@ fn Composer.write_music(edit self, figures: Int) {
 
 // Writes words that are only for people to read, and so change no note.
 fn Composer.write_remark(edit self) {
-  @text += match Sim.below(4) {
+  @text += match Sim.below(6) {
     0 => "[Q:{quoted_words()}]"
     1 => "[r:{words_like_music()}]"
+    2 | 3 => "\n{lines_to_print()}"
     else => quoted_words()
   }
 }
@@ -286,6 +299,7 @@ fn Composer.write_verses(edit self, count: Int) {
     if verse == @singers.size { @singers.push(Singer {}) }
     @write_lyrics(verse)
     if one_in(6) { @text += sim.one_of(["% w:no\n", "\n", "N:a note\n"]) }
+    if one_in(6) { @text += lines_to_print() }
   }
 
   @bars = [[]]
