@@ -18,10 +18,14 @@ pub fn read_tune(bytes: [u8]) -> Tune fails ReadError {
   claim if succeeds { has_sound_ties(result.notes) }
 
   var reader = Reader { melody: Melody(), sheet: Sheet() }, last_line = 1, end_column = 1
+  var block = TextBlock {}
   for index, raw in split_lines(bytes) {
     number = index + 1
     text = raw.utf8() else fail ReadError { line: number, column: 1, reason: :not_utf8 }
-    if text.strip_prefix("%%") is some(directive) and changes_pitches(directive) {
+    directive = without_comment(text.trim_start().strip_prefix("%%") else "")
+    block.follow(directive, number)
+    if block.start is not none { continue }
+    if changes_pitches(directive) {
       fail ReadError { line: number, column: 1, reason: :unsupported_field }
     }
 
@@ -38,6 +42,7 @@ pub fn read_tune(bytes: [u8]) -> Tune fails ReadError {
     }
   }
 
+  block.check_closed()
   reader.finish() catch reason {
     fail ReadError { line: last_line, column: end_column, reason }
   }
@@ -47,6 +52,26 @@ pub fn read_tune(bytes: [u8]) -> Tune fails ReadError {
 fn split_lines(bytes: [u8]) -> List<List<u8>> {
   unmarked = bytes.strip_prefix("\u{feff}") else bytes
   unmarked.replace("\r\n", "\n").replace("\r", "\n").split('\n').map(line => copy line)
+}
+
+// The lines from %%begintext to %%endtext are only for printing, whatever they look like. `start`
+// is the line that began the block, until it ends.
+type TextBlock { start: Int? = none }
+
+fn TextBlock.follow(edit self, directive: Str, number: Int) fails ReadError {
+  match directive.words().list() {
+    ["begintext", ..] => {
+      @check_closed()
+      @start = number
+    }
+    ["endtext", ..] => @start = none
+    else => {}
+  }
+}
+
+// A block with no end would hide the music after it.
+fn TextBlock.check_closed(self) fails ReadError {
+  if @start is some(line) { fail ReadError { line, column: 1, reason: :unclosed } }
 }
 
 // Most directives are about printing, and can be skipped. Skipping these would give wrong notes.

@@ -38,29 +38,32 @@ fn refusal(text: [u8]) -> (Int, Int, ReadReason)? {
 }
 
 test refusal {
-  ""                                   => some((1, 1, :missing_key))
-  "X:1\nCDE"                           => some((2, 1, :missing_key))
-  "X:one"                              => some((1, 1, :bad_number))
-  "X:1\r\nK:H"                         => some((2, 1, :bad_key))
-  "M:4"                                => some((1, 1, :bad_meter))
-  "L:0"                                => some((1, 1, :bad_unit))
-  "Q:fast"                             => some((1, 1, :bad_tempo))
-  "K:C\n \"é\"C [CE]"                  => some((2, 7, :unsupported_chord))
-  "K:C\nC-\nD"                         => some((3, 1, :bad_tie))
-  "K:C\nC-\nN:end"                     => some((2, 3, :bad_tie))
-  "K:C\nC\n\nX:2"                      => some((4, 1, :second_tune))
-  "K:C\nC\nG:|"                        => some((3, 2, :unsupported_repeat))
-  "P:AAB\nK:C"                         => some((1, 1, :unsupported_repeat))
-  "K:C\nV:2"                           => some((2, 1, :unsupported_field))
-  "K:C\n+:minor"                       => some((2, 1, :unsupported_field))
-  "%%propagate-accidentals not\nK:C"   => some((1, 1, :unsupported_field))
-  "K:C\nC [I:transpose 2]"             => some((2, 3, :unsupported_field))
-  "K:C\nC\nw:a\nM:C\n+:b"              => some((5, 1, :unsupported_field))
-  "X:-1"                               => some((1, 1, :bad_number))
-  "%%transpose 2\nK:C"                 => some((1, 1, :unsupported_field))
-  "%%MIDI transpose 2\nK:C"            => some((1, 1, :unsupported_field))
-  "%%propagate-accidentals pitch\nK:C" => none
-  "%%scale 0.8\nI:linebreak $\nK:C"    => none
+  ""                                    => some((1, 1, :missing_key))
+  "X:1\nCDE"                            => some((2, 1, :missing_key))
+  "X:one"                               => some((1, 1, :bad_number))
+  "X:1\r\nK:H"                          => some((2, 1, :bad_key))
+  "M:4"                                 => some((1, 1, :bad_meter))
+  "L:0"                                 => some((1, 1, :bad_unit))
+  "Q:fast"                              => some((1, 1, :bad_tempo))
+  "K:C\n \"é\"C [CE]"                   => some((2, 7, :unsupported_chord))
+  "K:C\nC-\nD"                          => some((3, 1, :bad_tie))
+  "K:C\nC-\nN:end"                      => some((2, 3, :bad_tie))
+  "K:C\nC\n\nX:2"                       => some((4, 1, :second_tune))
+  "K:C\nC\nG:|"                         => some((3, 2, :unsupported_repeat))
+  "P:AAB\nK:C"                          => some((1, 1, :unsupported_repeat))
+  "K:C\nV:2"                            => some((2, 1, :unsupported_field))
+  "K:C\n+:minor"                        => some((2, 1, :unsupported_field))
+  "%%propagate-accidentals not\nK:C"    => some((1, 1, :unsupported_field))
+  "K:C\nC [I:transpose 2]"              => some((2, 3, :unsupported_field))
+  "K:C\nC\nw:a\nM:C\n+:b"               => some((5, 1, :unsupported_field))
+  "X:-1"                                => some((1, 1, :bad_number))
+  "%%transpose 2\nK:C"                  => some((1, 1, :unsupported_field))
+  "%%MIDI transpose 2\nK:C"             => some((1, 1, :unsupported_field))
+  "%%propagate-accidentals pitch\nK:C"  => none
+  "K:C\n%%begintext\nC"                 => some((2, 1, :unclosed))
+  "%%begintext\n%%begintext\n%%endtext" => some((1, 1, :unclosed))
+  "%%begintext\n  %%endtext\nK:C"       => none
+  "%%scale 0.8\nI:linebreak $\nK:C"     => none
 }
 
 test "text in another encoding is refused at its line" {
