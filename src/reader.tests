@@ -96,3 +96,8 @@ test "a block of text between lines of music isn't played" {
   expect read_tune("K:C\nC\n%%begintext\n{words}\n%%endtext\nD\nw:up go")
     == read_tune("K:C\nC D\nw:up go")
 }
+
+test "a song that asks to be transposed isn't read at the wrong pitch" {
+  request = each("[I:MIDI=transpose 2]", "%%MIDI rtranspose 2", "I:octave=-1")
+  expect refusal("K:C\n{request}\nC") == (2, 1, :unsupported_field)
+}
