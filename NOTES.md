@@ -29,6 +29,7 @@ Reading:
 - A change of key cancels the bar's accidentals. A line break doesn't.
 - A sharp that's tied into a bar doesn't apply to that bar's later notes.
 - A tie between different pitches is refused, and isn't taken for a slur.
+- A directive is skipped unless it's known to change pitches. Those are `transpose`, `octave`, `abc-include`, `propagate-accidentals` other than `pitch`, and MIDI's `transpose`, `rtranspose` and `nobarlines`.
 - A blank line doesn't end the tune, so any prose after it has to be a comment or a `W:` field.
 
 Writing:

@@ -63,7 +63,7 @@ int main(void) {
 | Rhythm | Ties `C-C`, broken rhythm `C>D`, tuplets `(3` and `(3:2:2`, and single, double and final bar lines |
 | Lyrics | A `w:` line for each verse, under the music. `-` parts syllables, `_` holds one, `*` skips a note, `\|` skips to the next bar, `~` is a space, and a backslash escapes any of those. `+:` continues a line |
 | Skipped | Comments, chord names, slurs, decorations, part labels, printing directives and `%%begintext` blocks. **These aren't written back** |
-| Refused | Repeats, chords, grace notes, voices, changes of tempo, transposing clefs, and a second tune in one text |
+| Refused | Repeats, chords, grace notes, voices, changes of tempo, transposing clefs and directives, included files, and a second tune in one text |
 
 NOTES.md has the choices that were made where ABC can be read in more than one way.
 

@@ -76,9 +76,13 @@ fn TextBlock.check_closed(self) fails ReadError {
 
 // Most directives are about printing, and can be skipped. Skipping these would give wrong notes.
 fn changes_pitches(directive: Str) -> Bool {
-  match directive.words().list() {
+  words = directive.split_in(ascii_set(" \t=")).filter(word => not word.is_empty())
+  match words {
     ["propagate-accidentals", "pitch", ..] => false
-    ["propagate-accidentals" | "transpose", ..] | ["MIDI", "transpose", ..] => true
+    ["propagate-accidentals" | "transpose" | "octave", ..] => true
+    ["abc-include", ..] => true  // The other file may have any fields.
+    // One line may have several commands. With `nobarlines`, an accidental is for one note only.
+    ["MIDI", ..] => words.any(word => word is "transpose" | "rtranspose" | "nobarlines")
     else => false
   }
 }
