@@ -60,3 +60,7 @@ test "lyrics need a line of their own, after the header" {
     ..,
   }
 }
+
+test "an accent that's spelled with a tilde stays as it's written" {
+  expect verses_of("CDEF\nw:" + `ni-\~no n\~ao f\'e`) == [`ni \~no n\~ao f\'e`]
+}
