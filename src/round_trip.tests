@@ -100,6 +100,15 @@ test "a syllable of any characters is kept, unless it's empty or has a tab or a 
   expect refusal(song) == if is_bad { some(TuneReason.bad_syllable) } else { none }
 }
 
+test "so is one in which backslashes, tildes and accents meet" {
+  parts = ["", "\\", "~", " ", "n", "x", "-", "u007e"]
+  text = List.filled_by(4, _ => each(parts)).join("") + "a"
+  var song = read_tune("K:C\nC D\nw:a b")
+  song.notes[0].lyrics[0] = :syllable(Syllable { text })
+  song.title = text.trim()
+  expect read_tune(write_checked(song, 1)) == song
+}
+
 test "it keeps titles and fields, whatever signs they have" (choices: List<Small>) {
   text = text_from(choices)
   song = Tune { title: text.trim(), information: [Field { letter: 'C', text: text.trim() }] }

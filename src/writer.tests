@@ -83,3 +83,15 @@ test "a syllable that would move the others is refused" {
   song.notes[0].lyrics[0] = :syllable(Syllable { text: each("", "a\tb", "a\nb", "a\r", "\u{c}") })
   expect write_tune(song, 100) fails TuneError { reason: :bad_syllable, .. }
 }
+
+// The ways that ABC spells letters with accents, ligatures and other characters.
+const spelled_letters = "\\`A \\`e "
+  + `\'E \'i \^O \^u \"A \"u \=a \.z \;e \cC \cc \AA \aa \/O \/o \uA \ue \vS \vz \HO \Hu `
+  + `\~A \~a \~I \~i \~N \~n \~O \~o \~U \~u \AE \oe \ss \u00f1 \U0001f430 &ntilde;`
+
+test "a spelled letter is read and written as it is, in a syllable as in a title" {
+  word = each("", "x") + each(spelled_letters.words().list()) + each("", "o")
+  song = read_tune("T:{word}\nK:C\nC\nw:{word}")
+  expect song.title == word and song.notes[0].lyrics == [:syllable(Syllable { text: word })]
+  expect write_tune(song, 100) == "X:1\nT:{word}\nM:none\nL:1/8\nK:C\nC |]\nw:{word}\n"
+}
