@@ -24,7 +24,7 @@ Reading:
 - Lyrics go with all the music since the last lyrics, so an introduction with no words needs an empty `w:` under it.
 - A line's spare syllables don't run on into the next line's notes. A spare `_` or `*` isn't a leftover.
 - A syllable lasts through a tie even with no `_`, and a `_` holds it across a rest.
-- Verse numbers such as `1.~`, and accents spelled as `\'e`, stay in a syllable as they're written.
+- Verse numbers such as `1.~`, and accents spelled as `\'e` or `\~n`, stay in a syllable as they're written. So a plain tilde before a, i, n, o or u is read and written as `\u007e`.
 - In quoted words, `\"` doesn't close the quote.
 - A change of key cancels the bar's accidentals. A line break doesn't.
 - A sharp that's tied into a bar doesn't apply to that bar's later notes.

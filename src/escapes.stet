@@ -9,6 +9,9 @@ pub const field_marks = ascii_set("%\\")
 // What it escapes in lyrics.
 pub const lyric_marks = ascii_set("%\\-_*|~")
 
+// ABC spells ñ as \~n, so a plain tilde before such a letter has to be escaped by its code.
+const tilde_code = "u007e"
+
 // Returns the position of the first of `stops` that isn't escaped, or the size of the text.
 pub fn find_unescaped(text: Str, stops: AsciiSet, marks: AsciiSet) -> Size {
   var is_escaped = false
@@ -35,11 +38,15 @@ pub fn skip_quoted(edit line: Scanner) -> Bool {
 
 // Removes the backslash from each escaped mark. If `space` isn't escaped, it stands for a space.
 pub fn unescape(written: Str, marks: AsciiSet, space: Char = ' ') -> Text {
-  var text = "", is_escaped = false
-  for char in written.chars {
-    if is_escaped and is_mark(char, marks) { _ = text.pop() }
-    text.push_char(if char == space and not is_escaped { ' ' } else { char })
-    is_escaped = char == '\\' and not is_escaped
+  var text = "", line = scan.new(written)
+  while line.next() is some(char) {
+    if char != '\\' {
+      text.push_char(if char == space { ' ' } else { char })
+    } else if eat_tilde_of_accent(edit line) {
+      text += `\~`
+    } else {
+      text.push_char(eat_escaped(edit line, marks) else '\\')
+    }
   }
 
   text
@@ -47,17 +54,43 @@ pub fn unescape(written: Str, marks: AsciiSet, space: Char = ' ') -> Text {
 
 // The reverse of `unescape`. A backslash is only doubled where it could be taken for an escape.
 pub fn escape(text: Str, marks: AsciiSet, space: Char = ' ') -> Text {
-  chars = text.char_list()
-  var written = ""
-  for at, char in chars {
-    next = chars.get(at + 1) else ' '
-    is_plain_backslash = char == '\\' and next != ' ' and not is_mark(next, marks)
-    if is_mark(char, marks) and not is_plain_backslash { written.push('\\') }
-    written.push_char(if char == ' ' { space } else { char })
+  var written = "", line = scan.new(text)
+  while line.next() is some(char) {
+    written += match char {
+      '\\' => if eat_tilde_of_accent(edit line) {
+        `\~`
+      } else if could_be_escaped(line.rest, marks) {
+        `\\`
+      } else {
+        `\`
+      }
+      '~' if marks.has('~') and can_have_tilde(line.rest) => "\\{tilde_code}"
+      ' ' => "{space}"
+      _ if is_mark(char, marks) => "\\{char}"
+      else => "{char}"
+    }
   }
 
   written
 }
+
+// Reads the mark that follows a backslash, if one does.
+fn eat_escaped(edit line: Scanner, marks: AsciiSet) -> Char? {
+  if marks.has('~') and line.eat(tilde_code) { return '~' }
+  if is_mark(try line.peek(), marks) { line.next() } else { none }
+}
+
+// A space or the end of the text may be written as a mark, or have one after it.
+fn could_be_escaped(rest: Str, marks: AsciiSet) -> Bool {
+  var line = scan.new(rest)
+  rest.is_empty() or rest.starts_with(" ") or eat_escaped(edit line, marks) is not none
+}
+
+fn eat_tilde_of_accent(edit line: Scanner) -> Bool {
+  line.rest.strip_prefix("~") is some(rest) and can_have_tilde(rest) and line.eat("~")
+}
+
+fn can_have_tilde(rest: Str) -> Bool { rest.get(0) is some(letter) and "AaIiNnOoUu".has(letter) }
 
 fn is_mark(char: Char, marks: AsciiSet) -> Bool {
   u8.of(Int(char)) is some(byte) and marks.has(byte)

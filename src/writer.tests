@@ -74,7 +74,7 @@ test "leftovers are written after the verse's last note" {
 }
 
 test "signs in a syllable are escaped" {
-  words = `of~the e\-i\_\*\|\~\% caf\'e\\`
+  words = `of~the e\-i\_\*\|\~\%\u007en caf\'e\\`
   expect rewritten("CDE\nw:{words}") == "C D E |]\nw:{words}"
 }
 
