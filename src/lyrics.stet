@@ -80,6 +80,14 @@ pub spec fn syllables_written(steps: [Step]) -> [Syllable] {
   steps.filter_map(step => if step is :sing(:syllable(syllable)) { some(syllable) } else { none })
 }
 
+spec fn notes_in(places: [Place]) -> Int { places.count(place => place is :note(_)) }
+
+spec fn are_paired_in_turn(lyrics: [Lyric], steps: [Step], places: [Place]) -> Bool {
+  every at, lyric in lyrics {
+    if places.get(at) is some(:note(_)) { steps.get(notes_in(places[..at])) == Step.sing(lyric) }
+  }
+}
+
 pub fn align(steps: [Step], places: [Place]) -> Alignment {
   // **No lost words.** Each syllable is sung or left over, once and in order.
   claim syllables_in(result.lyrics) + result.leftovers == syllables_written(steps)
@@ -89,8 +97,21 @@ pub fn align(steps: [Step], places: [Place]) -> Alignment {
   claim every at, lyric in result.lyrics { lyric is :wordless or places[at] is :note(_) }
   claim result.leftovers.is_empty() or result.lyrics.size == places.size
 
+  // Unless the line skips to a bar, the first note gets its first lyric, the second its second, and
+  // so on for as long as there are both.
+  claim if not steps.has(:skip_to_next_bar) {
+    are_paired_in_turn(result.lyrics, steps, places)
+      and (result.lyrics.size == places.size
+        or notes_in(places[..result.lyrics.size]) == steps.size)
+  }
+
   var lyrics = List<Lyric>(), next = 0
-  for place in places {
+  for at, place in places {
+    invariant lyrics.size == at and next <= steps.size
+    invariant if not steps.has(:skip_to_next_bar) {
+      next == notes_in(places[..at]) and are_paired_in_turn(lyrics, steps, places)
+    }
+
     step = steps.get(next) else break
     match (step, place) {
       (:sing(lyric), :note(_)) => {
