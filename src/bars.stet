@@ -163,6 +163,8 @@ fn Layout.add_note(edit self, song: ProofOnly<Tune>, note: Size, length: Length)
   }
 
   var remaining: Fraction = length, starts_note = true
+
+  // Before the first cut, what remains is the whole note.
   proof no_parts(length)
   while not remaining.is_zero() {
     invariant make_note(pieces_of(@bars, note), remaining, length)
@@ -170,6 +172,8 @@ fn Layout.add_note(edit self, song: ProofOnly<Tune>, note: Size, length: Length)
 
     spec earlier = pieces_of(@bars, note)
     (placed, beyond) = @add_piece(song, note, remaining, starts_note)
+
+    // Each cut moves one length from what remains to the note's pieces.
     prove lengths(pieces_of(@bars, note)) == lengths(earlier) + [placed]
     proof one_more_part(lengths(earlier), placed, remaining, beyond, length)
     (remaining, starts_note) = (beyond, false)
