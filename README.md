@@ -63,7 +63,7 @@ int main(void) {
 | Rhythm | Ties `C-C`, broken rhythm `C>D`, tuplets `(3` and `(3:2:2`, and single, double and final bar lines |
 | Lyrics | A `w:` line for each verse, under the music. `-` parts syllables, `_` holds one, `*` skips a note, `\|` skips to the next bar, `~` is a space, and a backslash escapes any of those. `+:` continues a line |
 | Skipped | Comments, chord names, slurs, decorations, part labels, printing directives and `%%begintext` blocks. **These aren't written back** |
-| Refused | Repeats, chords, grace notes, voices, changes of tempo, transposing clefs and directives, included files, and a second tune in one text |
+| Refused | Repeats, chords, grace notes, voices, changes of tempo, transposing clefs and directives, included files, and an `X:` that starts a second tune |
 
 NOTES.md has the choices that were made where ABC can be read in more than one way.
 
@@ -78,10 +78,10 @@ NOTES.md has the choices that were made where ABC can be read in more than one w
 
 Most of these are about the calls that succeed. That a good song is read, timed and written, and not refused, is only tested.
 
-**Checked on every call: the round trip.** `singalong_write_tune` reads its text back, and fails unless it has the same tones, cues, leftovers and length. It's proved that no text is returned without passing that check.
+**Checked on every call: the round trip.** `singalong_write_tune` reads its text back, and fails unless it has the same tones, cues, leftovers and length. It's proved that no text is returned without passing that check. It doesn't compare the tempo, keys, meters, title or other fields, so keeping those is only tested.
 
 **Tested:**
-- Songs are made up at random by a composer that shares no code with the library (singalong.tests). They have changes of key, meter and unit, ties, tuplets and up to 12 verses, and must be read with every pitch, time, syllable and leftover that it meant. A mistake that's put in one must be refused at its line and column.
+- Songs are made up at random by a composer that shares no code with the library (singalong.tests). They have changes of key, meter and unit, ties, tuplets, a tempo, printed words that look like music, and up to 12 verses, and must be read with every pitch, time, syllable and leftover that it meant. A mistake that's put in one must be refused at its line and column.
 - Generated tunes pass the round trip's check, and texts that are wrong in one way fail it. A second, plain reader finds full bars and the right pitches and times in what's written, through changes of key and meter (src/round_trip.tests).
 - Damaged text never causes a crash, and the calls work from C, up to a song of 200,000 notes (test/hosts.sh).
 
