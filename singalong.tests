@@ -481,3 +481,16 @@ test "a mistake anywhere in a song is refused, with its place and its reason" (f
   expect (composer.text, refusal(composer.text))
     == (composer.text, ReadError { line, column, reason })
 }
+
+// The five lines that the songs below begin with.
+const hop_header = "X:1\nT:Hop\nM:2/4\nL:1/4\nK:C\n"
+
+fn message_for(text: Str) -> Text? { refusal(text).map(error => read_error_message(error)) }
+
+test "a 33rd verse is refused, even if it's empty" {
+  body = each(
+    "C D|]\n{"w:up we\n".repeat(32)}w:",
+    "{"C".repeat(4000)}\n{"w:\n".repeat(3999)}w:{"_".repeat(4000)}",
+  )
+  expect message_for(hop_header + body) == "line 39, column 1: a tune can have at most 32 verses"
+}
