@@ -450,6 +450,28 @@ test "each verse has the words that its composer meant" (passages: Passages, ver
     == composer.singers.map(singer => singer.leftovers.map(extra => extra.2))
 }
 
+test "any passage may have 32 verses, and none may have 33" (passages: Passages) {
+  var composer = Composer {}
+  composer.write_header()
+  for _ in 1..passages {
+    composer.write_music(Sim.below(5))
+    composer.write_verses(1 + Sim.below(32))
+  }
+
+  composer.write_music(Sim.below(5))
+  composer.close_tie()
+  composer.write_verses(32)
+  song = read_tune(composer.text)
+  for version in [song, read_tune(write_tune(song, 100_000))] {
+    expect_verses(timeline_of(version), composer)
+  }
+
+  line = composer.text.count("\n") + 1
+  composer.text += sim.one_of(["w:", "w:la\n+:la", "  w:la\\\nw:la"])
+  expect (composer.text, message_for(composer.text))
+    == (composer.text, "line {line}, column 1: a tune can have at most 32 verses")
+}
+
 const mistakes: List<(Text, ReadReason)> = [
   ("[CEG]", :unsupported_chord),
   (":|", :unsupported_repeat),

@@ -17,6 +17,11 @@ pub fn read_tune(bytes: [u8]) -> Tune fails ReadError {
   // **Ties.** In any song, each tie joins two notes of the same pitch.
   claim if succeeds { has_sound_ties(result.notes) }
 
+  // **No crash on a bad song.** The room that a note takes doesn't grow with the text.
+  claim if succeeds {
+    result.verses.size <= 32 and every note in result.notes { note.lyrics.size <= 32 }
+  }
+
   var reader = Reader { melody: Melody(), sheet: Sheet() }, last_line = 1, end_column = 1
   var block = TextBlock {}
   for index, raw in split_lines(bytes) {

@@ -122,6 +122,48 @@ static void test_number_out_of_range_stops_the_call(void) {
   CHECK(try_writing((singalong_Note){.length = {1, 0}}) == singalong_PANICKED);
 }
 
+// What README.md tells the game to allow for each byte of a song.
+enum { memory_per_byte = 1500 };
+
+static char *repeat(char *end, const char *text, size_t count) {
+  for (size_t i = 0; i < count; i++) end = stpcpy(end, text);
+  return end;
+}
+
+// Reads and times a song of `count` figures, whose last verse has as many words.
+static void check_memory(const char *figure, const char *word, size_t count, size_t verses) {
+  char *text = malloc(64 + count * (strlen(figure) + strlen(word)) + 3 * verses);
+  CHECK(text);
+  char *end = repeat(stpcpy(text, "M:2/4\nK:C\n"), figure, count);
+  repeat(repeat(stpcpy(end, "C"), "\nw:", verses), word, count);
+
+  singalong_Heap heap = {.limit = memory_per_byte * strlen(text)};
+  singalong_TuneOrReadError tune;
+  CHECK(singalong_TRY(&heap, tune = singalong_read_tune(bytes_of(text))) == singalong_RETURNED);
+  CHECK((tune.kind == singalong_TuneOrReadError_ok) == (verses <= 32));
+  if (tune.kind == singalong_TuneOrReadError_ok) {
+    CHECK(singalong_TRY(&heap, singalong_timeline_of(&tune.ok)) == singalong_RETURNED);
+  }
+
+  singalong_free_heap(&heap);
+  free(text);
+}
+
+static void test_memory_grows_in_step_with_the_text(void) {
+  const char *figures[] = {"C", "C|", "C-", "Z999", "C\nw:a\n", "N:a\n+:b\n"};
+  const char *words[] = {"", "_", "a-", "|", "\n+:a", "a\\\nw:"};
+  for (size_t f = 0; f < sizeof figures / sizeof *figures; f++) {
+    for (size_t w = 0; w < sizeof words / sizeof *words; w++) {
+      // A list has the most room to spare when it's just past a power of two.
+      for (size_t count = 129; count < 40000; count = 16 * (count - 1) + 1) {
+        check_memory(figures[f], words[w], count, 1);
+        check_memory(figures[f], words[w], count, 32);
+        check_memory(figures[f], words[w], count, count);
+      }
+    }
+  }
+}
+
 int main(void) {
   test_reading();
   test_bad_text_is_refused();
@@ -130,4 +172,5 @@ int main(void) {
   test_inserting_a_note();
   test_bad_edit_is_refused();
   test_number_out_of_range_stops_the_call();
+  test_memory_grows_in_step_with_the_text();
 }
