@@ -3,10 +3,7 @@
 ## Open questions
 SPEC.md doesn't say which subset of ABC is meant. Where it's silent, the library follows ABC 2.1.
 
-- **Do songs ever come from strangers?** They're taken to be the game's own, so there's no limit on notes or verses. Memory can grow with the two multiplied: a 24 KB file made to have 4,000 of each takes 630 MB to read, and a larger one could end the game, against rule 7. Writing also grows with bars times verses, so a 3 KB file with a rest of 40,000 bars and 1,000 verses takes 880 MB, unless `max_bars` is lower. If players can add songs, the owner should choose limits.
 - **Should a blank line end the tune?** It does in ABC, but not here, so that a stray one can't cut a song short. The cost is that prose after a tune has to be a comment, a `W:` field or a block of text. Other prose is refused unless it looks like music, as `Baa, baa` does, and then it's played. A second tune with no `X:` is played as more of the first.
-- **Does each half of a tie take a place in the lyrics?** It does here, as in ABC, so `G2-|G2 A` is sung as `star _ how`. Without the `_`, "how" starts halfway through the G.
-- **Does an accidental reach other octaves?** It does here, as in ABC, so both notes of `^F f` are sharp. Printed music says otherwise, so tunes are written back in a way that means the same under either rule.
 - **Is a chorus with one `w:` line sung in every verse?** Here it belongs to the first verse alone, since it can't be told from a line that later verses leave out.
 - **Are repeats needed?** They're refused, since lyric lines under a repeat may be either verses or passes, and a wrong guess would put every later hop out of time.
 
@@ -17,7 +14,7 @@ SPEC.md doesn't say which subset of ABC is meant. Where it's silent, the library
 4. **Ties.** A tied note keeps its pitch across the bar line.
 5. **No lost words.** Every syllable is either sung on a note or reported as a leftover of its own verse.
 6. **Full bars.** Every bar that's written is as long as its meter says. Only a pickup, the last bar, and the bar before a change of meter may be shorter.
-7. **No crash on a bad song.** A song file that can't be read is refused, with the place and the reason.
+7. **No crash on a bad song.** Songs can come from strangers, and none of ordinary file size can end the game. One that can't be read, or has over 32 verses, is refused with the place and the reason. The memory that reading and timing take grows only in step with the text's size.
 
 ## Other rules
 Reading:
@@ -27,9 +24,11 @@ Reading:
 - A rest of several bars, such as `Z2`, is one bar to a `|` in the lyrics.
 - A `w:` line that ends with a backslash goes on in the next `w:` line, which then isn't another verse.
 - Only ASCII spaces part syllables. A no-break space or another Unicode one is part of a syllable, or is one by itself.
+- Each half of a tie takes a place in the lyrics, so `G2-|G2 A` is sung as `star _ how`. Without the `_`, "how" starts halfway through the G.
 - A syllable lasts through a tie even with no `_`, and a `_` holds it across a rest.
 - Verse numbers such as `1.~`, and accents spelled as `\'e` or `\~n`, stay in a syllable as they're written. So a plain tilde before a, i, n, o or u is read and written as `\u007e`.
 - In quoted words, `\"` doesn't close the quote.
+- An accidental reaches every octave, so both notes of `^F f` are sharp. Printed music says otherwise, so tunes are written back in a way that means the same under either rule.
 - A change of key cancels the bar's accidentals. A line break doesn't.
 - A sharp that's tied into a bar doesn't apply to that bar's later notes.
 - A tie between different pitches is refused, and isn't taken for a slur.

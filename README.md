@@ -53,7 +53,10 @@ int main(void) {
 ```
 - A `Tune` is plain data, so change its numbers in place. To add or remove notes or words, point a copy of the struct at an array of your own, with a `capacity` of 0, as `test_inserting_a_note` does in hosts/c/tests.c.
 - Free each `Tune`, `Timeline` and `Text` that the library returns with its `singalong_drop_` function. Text has no zero byte after it.
-- An edit that makes no musical sense, such as a syllable on a rest, is returned as a `TuneError`. **A value that the header rules out aborts the program,** unless the call is inside `singalong_TRY`. Examples are a pitch of 128, a length of 0, and a syllable that isn't UTF-8. `singalong_read_tune` may be given any bytes, but it sets no limit on the memory that a song needs.
+- An edit that makes no musical sense, such as a syllable on a rest, is returned as a `TuneError`. **A value that the header rules out aborts the program,** unless the call is inside `singalong_TRY`. Examples are a pitch of 128, a length of 0, and a syllable that isn't UTF-8. `singalong_read_tune` may be given any bytes.
+
+## Songs from strangers
+A tune has at most 32 verses, and any number of notes. The memory that reading and timing take grows only in step with the text, so **check a file's size before you read it,** and allow 2,000 bytes for each of its bytes. The most that was measured for a 64 KB song is 94 MB, with 32,700 notes that are all held in verse 32.
 
 ## The ABC that it reads
 | | |
@@ -63,7 +66,7 @@ int main(void) {
 | Rhythm | Ties `C-C`, broken rhythm `C>D`, tuplets `(3` and `(3:2:2`, and single, double and final bar lines |
 | Lyrics | A `w:` line for each verse, under the music. `-` parts syllables, `_` holds one, `*` skips a note, `\|` skips to the next bar, `~` is a space, and a backslash escapes any of those. `+:` continues a line |
 | Skipped | Comments, chord names, slurs, decorations, part labels, printing directives and `%%begintext` blocks. **These aren't written back** |
-| Refused | Repeats, chords, grace notes, voices, changes of tempo, transposing clefs and directives, included files, and an `X:` that starts a second tune |
+| Refused | Repeats, chords, grace notes, voices, changes of tempo, transposing clefs and directives, included files, a 33rd verse, and an `X:` that starts a second tune |
 
 NOTES.md has the choices that were made where ABC can be read in more than one way.
 
@@ -74,15 +77,15 @@ NOTES.md has the choices that were made where ABC can be read in more than one w
 - **No lost words.** Each syllable in a verse's lines is on a note or left over, just once and in that verse, in the tune that's read. A timeline has exactly each verse's syllables and leftovers, in the tune's order. Within a line, syllables are paired with notes in order, and none is left over until the last note has been passed. If the line has no `|`, each note in turn is paired with its next syllable, `_` or `*`. Finding each line of lyrics, its verse and the notes above it, splitting it into syllables, where a `|` skips to, and the order of the words from line to line are only tested. So is keeping each syllable at its paired note's time from there into the tune.
 - **Full bars.** When a tune is divided into bars, each is exactly as long as its meter or its pickup says, through any changes of meter. Only the last bar and one before a change may be shorter, and none is longer. Every note keeps its whole length and its place in the order. Turning those bars into text, with its tuplets, bar lines and meters, is only tested.
 - **Spelling.** The letter, octave and accidental that are chosen for a note mean its pitch, in any key and after any other accidentals. Starting again at each bar line, and turning them into text, are only tested.
-- **No crash.** No song can overflow a number or put an index out of range, apart from a count of notes that memory limits, and seven assertions about the library's own lists, which are checked at run time. Running out of memory isn't ruled out (see the first question in NOTES.md).
+- **No crash.** No song can overflow a number or put an index out of range, apart from a count of notes that memory limits, and seven assertions about the library's own lists, which are checked at run time. A tune that's read has at most 32 verses, and no note has lyrics for more. How much memory that takes is only tested.
 
 Most of these are about the calls that succeed. That a good song is read, timed and written, and not refused, is only tested.
 
 **Checked on every call: the round trip.** `singalong_write_tune` reads its text back, and fails unless it has the same tones, cues, leftovers and length. It's proved that no text is returned without passing that check. It doesn't compare the tempo, keys, meters, title or other fields, so keeping those is only tested.
 
 **Tested:**
-- Songs are made up at random by a composer that shares no code with the library (singalong.tests). They have changes of key, meter and unit, ties, tuplets, a tempo, printed words that look like music, and up to 12 verses, and must be read with every pitch, time, syllable and leftover that it meant. A mistake that's put in one must be refused at its line and column.
+- Songs are made up at random by a composer that shares no code with the library (singalong.tests). They have changes of key, meter and unit, ties, tuplets, a tempo, printed words that look like music, and up to 32 verses, and must be read with every pitch, time, syllable and leftover that it meant. A mistake that's put in one must be refused at its line and column.
 - Generated tunes pass the round trip's check, and texts that are wrong in one way fail it. A second, plain reader finds full bars and the right pitches and times in what's written, through changes of key and meter (src/round_trip.tests).
-- Damaged text never causes a crash, and the calls work from C, up to a song of 200,000 notes (test/hosts.sh).
+- Damaged text never causes a crash, and the calls work from C, up to a song of 200,000 notes (test/hosts.sh). Songs of many shapes and sizes are read and timed within 2,000 bytes for each of theirs.
 
 The composer and the second reader follow the same reading of ABC as the library. It hasn't been compared with another ABC program.

@@ -3,6 +3,7 @@
 
 import sim
 import ./src/read_error { ReadReason }
+import ./src/timeline { TimedVerse }
 
 // Every length that the composer writes is a whole number of ticks.
 const ticks_per_whole_note = 16_384 * 27 * 5 * 7
@@ -508,6 +509,19 @@ test "a mistake anywhere in a song is refused, with its place and its reason" (f
 const hop_header = "X:1\nT:Hop\nM:2/4\nL:1/4\nK:C\n"
 
 fn message_for(text: Str) -> Text? { refusal(text).map(error => read_error_message(error)) }
+
+fn starts_of(verse: TimedVerse) -> List<(Text, Fraction)> {
+  verse.cues.map(cue => (cue.syllable.text, cue.start))
+}
+
+test "a tune may have 32 verses, however many lines each takes" {
+  verse = each("w:up we\n", "w:up\n+:we\n", "w:up\\\nw:we\n")
+  song = read_tune("{hop_header}C D|]\n{verse.repeat(32)}")
+  heard = timeline_of(song)
+  expect heard.verses.map(timed => starts_of(timed))
+    == List.filled(32, [("up", Fraction(0, 1)), ("we", Fraction(1, 4))])
+  expect timeline_of(read_tune(write_tune(song, 1))) == heard
+}
 
 test "a 33rd verse is refused, even if it's empty" {
   body = each(

@@ -1,5 +1,7 @@
 // Why a song's text was refused, and where.
 
+import ./tune { max_verses }
+
 // ABC that the library doesn't follow is refused if skipping it would change a pitch or a time.
 pub table ReadReason       | message: Str {
   not_utf8                 | "the text isn't UTF-8"
@@ -25,6 +27,7 @@ pub table ReadReason       | message: Str {
   unsupported_grace_notes  | "grace notes aren't supported"
   unsupported_tempo_change | "the tempo can't change after the first note"
   unsupported_field        | "this field isn't supported here"
+  too_many_verses          | "a tune can have at most {max_verses} verses"
 }
 
 // Lines and columns count from 1, and a column is a character.

@@ -8,8 +8,8 @@ import ./pitch { Pitch }
 import ./read_error { ReadError, ReadReason }
 import ./symbols { Symbol }
 import ./tune {
-  Field, Note, Syllable, Tune, has_sound_ties, information_letters, is_same_music, sung_words,
-  times_kept,
+  Field, Note, Syllable, Tune, are_within_max_verses, has_sound_ties, information_letters,
+  is_same_music, max_verses, sung_words, times_kept,
 }
 import ./verses { Sheet }
 
@@ -193,6 +193,10 @@ fn Reader.finish(take self) -> Tune fails ReadReason {
       and tone_pitches(result.notes) == tone_pitches((old @melody).notes())
   }
 
+  claim if succeeds {
+    result.verses.size <= max_verses and are_within_max_verses(result.notes)
+  }
+
   if @is_in_header { fail :missing_key }
 
   var song = (take @melody).finish()
@@ -234,6 +238,8 @@ fn join_ties(take notes: List<Note>) -> List<Note> fails ReadReason {
   claim if succeeds and has_sound_ties(old notes) {
     has_sound_ties(result) and tone_pitches(result) == tone_pitches(old notes)
   }
+
+  claim if succeeds and are_within_max_verses(old notes) { are_within_max_verses(result) }
 
   var joined = List<Note>()
   for at, note in take notes {

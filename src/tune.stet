@@ -25,6 +25,10 @@ pub data Field { letter: u8, text: Text }
 
 pub const information_letters = ascii_set("ABCDFGHNORSTWZ")
 
+// The most verses that are read or written. A note may need room for each, so with no limit a short
+// text could take any amount of memory.
+pub const max_verses = 32
+
 // A note or a rest, which starts when the one before it ends.
 pub data Note {
   // A rest has no pitch.
@@ -93,6 +97,10 @@ pub spec fn times_kept(notes: [Note], verses: [Verse], word: Syllable, verse: Si
 
 pub spec fn Tune.has_no_words(self) -> Bool {
   @verses.is_empty() and every note in @notes { note.lyrics.is_empty() }
+}
+
+pub spec fn are_within_max_verses(notes: [Note]) -> Bool {
+  every note in notes { note.lyrics.size <= max_verses }
 }
 
 // Whether two lists of notes differ in nothing but their lyrics.

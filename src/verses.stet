@@ -1,14 +1,17 @@
 // Works out which notes and which verse each line of lyrics belongs to.
 
 import ./lyrics { Place, align, parse_lyrics, syllables_in, syllables_written }
+import ./read_error { ReadReason }
 import ./symbols { Symbol }
 import ./tune {
-  Leftover, Lyric, Note, Syllable, Tune, Verse, is_same_music, times_kept, times_sung,
+  Leftover, Lyric, Note, Syllable, Tune, Verse, are_within_max_verses, is_same_music, max_verses,
+  times_kept, times_sung,
 }
 
 // A song's music and lyrics, as they alternate down the page.
 pub type Sheet { passages: List<Passage>, note_count: Size = 0, is_at_bar_line: Bool = false }
   where passages.size > 0
+  claim every passage in @passages { passage.lines.size <= max_verses }
   // No note has two places, so no lyric can be put on top of another.
   claim every passage in @passages { is_in_order(passage.places) }
   claim every passage in @passages {
@@ -49,10 +52,11 @@ pub fn Sheet.add_music(edit self, symbol: Symbol) {
 }
 
 // Adds the next verse's line, or goes on with the last line if that ended with a backslash.
-pub fn Sheet.add_lyrics(edit self, number: Int, text: Str) {
+pub fn Sheet.add_lyrics(edit self, number: Int, text: Str) fails ReadReason {
   if edit @passage().lines.last() is some(last) and is_unfinished(last.text) {
     last.continue_with(text)
   } else {
+    if @passage().lines.size == max_verses { fail :too_many_verses }
     @passage().lines.push(LyricLine { number, text })
   }
 }
@@ -85,6 +89,7 @@ pub fn Sheet.set_to(self, edit song: Tune) {
   }
 
   claim is_same_music(song.notes, old song.notes)
+  claim song.verses.size <= max_verses and are_within_max_verses(song.notes)
 
   for at, passage in @passages {
     invariant every later in @passages[at..] { have_lyrics_up_to(song.notes, later.places, 0) }
@@ -102,6 +107,8 @@ pub fn Sheet.set_to(self, edit song: Tune) {
 fn Passage.set_to(self, edit notes: List<Note>, edit verses: List<Verse>) {
   proved require is_in_order(@places) and have_lyrics_up_to(notes, @places, 0)
   claim is_same_music(notes, old notes) and differ_only_at(@places, notes, old notes)
+  claim verses.size == max(old verses.size, @lines.size)
+  claim have_lyrics_up_to(notes, @places, @lines.size)
   claim every verse: Size {
     every word: Syllable {
       times_kept(notes, verses, word, verse)

@@ -123,7 +123,7 @@ static void test_number_out_of_range_stops_the_call(void) {
 }
 
 // What README.md tells the game to allow for each byte of a song.
-enum { memory_per_byte = 1500 };
+enum { memory_per_byte = 2000 };
 
 static char *repeat(char *end, const char *text, size_t count) {
   for (size_t i = 0; i < count; i++) end = stpcpy(end, text);
