@@ -56,7 +56,7 @@ int main(void) {
 - An edit that makes no musical sense, such as a syllable on a rest, is returned as a `TuneError`. **A value that the header rules out aborts the program,** unless the call is inside `singalong_TRY`. Examples are a pitch of 128, a length of 0, and a syllable that isn't UTF-8. `singalong_read_tune` may be given any bytes.
 
 ## Songs from strangers
-A tune has at most 32 verses, and any number of notes. The memory that reading and timing take grows only in step with the text, so **check a file's size before you read it,** and allow 2,000 bytes for each of its bytes. The most that was measured for a 64 KB song is 94 MB, with 32,700 notes that are all held in verse 32.
+A tune has at most 32 verses, and any number of notes. One that the game builds with more verses can be timed, but not written. The memory that reading and timing take grows only in step with the text, so **check a file's size before you read it,** and allow 2,000 bytes for each of its bytes. The most that was measured for a 64 KB song is 94 MB, with 32,700 notes that are all held in verse 32.
 
 ## The ABC that it reads
 | | |
@@ -77,7 +77,7 @@ NOTES.md has the choices that were made where ABC can be read in more than one w
 - **No lost words.** Each syllable in a verse's lines is on a note or left over, just once and in that verse, in the tune that's read. A timeline has exactly each verse's syllables and leftovers, in the tune's order. Within a line, syllables are paired with notes in order, and none is left over until the last note has been passed. If the line has no `|`, each note in turn is paired with its next syllable, `_` or `*`. Finding each line of lyrics, its verse and the notes above it, splitting it into syllables, where a `|` skips to, and the order of the words from line to line are only tested. So is keeping each syllable at its paired note's time from there into the tune.
 - **Full bars.** When a tune is divided into bars, each is exactly as long as its meter or its pickup says, through any changes of meter. Only the last bar and one before a change may be shorter, and none is longer. Every note keeps its whole length and its place in the order. Turning those bars into text, with its tuplets, bar lines and meters, is only tested.
 - **Spelling.** The letter, octave and accidental that are chosen for a note mean its pitch, in any key and after any other accidentals. Starting again at each bar line, and turning them into text, are only tested.
-- **No crash.** No song can overflow a number or put an index out of range, apart from a count of notes that memory limits, and seven assertions about the library's own lists, which are checked at run time. A tune that's read has at most 32 verses, and no note has lyrics for more. How much memory that takes is only tested.
+- **No crash.** No song can overflow a number or put an index out of range, apart from a count of notes that memory limits, and seven assertions about the library's own lists, which are checked at run time. A tune that's read has at most 32 verses, and no note has lyrics for more. Writing a tune with more is refused for that reason. How much memory a song takes is only tested.
 
 Most of these are about the calls that succeed. That a good song is read, timed and written, and not refused, is only tested.
 

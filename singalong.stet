@@ -33,6 +33,9 @@ export fn write_tune(song: Tune, max_bars: Natural) -> Text fails TuneError {
   // tune is written, and not refused, is only tested.
   claim if succeeds { timeline_of(read_tune(result.bytes)) == timeline_of(song) }
 
+  // A tune with more verses than could be read back is refused for that, and isn't called a bug.
+  claim if song.verses.size > 32 { fails TuneError { reason: :too_many_verses, .. } }
+
   round_trip.write_checked(song, max_bars)
 }
 

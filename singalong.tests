@@ -4,6 +4,7 @@
 import sim
 import ./src/read_error { ReadReason }
 import ./src/timeline { TimedVerse }
+import ./src/tune { Verse }
 
 // Every length that the composer writes is a whole number of ticks.
 const ticks_per_whole_note = 16_384 * 27 * 5 * 7
@@ -529,4 +530,14 @@ test "a 33rd verse is refused, even if it's empty" {
     "{"C".repeat(4000)}\n{"w:\n".repeat(3999)}w:{"_".repeat(4000)}",
   )
   expect message_for(hop_header + body) == "line 39, column 1: a tune can have at most 32 verses"
+}
+
+test "a tune that the game gives a 33rd verse is timed, but isn't written" {
+  var song = read_tune("{hop_header}C D|]\n{"w:up we\n".repeat(32)}")
+  song.verses.push(Verse {})
+  expect timeline_of(song).verses.size == 33
+
+  expect write_tune(song, 1) fails TuneError { reason: :too_many_verses, note: none }
+  expect tune_error_message(TuneError { reason: :too_many_verses })
+    == "a tune can have at most 32 verses"
 }

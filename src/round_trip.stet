@@ -4,11 +4,13 @@
 import ./fraction { Natural }
 import ./reader { read_tune }
 import ./timeline { Timeline, timeline_of }
-import ./tune { Tune }
+import ./tune { Tune, max_verses }
 import ./tune_error { TuneError }
 import ./writer { write_tune }
 
 pub fn write_checked(song: Tune, max_bars: Natural) -> Text fails TuneError {
+  if song.verses.size > max_verses { fail TuneError { reason: :too_many_verses } }
+
   expected = timeline_of(song)
   text = write_tune(song, max_bars)
   check_reads_back(text, expected)

@@ -1,5 +1,7 @@
 // What's wrong with a tune that can't be timed or written, usually because of an edit.
 
+import ./tune { max_verses }
+
 pub table TuneReason | message: Str {
   bad_tie            | "a tie has to join two notes of the same pitch"
   sung_rest          | "a syllable can't be sung on a rest"
@@ -10,6 +12,7 @@ pub table TuneReason | message: Str {
   long_pickup        | "a pickup has to be shorter than a bar"
   too_many_bars      | "the tune has more bars than max_bars allows"
   failed_check       | "the text didn't read back the same, which is a bug in the library"
+  too_many_verses    | "a tune can have at most {max_verses} verses"
 }
 
 // `note` is an index into the tune's notes, if the trouble is at one.
