@@ -16,11 +16,30 @@ compile hop
 dist/hop songs/bunny.abc > dist/bunny.hops
 diff test/bunny.hops dist/bunny.hops
 
+# Runs the command that follows a message. It has to print just that, and exit with 1.
+expect_refusal() {
+  message=$1
+  shift
+  status=0
+  "$@" 2> dist/errors || status=$?
+  echo "$message" | diff - dist/errors
+  test "$status" = 1
+}
+
 printf 'K:C\nC |: D\n' > dist/repeat.abc
-status=0
-dist/hop dist/repeat.abc 2> dist/errors || status=$?
-test "$status" = 1
-grep -qx "line 2, column 3: repeats aren't supported, so write them out" dist/errors
+expect_refusal "line 2, column 3: repeats aren't supported, so write them out" \
+  dist/hop dist/repeat.abc
+
+# Prints a song that has this meter and music, and 32 verses.
+with_verses() {
+  printf 'M:%s\nK:C\n%s\n' "$1" "$2"
+  yes 'w:a' | head -n 32
+}
+
+with_verses 2/4 Z100000 > dist/most_bars.abc
+test "$(dist/hop dist/most_bars.abc 0 | tr -cd '|' | wc -c)" -eq 100000
+with_verses 2/4 Z100001 > dist/more_bars.abc
+expect_refusal "note 1: the tune has more bars than max_bars allows" dist/hop dist/more_bars.abc 0
 
 # Each song goes into every other key and back, and has to hop as it did.
 for song in songs/*.abc; do

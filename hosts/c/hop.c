@@ -10,7 +10,7 @@
 static const singalong_Tempo default_tempo = {.beat = {1, 4}, .beats_per_minute = 100};
 
 // It also chooses how long a song it's willing to write.
-static const int64_t max_bars = 1000000;
+static const int64_t max_bars = 100000;
 
 // The library's text has no zero byte after it.
 static void put_text(singalong_Text text, FILE *file) { fwrite(text.data, 1, text.size, file); }
