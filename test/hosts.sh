@@ -5,14 +5,16 @@ set -eu
 stet build --lib c singalong.stet -o dist/c
 
 compile() {
-  cc -O2 -Wall -Wextra -iquote dist/c "hosts/c/$1.c" dist/c/singalong_rt.c dist/c/libsingalong.a \
-    -pthread -o "dist/$1"
+  program=$1
+  shift
+  cc -O2 -Wall -Wextra -iquote dist/c "$@" dist/c/singalong_rt.c dist/c/libsingalong.a \
+    -pthread -o "dist/$program"
 }
 
-compile tests
+compile tests hosts/c/tests.c
 dist/tests
 
-compile hop
+compile hop hosts/c/hop.c
 dist/hop songs/bunny.abc > dist/bunny.hops
 diff test/bunny.hops dist/bunny.hops
 
@@ -40,6 +42,12 @@ with_verses 2/4 Z100000 > dist/most_bars.abc
 test "$(dist/hop dist/most_bars.abc 0 | tr -cd '|' | wc -c)" -eq 100000
 with_verses 2/4 Z100001 > dist/more_bars.abc
 expect_refusal "note 1: the tune has more bars than max_bars allows" dist/hop dist/more_bars.abc 0
+
+# Each of this note's bars is written as many tied notes, so max_bars lets it take gigabytes.
+with_verses 23456248059221/8 '[L:23456248059221/8] C100000' > dist/many_ties.abc
+compile scarce_hop hosts/c/hop.c hosts/c/scarce_memory.c
+dist/scarce_hop songs/bunny.abc 2 > /dev/null
+expect_refusal "there isn't enough memory to write this song" dist/scarce_hop dist/many_ties.abc 0
 
 # Each song goes into every other key and back, and has to hop as it did.
 for song in songs/*.abc; do
