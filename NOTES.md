@@ -3,6 +3,7 @@
 ## Open questions
 SPEC.md doesn't say which subset of ABC is meant. Where it's silent, the library follows ABC 2.1.
 
+- **How much memory may saving a song take?** `max_bars` doesn't bound it: a 180-byte song in a contrived meter takes 4 GB to write within 100,000 bars, and one in 9/8 takes 400 MB. `hop` reports a failed allocation and doesn't abort, but sets no limit of its own, since none was given. On a system that kills a large program before `malloc` fails, rule 7 needs one, which would be the heap's `limit` in `print_tune`.
 - **Should a blank line end the tune?** It does in ABC, but not here, so that a stray one can't cut a song short. The cost is that prose after a tune has to be a comment, a `W:` field or a block of text. Other prose is refused unless it looks like music, as `Baa, baa` does, and then it's played. A second tune with no `X:` is played as more of the first.
 - **Is a chorus with one `w:` line sung in every verse?** Here it belongs to the first verse alone, since it can't be told from a line that later verses leave out.
 - **Are repeats needed?** They're refused, since lyric lines under a repeat may be either verses or passes, and a wrong guess would put every later hop out of time.

@@ -58,6 +58,8 @@ int main(void) {
 ## Songs from strangers
 A tune has at most 32 verses, and any number of notes. One that the game builds with more verses can be timed, but not written. The memory that reading and timing take grows only in step with the text, so **check a file's size before you read it,** and allow 2,000 bytes for each of its bytes. The most that was measured for a 64 KB song is 94 MB, with 32,700 notes that are all held in verse 32.
 
+**Writing can take far more,** since a long note is written as many tied ones, with every verse under each. Under `hop`'s limit of 100,000 bars, a rest with 32 verses takes about 90 MB and a sung note about 230 MB, but a 180-byte song in a contrived meter takes 4 GB. So write a stranger's song inside `singalong_TRY`, as `print_tune` does in hosts/c/hop.c, and running out of memory only stops that call. If the system would kill the game before `malloc` fails, set the heap's `limit` too.
+
 ## The ABC that it reads
 | | |
 |-|-|
@@ -86,6 +88,6 @@ Most of these are about the calls that succeed. That a good song is read, timed 
 **Tested:**
 - Songs are made up at random by a composer that shares no code with the library (singalong.tests). They have changes of key, meter and unit, ties, tuplets, a tempo, printed words that look like music, and up to 32 verses, and must be read with every pitch, time, syllable and leftover that it meant. A mistake that's put in one must be refused at its line and column.
 - Generated tunes pass the round trip's check, and texts that are wrong in one way fail it. A second, plain reader finds full bars and the right pitches and times in what's written, through changes of key and meter (src/round_trip.tests).
-- Damaged text never causes a crash, and the calls work from C, up to a song of 200,000 notes (test/hosts.sh). Songs of many shapes and sizes are read and timed within 2,000 bytes for each of theirs.
+- Damaged text never causes a crash, and the calls work from C, up to a song of 200,000 notes (test/hosts.sh). Songs of many shapes and sizes are read and timed within 2,000 bytes for each of theirs, and `hop` reports a lack of memory for writing.
 
 The composer and the second reader follow the same reading of ABC as the library. It hasn't been compared with another ABC program.

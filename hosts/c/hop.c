@@ -124,16 +124,27 @@ static bool transpose(singalong_Tune *tune, long semitones) {
   return true;
 }
 
+// A short song can be very long when it's written out, so this carries on if memory runs out. The
+// heap then frees all that the call took.
 static bool print_tune(const singalong_Tune *tune) {
-  singalong_TextOrTuneError text = singalong_write_tune(tune, max_bars);
-  if (text.kind != singalong_TextOrTuneError_ok) {
-    report(singalong_tune_error_message(&text.failed));
+  singalong_Heap heap = {0};
+  singalong_TextOrTuneError text;
+  singalong_TryStatus status = singalong_TRY(&heap, text = singalong_write_tune(tune, max_bars));
+  if (status == singalong_OUT_OF_MEMORY) {
+    fputs("there isn't enough memory to write this song\n", stderr);
     return false;
   }
 
-  put_text(text.ok, stdout);
-  singalong_drop_Text(&text.ok);
-  return true;
+  if (status != singalong_RETURNED) {
+    fprintf(stderr, "%s\n", singalong_stopped());
+    abort();  // Anything else that stops the call is a bug.
+  }
+
+  bool written = text.kind == singalong_TextOrTuneError_ok;
+  if (written) put_text(text.ok, stdout);
+  else report(singalong_tune_error_message(&text.failed));
+  singalong_free_heap(&heap);
+  return written;
 }
 
 static bool parse_semitones(const char *text, long *semitones) {
