@@ -541,3 +541,10 @@ test "a tune that the game gives a 33rd verse is timed, but isn't written" {
   expect tune_error_message(TuneError { reason: :too_many_verses })
     == "a tune can have at most 32 verses"
 }
+
+test "prose or a second tune after the end is refused at its first note or rest" {
+  finished = "{hop_header}C D|E F|]\nw:up we go now\n"
+  expect message_for("{finished}\nBaa, baa") == "line 9, column 1: the tune has already ended"
+  expect message_for("{finished}  \nT:Other\nM:3/4\nK:G\n| z A B|]")
+    == "line 12, column 3: the tune has already ended"
+}
