@@ -4,7 +4,7 @@
 import sim
 import ./src/read_error { ReadReason }
 import ./src/timeline { TimedVerse }
-import ./src/tune { Verse }
+import ./src/tune { Field, Verse }
 
 // Every length that the composer writes is a whole number of ticks.
 const ticks_per_whole_note = 16_384 * 27 * 5 * 7
@@ -110,6 +110,8 @@ type Composer {
   tie: (u8, Int, Int)? = none,
   // The bars since the last lyrics, each with the indexes of its notes and rests.
   bars: List<List<Int>> = [[]],
+  // Where a "|]" ends in the text, if no note, rest or bar line has followed it.
+  final_bar_line: Size? = none,
   singers: List<Singer> = [],
   syllable_count: Int = 0,
 }
@@ -202,9 +204,25 @@ fn Composer.write_remark(edit self) {
 }
 
 fn Composer.write_bar_line(edit self) {
+  @carry_on()
   @text += sim.one_of(["|", " | ", "||", "|]", "[|"])
+  if @text.ends_with("|]") { @final_bar_line = @text.size }
   if @bars.size == 1 or not @bars[@bars.size - 1].is_empty() { @bars.push([]) }
   @marked.clear()
+}
+
+// If a blank line has ended the tune, this takes that back by making its "|]" a double bar line.
+fn Composer.carry_on(edit self) {
+  end = @final_bar_line.take() else return
+  lines = @text[end..].split('\n').list()
+  var is_in_block = false, has_ended = false
+  for at in 1..lines.size - 1 {
+    if lines[at].starts_with("%%begintext") { is_in_block = true }
+    if lines[at] == "%%endtext" { is_in_block = false }
+    if lines[at].is_blank() and not is_in_block { has_ended = true }
+  }
+
+  if has_ended { @text = "{@text[..end - 1]}|{@text[end..]}" }
 }
 
 fn Composer.write_change(edit self) {
@@ -286,6 +304,7 @@ fn Composer.write_accidental(edit self, letter: u8, alteration: Int) {
 }
 
 fn Composer.add(edit self, pitch: Int?, ticks: Int) {
+  @carry_on()
   start = @now()
   @bars[@bars.size - 1].push(@sounds.size)
   @sounds.push(Sound { pitch, start, end: start + ticks, is_tied_from_last: @tie is not none })
@@ -506,6 +525,36 @@ test "a mistake anywhere in a song is refused, with its place and its reason" (f
     == (composer.text, ReadError { line, column, reason })
 }
 
+test "any song may have words after its end, but no note or rest" (figures: Figures) {
+  var composer = Composer {}
+  composer.write_header()
+  composer.write_music(figures)
+  composer.close_tie()
+  composer.carry_on()
+  composer.text += "|]"
+  composer.write_verses(Sim.below(3))
+  composer.text += sim.one_of(["\n", " \n", "\t\n"])
+  for _ in 0..Sim.below(6) {
+    match Sim.below(4) {
+      0 => composer.write_remark()
+      1 => composer.write_change()
+      2 => composer.text += sim.one_of(["|", "|]", "\n", "\nT:Other\n"])
+      else => composer.text += sim.one_of(ornaments)
+    }
+  }
+
+  heard = timeline_of(read_tune(composer.text))
+  expect_tones(heard, composer)
+  expect_verses(heard, composer)
+
+  (_, last_line) = composer.text.cut_last('\n')
+  line = composer.text.count("\n") + 1
+  column = (last_line else panic("there's a header")).char_count() + 1
+  composer.text += sim.one_of(["C", "^f2", "=B,/", "z", "x3", "Z2", "X"])
+  expect (composer.text, message_for(composer.text))
+    == (composer.text, "line {line}, column {column}: the tune has already ended")
+}
+
 // The five lines that the songs below begin with.
 const hop_header = "X:1\nT:Hop\nM:2/4\nL:1/4\nK:C\n"
 
@@ -547,4 +596,35 @@ test "prose or a second tune after the end is refused at its first note or rest"
   expect message_for("{finished}\nBaa, baa") == "line 9, column 1: the tune has already ended"
   expect message_for("{finished}  \nT:Other\nM:3/4\nK:G\n| z A B|]")
     == "line 12, column 3: the tune has already ended"
+}
+
+test "a tune only ends at a blank line that follows a final bar line" {
+  finals = ["|]", "||]", "| |]", `|] "Fine" )`, "|][K:G]", "|]% more", "|]\nw:up\nN:a note"]
+  others = ["", "|", "||", "[|", "[|]", "|]|", "|]\nD", "|] z", "|]Z", `"|]"`, "[r:|]", "% |]"]
+  blanks = ["", " ", "\t \t", "% a\n", "\n% a", "%%begintext\n%%endtext\n"]
+  fillers = ["%", " % a", "\u{c}", "\\", `""`, "N:", "%%begintext\n\n \n%%endtext"]
+
+  (ending, gap) = (each(finals[..] + others), each(blanks[..] + fillers))
+  before = "{hop_header}C{ending}\n{gap}\n"
+  text = "{before}| E|]".replace("\n", each("\n", "\r\n", "\r"))
+  if finals.has(ending) and blanks.has(gap) {
+    line = before.count("\n") + 1
+    expect message_for(text) == "line {line}, column 3: the tune has already ended"
+  } else {
+    expect read_tune(text).notes == read_tune("{hop_header}C{ending}\n| E|]").notes
+  }
+}
+
+test "lyrics and fields are read after the end" {
+  song = read_tune("{hop_header}C D|\n\nE F|]\n\nw:up we go now\nW:Baa, baa")
+  heard = timeline_of(song)
+  expect heard.tones.map(tone => tone.pitch) == [60, 62, 64, 65] and heard.length == Fraction(1, 1)
+  expect heard.verses[0].cues.map(cue => (cue.syllable.text, Int(cue.pitch)))
+    == [("up", 60), ("we", 62), ("go", 64), ("now", 65)]
+  expect song.information == [Field { letter: 'W', text: "Baa, baa" }]
+}
+
+test "a comment after a final bar line doesn't end the tune" {
+  heard = timeline_of(read_tune("{hop_header}C D|]\n% the second half\nE F|]"))
+  expect heard.tones.map(tone => tone.pitch) == [60, 62, 64, 65] and heard.length == Fraction(1, 1)
 }
