@@ -4,7 +4,6 @@
 SPEC.md doesn't say which subset of ABC is meant. Where it's silent, the library follows ABC 2.1.
 
 - **How much memory may saving a song take?** `max_bars` doesn't bound it: a 180-byte song in a contrived meter takes 4 GB to write within 100,000 bars, and one in 9/8 takes 400 MB. `hop` reports a failed allocation and doesn't abort, but sets no limit of its own, since none was given. On a system that kills a large program before `malloc` fails, rule 7 needs one, which would be the heap's `limit` in `print_tune`.
-- **Should a blank line end the tune?** It does in ABC, but not here, so that a stray one can't cut a song short. The cost is that prose after a tune has to be a comment, a `W:` field or a block of text. Other prose is refused unless it looks like music, as `Baa, baa` does, and then it's played. A second tune with no `X:` is played as more of the first.
 - **Is a chorus with one `w:` line sung in every verse?** Here it belongs to the first verse alone, since it can't be told from a line that later verses leave out.
 - **Are repeats needed?** They're refused, since lyric lines under a repeat may be either verses or passes, and a wrong guess would put every later hop out of time.
 
@@ -16,12 +15,14 @@ SPEC.md doesn't say which subset of ABC is meant. Where it's silent, the library
 5. **No lost words.** Every syllable is either sung on a note or reported as a leftover of its own verse.
 6. **Full bars.** Every bar that's written is as long as its meter says. Only a pickup, the last bar, and the bar before a change of meter may be shorter.
 7. **No crash on a bad song.** Songs can come from strangers, and none of ordinary file size can end the game. One that can't be read, or has over 32 verses, is refused with the place and the reason. The memory that reading and timing take grows only in step with the text's size.
+8. **The end.** Nothing is played from after the end of a tune, and no music is dropped without a refusal.
 
 ## Other rules
 Reading:
 - Times come from the notes' lengths alone. A bar that's too long or too short is accepted, and a short first bar in any meter is a pickup.
 - Lyrics go with all the music since the last lyrics, so an introduction with no words needs an empty `w:` under it.
 - A line's spare syllables don't run on into the next line's notes. A spare `_` or `*` isn't a leftover.
+- `[|]` is ABC's invisible bar line, so it isn't a final one. A bar line after the end is accepted, and doesn't start the tune again.
 - A rest of several bars, such as `Z2`, is one bar to a `|` in the lyrics.
 - A `w:` line that ends with a backslash goes on in the next `w:` line, which then isn't another verse.
 - Only ASCII spaces part syllables. A no-break space or another Unicode one is part of a syllable, or is one by itself.

@@ -62,13 +62,13 @@ spec fn Melody.pitch_of(self, note: Spelling) -> Pitch? {
 
 pub fn Melody.add(edit self, symbol: Symbol) fails ReadReason {
   // **Accidentals.** A bar line leaves nothing but the key. Rests, ties and ornaments end none.
-  claim if symbol is :bar_line {
+  claim if symbol is :bar_line(_) {
     every letter: Letter {
       @accidentals.alteration(letter) == (old @accidentals.key).alteration(letter)
     }
   }
 
-  claim symbol is :bar_line | :note(_, _) | :field('K', _) or @accidentals == old @accidentals
+  claim symbol is :bar_line(_) | :note(_, _) | :field('K', _) or @accidentals == old @accidentals
 
   // A key ends them too, and a note changes only its own letter.
   claim if succeeds and symbol is :field('K', value) {
@@ -128,7 +128,7 @@ pub fn Melody.add(edit self, symbol: Symbol) fails ReadReason {
       :regular(signature) = @meter else fail :rest_without_meter
       @add_rest(scaled(signature.bar_length(), Fraction(bars, 1)))
     }
-    :bar_line => {
+    :bar_line(_) => {
       @accidentals = Accidentals(@accidentals.key)
       @pending.has_bar_line = true
     }

@@ -28,6 +28,7 @@ pub table ReadReason       | message: Str {
   unsupported_tempo_change | "the tempo can't change after the first note"
   unsupported_field        | "this field isn't supported here"
   too_many_verses          | "a tune can have at most {max_verses} verses"
+  music_after_end          | "the tune has already ended"
 }
 
 // Lines and columns count from 1, and a column is a character.

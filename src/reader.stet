@@ -34,6 +34,7 @@ pub fn read_tune(bytes: [u8]) -> Tune fails ReadError {
       fail ReadError { line: number, column: 1, reason: :unsupported_field }
     }
 
+    if text.trim_chars(ascii_set(" \t")).is_empty() { reader.add_blank_line() }
     line = without_comment(text).trim_end()
     if line.is_empty() { continue }
 
@@ -99,10 +100,18 @@ type Reader {
   number: Natural? = none,
   information: List<Field> = [],
   continued: Continued = :nothing,
+  progress: Progress = :unfinished,
 }
 
 // What a line that begins with "+:" would add to.
 type Continued = nothing | information | lyrics
+
+// A blank line only ends the tune after a final bar line, so that a stray one can't cut it short.
+type Progress = unfinished | at_final_bar_line | over
+
+fn Reader.add_blank_line(edit self) {
+  if @progress is :at_final_bar_line { @progress = :over }
+}
 
 fn Reader.add_field_line(edit self, letter: u8, value: Str, number: Int) fails ReadReason {
   match letter {
@@ -152,6 +161,11 @@ fn Reader.continue_field(edit self, value: Str) fails ReadReason {
 }
 
 fn Reader.add_music(edit self, text: Str, number: Int) fails ReadError {
+  // **The end.** Once the tune is over it stays so, and no line of music adds a note or a rest.
+  claim if succeeds and old @progress is :over {
+    @progress is :over and @melody.notes().size == (old @melody).notes().size
+  }
+
   if @is_in_header {
     fail ReadError { line: number, column: 1, reason: :missing_key }
   }
@@ -171,6 +185,14 @@ fn Reader.add_music(edit self, text: Str, number: Int) fails ReadError {
 
 fn Reader.add_symbol(edit self, symbol: Symbol) fails ReadReason {
   if symbol is :field(letter, value) { return @add_field(letter, value) }
+  match (@progress, symbol) {
+    (:over, :note(_, _) | :rest(_) | :rest_for_bars(_)) => fail :music_after_end
+    (:over, _) => {}
+    (_, :bar_line(:final)) => @progress = :at_final_bar_line
+    (_, :note(_, _) | :rest(_) | :rest_for_bars(_) | :bar_line(_)) => @progress = :unfinished
+    else => {}
+  }
+
   @melody.add(symbol)
   @sheet.add_music(symbol)
 }

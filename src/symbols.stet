@@ -10,12 +10,15 @@ pub type Symbol =
   | note(Spelling, Length)  // A note's or a rest's length is a multiple of the L field.
   | rest(Length)
   | rest_for_bars(Positive)
-  | bar_line
+  | bar_line(BarLine)
   | tie
   | broken_rhythm(Length, Length)  // These multiply the notes before and after it.
   | tuplet(Tuplet)
   | field(u8, Text)
   | ornament  // This is anything that changes no pitch or time, even a space.
+
+// A final bar line is "|]". Double and invisible ones count as ordinary.
+pub type BarLine = ordinary | final
 
 // `notes` are played `in_time_of` some other number, and that applies to the next `count`.
 pub data Tuplet { notes: Positive, in_time_of: Positive?, count: Positive }
@@ -101,11 +104,11 @@ fn read_number(edit line: Scanner) -> Positive? fails ReadReason {
 
 fn finish_bar_line(edit line: Scanner) -> Symbol fails ReadReason {
   if line.peek_byte() is some(':' | '0'..='9') { fail :unsupported_repeat }
-  _ = line.eat("]")
-  :bar_line
+  :bar_line(if line.eat("]") { :final } else { :ordinary })
 }
 
 fn finish_bracket(edit line: Scanner) -> Symbol fails ReadReason {
+  if line.eat("|]") { return :bar_line(:ordinary) }  // "[|]" is an invisible bar line.
   if line.eat("|") { return finish_bar_line(edit line) }
   if line.peek_byte() is some('0'..='9') { fail :unsupported_repeat }
   (letter, value) = split_field(line.eat_until(']')) else fail :unsupported_chord

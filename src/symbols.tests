@@ -23,7 +23,8 @@ test "rests have lengths too" {
 }
 
 test "marks between notes" {
-  expect symbols("[| - [K: G] |]") == [:bar_line, :tie, :field('K', "G"), :bar_line]
+  expect symbols("[| - [K: G] |]")
+    == [:bar_line(:ordinary), :tie, :field('K', "G"), :bar_line(:final)]
   expect symbols(">") == [:broken_rhythm(Fraction(3, 2), Fraction(1, 2))]
   expect symbols("<<<") == [:broken_rhythm(Fraction(1, 8), Fraction(15, 8))]
   expect symbols("(3") == [:tuplet(Tuplet { notes: 3, in_time_of: none, count: 3 })]

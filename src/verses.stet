@@ -33,13 +33,13 @@ type LyricLine { number: Int, text: Text }
 pub fn Sheet.new() -> Sheet { Sheet { passages: [Passage {}] } }
 
 pub fn Sheet.add_music(edit self, symbol: Symbol) {
-  if symbol is not :note(_, _) | :rest(_) | :rest_for_bars(_) | :bar_line { return }
+  if symbol is not :note(_, _) | :rest(_) | :rest_for_bars(_) | :bar_line(_) { return }
   if not @passage().lines.is_empty() {
     @passages.push(Passage {})
     @is_at_bar_line = false
   }
 
-  if symbol is :bar_line {
+  if symbol is :bar_line(_) {
     // A double bar line has no bar inside it for lyrics to skip.
     if not @is_at_bar_line { @passage().places.push(:bar_line) }
   } else {
@@ -48,7 +48,7 @@ pub fn Sheet.add_music(edit self, symbol: Symbol) {
     @note_count += 1
   }
 
-  @is_at_bar_line = symbol is :bar_line
+  @is_at_bar_line = symbol is :bar_line(_)
 }
 
 // Adds the next verse's line, or goes on with the last line if that ended with a backslash.
