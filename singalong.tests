@@ -628,3 +628,14 @@ test "a comment after a final bar line doesn't end the tune" {
   heard = timeline_of(read_tune("{hop_header}C D|]\n% the second half\nE F|]"))
   expect heard.tones.map(tone => tone.pitch) == [60, 62, 64, 65] and heard.length == Fraction(1, 1)
 }
+
+test "saving a song keeps its title and its printed words" {
+  song = read_tune("{hop_header}C D|]\nw:up we\nW:Down we go\nN:Slowly\nW:Home we go")
+  saved = read_tune(write_tune(song, 1))
+  expect saved.title == "Hop"
+    and saved.information == [
+      Field { letter: 'W', text: "Down we go" },
+      Field { letter: 'N', text: "Slowly" },
+      Field { letter: 'W', text: "Home we go" },
+    ]
+}
