@@ -639,3 +639,8 @@ test "saving a song keeps its title and its printed words" {
       Field { letter: 'W', text: "Home we go" },
     ]
 }
+
+test "saving keeps a field that's continued from or onto an empty line" {
+  song = read_tune(each("T:\n+:Hop", "H:\n+:An old song", "N:Slowly\n+:") + "\nK:C")
+  expect read_tune(write_tune(song, 0)) == song
+}
