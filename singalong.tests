@@ -555,6 +555,65 @@ test "any song may have words after its end, but no note or rest" (figures: Figu
     == (composer.text, "line {line}, column {column}: the tune has already ended")
 }
 
+// How a part of a field is written, and what that means.
+const field_parts: List<(Text, Text)> = [
+  ("Baa, baa", "Baa, baa"),
+  ("É", "É"),
+  ("|", "|"),
+  (":", ":"),
+  ("~ _", "~ _"),
+  (`\%`, "%"),
+  (`\\`, `\`),
+  (`\'e`, `\'e`),
+]
+
+// Writes a field in brackets or on some lines, any of which may be empty, and returns its meaning.
+fn Composer.write_field(edit self, letter: u8, may_be_inline: Bool) -> Field {
+  lines = List.filled_by(1 + Sim.below(3), _ => {
+    List.filled_by(Sim.below(4), _ => sim.one_of(field_parts))
+  })
+
+  written = lines.map(parts => parts.map(part => part.0).join(""))
+  @text += if may_be_inline and lines.size == 1 {
+    "[{Char(letter)}: {written[0]}]"
+  } else {
+    "\n{Char(letter)}: {written.join(" % more\n+:")}\n"
+  }
+
+  Field { letter, text: lines.map(parts => parts.map(part => part.1).join("")).join(" ").trim() }
+}
+
+type FieldCount = Int where 0 <= it <= 40
+
+test "a song keeps its number, title, fields and tempo when it's read and saved" (
+  number: Natural,
+  in_header: FieldCount,
+  in_music: FieldCount,
+) {
+  letters = "ABCDFGHNORSTWZ".bytes
+  var composer = Composer { text: "X:{number}\n" }, fields = List<Field>()
+  for _ in 0..in_header {
+    fields.push(composer.write_field(sim.one_of(letters), false))
+  }
+
+  if one_in(2) { composer.text += "{composer.new_tempo()}\n" }
+  composer.text += "{composer.new_meter()}\n{composer.new_key()}\n"
+  for _ in 0..in_music {
+    composer.text += sim.one_of(["", "C", "D|", "E\nw:la\n"])
+    fields.push(composer.write_field(sim.one_of(letters), one_in(2)))
+  }
+
+  first_title = fields.find_where(field => field.letter == 'T')
+  title = if first_title is some(at) { fields.remove(at).text } else { "" }
+  song = read_tune(composer.text)
+  for version in [song, read_tune(write_tune(song, 100))] {
+    expect (version.number, version.title, version.information) == (number, title, fields)
+    expect version.key == song.key
+    expect version.tempo.map(tempo => (ticks_in(tempo.beat), Int(tempo.beats_per_minute)))
+      == composer.tempo
+  }
+}
+
 // The five lines that the songs below begin with.
 const hop_header = "X:1\nT:Hop\nM:2/4\nL:1/4\nK:C\n"
 
