@@ -16,6 +16,7 @@ SPEC.md doesn't say which subset of ABC is meant. Where it's silent, the library
 6. **Full bars.** Every bar that's written is as long as its meter says. Only a pickup, the last bar, and the bar before a change of meter may be shorter.
 7. **No crash on a bad song.** Songs can come from strangers, and none of ordinary file size can end the game. One that can't be read, or has over 32 verses, is refused with the place and the reason. The memory that reading and timing take grows only in step with the text's size.
 8. **The end.** Nothing is played from after the end of a tune, and no music is dropped without a refusal.
+9. **Kept fields.** A song that's read and then saved keeps its number, title, fields and tempo.
 
 ## Other rules
 Reading:
@@ -29,6 +30,7 @@ Reading:
 - Each half of a tie takes a place in the lyrics, so `G2-|G2 A` is sung as `star _ how`. Without the `_`, "how" starts halfway through the G.
 - A syllable lasts through a tie even with no `_`, and a `_` holds it across a rest.
 - Verse numbers such as `1.~`, and accents spelled as `\'e` or `\~n`, stay in a syllable as they're written. So a plain tilde before a, i, n, o or u is read and written as `\u007e`.
+- A title or a field has no spaces at its ends, even if it's continued from or onto an empty line. Any that the game puts there are lost in saving.
 - In quoted words, `\"` doesn't close the quote.
 - An accidental reaches every octave, so both notes of `^F f` are sharp. Printed music says otherwise, so tunes are written back in a way that means the same under either rule.
 - A change of key cancels the bar's accidentals. A line break doesn't.

@@ -227,7 +227,9 @@ fn Reader.finish(take self) -> Tune fails ReadReason {
   proof lyrics_change_no_pitch(song.notes, melody)
   song.notes = join_ties(song.notes)
   song.number = @number else 1
-  song.information = take @information
+
+  // Continuing from or onto an empty line leaves a space at one end, which saving would lose.
+  song.information = @information.map(field => field.trimmed())
   if song.information.find_where(field => field.letter == 'T') is some(at) {
     song.title = song.information.remove(at).text
   }

@@ -23,6 +23,8 @@ pub data Tune {
 // Z.
 pub data Field { letter: u8, text: Text }
 
+pub fn Field.trimmed(self) -> Field { Field { letter: @letter, text: @text.trim() } }
+
 pub const information_letters = ascii_set("ABCDFGHNORSTWZ")
 
 // The most verses that are read or written. A note may need room for each, so with no limit a short
