@@ -86,10 +86,11 @@ NOTES.md has the choices that were made where ABC can be read in more than one w
 
 Most of these are about the calls that succeed. That a good song is read, timed and written, and not refused, is only tested.
 
-**Checked on every call: the round trip.** `singalong_write_tune` reads its text back, and fails unless it has the same tones, cues, leftovers and length. It's proved that no text is returned without passing that check. It doesn't compare the tempo, keys, meters, title or other fields, so keeping those is only tested.
+**Checked on every call: the round trip.** `singalong_write_tune` reads its text back, and fails unless it has the same tones, cues, leftovers and length, the same number, title and tempo, and the same information fields in the same order. Spaces at the ends of a title or a field don't count. It's proved that no text is returned without passing that check. It doesn't compare keys or meters, so keeping those is only tested, as is finding the fields in the text that's first read.
 
 **Tested:**
 - Songs are made up at random by a composer that shares no code with the library (singalong.tests). They have changes of key, meter and unit, ties, tuplets, a tempo, printed words that look like music, and up to 32 verses, and must be read with every pitch, time, syllable and leftover that it meant. A mistake that's put in one, or a note after its end, must be refused at its line and column.
+- Made-up songs with information fields of every letter, in any order and place, keep them when they're read and when they're saved.
 - Generated tunes pass the round trip's check, and texts that are wrong in one way fail it. A second, plain reader finds full bars and the right pitches and times in what's written, through changes of key and meter (src/round_trip.tests).
 - Damaged text never causes a crash, and the calls work from C, up to a song of 200,000 notes (test/hosts.sh). Songs of many shapes and sizes are read and timed within 2,000 bytes for each of theirs, and `hop` reports a lack of memory for writing.
 

@@ -26,17 +26,37 @@ export fn ticks(time: Fraction, tempo: Tempo, ticks_per_second: Positive) -> Int
 }
 
 // Writes a tune as ABC, working out its bar lines, ties and accidentals. The text has been read
-// back and found to have the same timeline. One very long note can fill any number of bars, so
-// `max_bars` says how many the caller is willing to have.
+// back and found to have the same timeline, number, title, fields and tempo. One very long note can
+// fill any number of bars, so `max_bars` says how many the caller is willing to have.
 export fn write_tune(song: Tune, max_bars: Natural) -> Text fails TuneError {
   // **Round trip.** No text is returned unless it reads back with the same timeline. That a good
   // tune is written, and not refused, is only tested.
   claim if succeeds { timeline_of(read_tune(result.bytes)) == timeline_of(song) }
 
+  // **Kept fields.** Nor unless it has the same number, title, fields and tempo, apart from any
+  // spaces around a text.
+  claim if succeeds {
+    saved = read_tune(result.bytes)
+    saved.number == song.number
+      and saved.title.trim() == song.title.trim()
+      and saved.information.size == song.information.size
+      and (every at, field in song.information {
+        saved.information[at].letter == field.letter
+          and saved.information[at].text.trim() == field.text.trim()
+      })
+      and is_same_tempo(saved.tempo, song.tempo)
+  }
+
   // A tune with more verses than could be read back is refused for that, and isn't called a bug.
   claim if song.verses.size > 32 { fails TuneError { reason: :too_many_verses, .. } }
 
   round_trip.write_checked(song, max_bars)
+}
+
+spec fn is_same_tempo(first: Tempo?, second: Tempo?) -> Bool {
+  (some(a), some(b)) = (first, second) else return first == second
+  a.beats_per_minute == b.beats_per_minute
+    and a.beat.numerator * b.beat.denominator == b.beat.numerator * a.beat.denominator
 }
 
 // Returns a sentence such as "line 4, column 9: chords aren't supported".

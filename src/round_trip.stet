@@ -1,10 +1,11 @@
 // The game saves what's written over its own song files, so each text is read back before it's
 // handed over.
 
-import ./fraction { Natural }
+import ./fraction { Fraction, Natural }
 import ./reader { read_tune }
+import ./rhythm { Tempo }
 import ./timeline { Timeline, timeline_of }
-import ./tune { Tune, max_verses }
+import ./tune { Field, Tune, max_verses }
 import ./tune_error { TuneError }
 import ./writer { write_tune }
 
@@ -13,11 +14,27 @@ pub fn write_checked(song: Tune, max_bars: Natural) -> Text fails TuneError {
 
   expected = timeline_of(song)
   text = write_tune(song, max_bars)
-  check_reads_back(text, expected)
+  check_reads_back(text, heading_of(song), expected)
   text
 }
 
-fn check_reads_back(text: Str, expected: Timeline) fails TuneError {
+// What has to be kept apart from the timeline. Reading drops the spaces around a text and puts a
+// beat in lowest terms, so those don't count as changes.
+type Heading { number: Natural, title: Text, information: List<Field>, tempo: Tempo? }
+
+fn heading_of(song: Tune) -> Heading {
+  Heading {
+    number: song.number,
+    title: song.title.trim(),
+    information: song.information.map(field => field.trimmed()),
+    tempo: song.tempo.map(tempo => Tempo {
+      ..tempo,
+      beat: Fraction(tempo.beat.numerator, tempo.beat.denominator),
+    }),
+  }
+}
+
+fn check_reads_back(text: Str, heading: Heading, expected: Timeline) fails TuneError {
   // Reading adds up lengths in another order, so near the limit of 64 bits only it may overflow.
   reread = read_tune(text) catch error {
     fail TuneError { reason: if error.reason is :too_large { :too_large } else { :failed_check } }
@@ -26,5 +43,7 @@ fn check_reads_back(text: Str, expected: Timeline) fails TuneError {
   // An index into the notes that were read back would mean nothing to the caller.
   actual = timeline_of(reread) catch error { fail TuneError { reason: error.reason } }
 
-  if actual != expected { fail TuneError { reason: :failed_check } }
+  if actual != expected or heading_of(reread) != heading {
+    fail TuneError { reason: :failed_check }
+  }
 }

@@ -1,8 +1,7 @@
 import scan
-import ./fraction { Fraction }
 import ./pitch { KeySignature, Pitch }
 import ./rhythm { Meter, TimeSignature }
-import ./tune { Field, Leftover, Lyric, Note, Syllable, Verse }
+import ./tune { Leftover, Lyric, Note, Syllable, Verse }
 import ./tune_error { TuneReason }
 
 type Small = Int where 1 <= it <= 12
@@ -115,6 +114,19 @@ test "it keeps titles and fields, whatever signs they have" (choices: List<Small
   expect read_tune(write_checked(song, 0)) == song
 }
 
+test "no number, title, field or tempo that the game sets fails the check" (
+  number: Natural,
+  text: Text,
+  choices: List<Small>,
+  tempo: Tempo?,
+) {
+  edge = each("", " ", "\t", "\u{c}")
+  title = "{edge}{text}{text_from(choices)}{edge}"
+  song = Tune { number, title, information: [Field { letter: 'C', text: title }], tempo }
+  is_bad = text.has('\n') or text.has('\r')
+  expect refusal(song) == if is_bad { some(TuneReason.bad_field) } else { none }
+}
+
 const sample = """
   X:1
   T:Every part % of the format
@@ -144,9 +156,10 @@ test "a tune that can't be timed isn't written" {
 }
 
 test "a text that differs in any one way doesn't pass the check" {
-  text = "K:C\nC D z E F-|F G A z\nw:up we-ee * * _ go\nw:a _ b c _ d e f"
-  expected = timeline_of(read_tune(text))
-  expect check_reads_back(text, expected) succeeds
+  text = "X:7\nT:Hop\nW:One\nW:Two\nQ:1/4=90\n"
+    + "K:C\nC D z E F-|F G A z\nw:up we-ee * * _ go\nw:a _ b c _ d e f"
+  (heading, expected) = (heading_of(read_tune(text)), timeline_of(read_tune(text)))
+  expect check_reads_back(text, heading, expected) succeeds
 
   (right, wrong) = each(
     ("C D", "^C D"),         // A pitch.
@@ -161,9 +174,18 @@ test "a text that differs in any one way doesn't pass the check" {
     ("e f", "e"),  // A leftover.
     ("e f", "e g"),
     ("e f", "e f\nw:"),  // The number of verses.
-    ("F-|F", "F-|G"),    // This can't be read at all.
+    ("X:7", "X:8"),
+    ("Hop", "Skip"),
+    ("W:One\n", ""),
+    ("W:One", "N:One"),
+    ("W:One", "W:Won"),
+    ("One\nW:Two", "Two\nW:One"),
+    ("Q:1/4=90\n", ""),
+    ("1/4=90", "1/8=90"),
+    ("1/4=90", "1/4=91"),
+    ("F-|F", "F-|G"),  // This can't be read at all.
   )
-  expect check_reads_back(text.replace(right, wrong), expected) fails TuneError {
+  expect check_reads_back(text.replace(right, wrong), heading, expected) fails TuneError {
     reason: :failed_check,
     note: none,
   }
@@ -171,10 +193,11 @@ test "a text that differs in any one way doesn't pass the check" {
 
 test "a text whose numbers don't fit isn't called a bug" {
   music = each("C/4000000007 C/4000000009", "C/4000000007-C/4000000009")
-  expect check_reads_back("K:C\n{music}", timeline_of(Tune {})) fails TuneError {
-    reason: :too_large,
-    note: none,
-  }
+  expect check_reads_back(
+    "K:C\n{music}",
+    heading_of(Tune {}),
+    timeline_of(Tune {}),
+  ) fails TuneError { reason: :too_large, note: none }
 }
 
 // Random text is seldom a tune, but random runs of these often are.
