@@ -79,7 +79,7 @@ NOTES.md has the choices that were made where ABC can be read in more than one w
 - **Exact time.** Adding, subtracting and multiplying fractions never rounds, and always has an answer if no number is over a billion. Each note starts exactly when the one before it ends, each tone starts and ends with its tied notes, and each syllable has its own note's pitch and start. A time in ticks is less than one tick early, and is only refused if its numbers don't fit in 64 bits. That never happens on a clock of up to a million ticks a second, if the time's numbers are at most a billion, the beat's at most 64, and there are at most 1000 beats a minute. Working out a note's length from the text, adding up tied notes as they're read, and finding where a syllable ends are only tested.
 - **Accidentals and ties.** Each key signature has the right sharps or flats. An accidental changes only its own letter, lasts past other notes and rests, and is gone after a bar line or a new key. A note that a tie leads to keeps its pitch in any bar or key, if it has the same letter and octave and no accidental of its own. Each note goes into the tune with the pitch that those rules give, and adding lyrics and joining ties change no tone's pitch. In any tune that's read or timed, a tie joins two notes of the same pitch. Finding the notes, ties, keys and bar lines in the text, and handing them on in order, are only tested.
 - **No lost words.** Each syllable in a verse's lines is on a note or left over, just once and in that verse, in the tune that's read. A timeline has exactly each verse's syllables and leftovers, in the tune's order. Within a line, syllables are paired with notes in order, and none is left over until the last note has been passed. If the line has no `|`, each note in turn is paired with its next syllable, `_` or `*`. Finding each line of lyrics, its verse and the notes above it, splitting it into syllables, where a `|` skips to, and the order of the words from line to line are only tested. So is keeping each syllable at its paired note's time from there into the tune.
-- **The end.** Once a tune is over, no line of music adds a note or a rest to it. Finding where it's over is only tested.
+- **The end.** Once a tune is over, no line of music adds a note or a rest to it. Finding where it's over, and that other lines don't start it again, are only tested.
 - **Full bars.** When a tune is divided into bars, each is exactly as long as its meter or its pickup says, through any changes of meter. Only the last bar and one before a change may be shorter, and none is longer. Every note keeps its whole length and its place in the order. Turning those bars into text, with its tuplets, bar lines and meters, is only tested.
 - **Spelling.** The letter, octave and accidental that are chosen for a note mean its pitch, in any key and after any other accidentals. Starting again at each bar line, and turning them into text, are only tested.
 - **No crash.** No song can overflow a number or put an index out of range, apart from a count of notes that memory limits, and seven assertions about the library's own lists, which are checked at run time. A tune that's read has at most 32 verses, and no note has lyrics for more. Writing a tune with more is refused for that reason. How much memory a song takes is only tested.
