@@ -3,20 +3,19 @@
 ## Open questions
 SPEC.md doesn't say which subset of ABC is meant. Where it's silent, the library follows ABC 2.1.
 
-- **How much memory may saving a song take?** `max_bars` doesn't bound it: a 180-byte song in a contrived meter takes 4 GB to write within 100,000 bars, and one in 9/8 takes 400 MB. `hop` reports a failed allocation and doesn't abort, but sets no limit of its own, since none was given. On a system that kills a large program before `malloc` fails, rule 7 needs one, which would be the heap's `limit` in `print_tune`.
-- **Is a chorus with one `w:` line sung in every verse?** Here it belongs to the first verse alone, since it can't be told from a line that later verses leave out.
-- **Are repeats needed?** They're refused, since lyric lines under a repeat may be either verses or passes, and a wrong guess would put every later hop out of time.
+- **Which other ways of writing a repeat sign are wanted?** `||:`, `||1` and `:||` are read as one of the known signs beside a bar line. `[|:`, `|:|`, `|:1`, `:|1` and a `|2` with no colon before it are refused.
 
 ## Rules that must always hold
 1. **Exact time.** Lengths and times are exact fractions, so the animal never drifts from the music.
 2. **Round trip.** A tune that's written and read again has every pitch, and every syllable start, that it had.
 3. **Accidentals.** An accidental lasts through its bar, and no further.
 4. **Ties.** A tied note keeps its pitch across the bar line.
-5. **No lost words.** Every syllable is either sung on a note or reported as a leftover of its own verse.
+5. **No lost words.** Every syllable is sung each time that its verse reaches it, or is reported as a leftover of that verse. A chorus belongs to every verse.
 6. **Full bars.** Every bar that's written is as long as its meter says. Only a pickup, the last bar, and the bar before a change of meter may be shorter.
-7. **No crash on a bad song.** Songs can come from strangers, and none of ordinary file size can end the game. One that can't be read, or has over 32 verses, is refused with the place and the reason. The memory that reading and timing take grows only in step with the text's size.
+7. **No crash on a bad song.** Songs can come from strangers, and none of ordinary file size can end the game. One that can't be read, or has over 32 verses, is refused with the place and the reason. The memory that reading and timing take grows only in step with the text's size, and `hop` allows 256 MB for writing.
 8. **The end.** Nothing is played from after the end of a tune, and no music is dropped without a refusal.
 9. **Kept fields.** A song that's read and then saved keeps its number, title, fields and tempo.
+10. **As if written out.** A song with repeats or a chorus has exactly the pitches, syllables and times that it would have if written out in full, and keeps them when it's saved.
 
 ## Other rules
 Reading:
@@ -37,6 +36,18 @@ Reading:
 - A sharp that's tied into a bar doesn't apply to that bar's later notes.
 - A tie between different pitches is refused, and isn't taken for a slur.
 - A directive is skipped unless it's known to change pitches. Those are `transpose`, `octave`, `abc-include`, `propagate-accidentals` other than `pitch`, and MIDI's `transpose`, `rtranspose` and `nobarlines`.
+
+Repeats and choruses:
+- `||` and `[|` are double bar lines. `| |` and `[|]` aren't.
+- A double or final bar line after `|:`, or inside a first ending, doesn't change where the repeat goes back to.
+- A second ending lasts until a `|:`, or a double or final bar line. Plain bar lines, fields and lyrics may come before its `[2`, but no note or rest.
+- A repeat that would go back into a tuplet or a broken rhythm is refused at the double bar line there.
+- A tied note keeps its pitch each time that the tie is played, so in `^F-|:F G:|` the F is sharp only the first time. A tie that can't lead back is refused at the sign that goes back.
+- A repeat that's still open when the tune ends can't be closed after that, since it would play notes after the end.
+- A rest that's played twice doesn't make `w:` lines go in twos.
+- A pair's leftovers are in the order that they're written, the first line's before the second's.
+- Lines for verse 1 alone are a chorus even if there's no note above them, so every verse has their leftovers.
+- A 33rd line of lyrics may turn out to be under a repeat. So if there's a mistake after it, and then a `:|` or a `::`, the song is refused for that mistake.
 
 Writing:
 - Bar lines are laid out again from the meter and the pickup, so those after a wrong bar move. A tune with no meter gets only the final one.
