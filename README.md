@@ -58,7 +58,7 @@ int main(void) {
 ## Songs from strangers
 A tune has at most 32 verses, and any number of notes. One that the game builds with more verses can be timed, but not written. The memory that reading and timing take grows only in step with the text, so **check a file's size before you read it,** and allow 2,000 bytes for each of its bytes. The most that was measured for a 64 KB song is 94 MB, with 32,700 notes that are all held in verse 32.
 
-**Writing can take far more,** since a long note is written as many tied ones, with every verse under each. Under `hop`'s limit of 100,000 bars, a rest with 32 verses takes about 90 MB and a sung note about 230 MB, but a 180-byte song in a contrived meter takes 4 GB. So write a stranger's song inside `singalong_TRY`, as `print_tune` does in hosts/c/hop.c, and running out of memory only stops that call. If the system would kill the game before `malloc` fails, set the heap's `limit` too.
+**Writing can take far more,** since a long note is written as many tied ones, with every verse under each. Under `hop`'s limit of 100,000 bars, a rest with 32 verses takes about 90 MB and a sung note about 235 MB, but a 180-byte song in a contrived meter would take 4 GB. So write a stranger's song inside `singalong_TRY`, on a heap that has a `limit`, and running out of memory only stops that call. `print_tune` in hosts/c/hop.c allows 256 MB, and beyond that reports a lack of memory.
 
 ## The ABC that it reads
 | | |

@@ -45,9 +45,19 @@ expect_refusal "note 1: the tune has more bars than max_bars allows" dist/hop di
 
 # Each of this note's bars is written as many tied notes, so max_bars lets it take gigabytes.
 with_verses 23456248059221/8 '[L:23456248059221/8] C100000' > dist/many_ties.abc
+no_memory="there isn't enough memory to write this song"
+expect_refusal "$no_memory" dist/hop dist/many_ties.abc 0
+
+# These take about 235 MB and 260 MB, on each side of what hop allows.
+with_verses 2/4 '[L:1/2] C100000' > dist/most_memory.abc
+dist/hop dist/most_memory.abc 0 > /dev/null
+with_verses 5/8 '[L:5/8] C65000' > dist/more_memory.abc
+expect_refusal "$no_memory" dist/hop dist/more_memory.abc 0
+
+# The system may have less than that to give.
 compile scarce_hop hosts/c/hop.c hosts/c/scarce_memory.c
 dist/scarce_hop songs/bunny.abc 2 > /dev/null
-expect_refusal "there isn't enough memory to write this song" dist/scarce_hop dist/many_ties.abc 0
+expect_refusal "$no_memory" dist/scarce_hop dist/many_ties.abc 0
 
 # Each song goes into every other key and back, and has to hop as it did.
 for song in songs/*.abc; do

@@ -9,8 +9,9 @@
 // The game chooses how fast to play a song that doesn't say.
 static const singalong_Tempo default_tempo = {.beat = {1, 4}, .beats_per_minute = 100};
 
-// It also chooses how long a song it's willing to write.
+// It also chooses how long a song it's willing to write, and how many bytes that may take.
 static const int64_t max_bars = 100000;
+static const size_t max_memory_for_writing = 256 * 1000 * 1000;
 
 // The library's text has no zero byte after it.
 static void put_text(singalong_Text text, FILE *file) { fwrite(text.data, 1, text.size, file); }
@@ -127,7 +128,7 @@ static bool transpose(singalong_Tune *tune, long semitones) {
 // A short song can be very long when it's written out, so this carries on if memory runs out. The
 // heap then frees all that the call took.
 static bool print_tune(const singalong_Tune *tune) {
-  singalong_Heap heap = {0};
+  singalong_Heap heap = {.limit = max_memory_for_writing};
   singalong_TextOrTuneError text;
   singalong_TryStatus status = singalong_TRY(&heap, text = singalong_write_tune(tune, max_bars));
   if (status == singalong_OUT_OF_MEMORY) {
