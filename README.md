@@ -72,6 +72,9 @@ A tune has at most 32 verses, and any number of notes. One that the game builds 
 
 **A tune is over at a blank line, if the last note, rest or bar line before it is `|]`.** A note or a rest after that is refused, while lyrics, fields and comments are still read. A blank line has only spaces and tabs, and isn't in a block of text. **A tune without `|]` doesn't get this protection:** prose under it that looks like music, as `Baa, baa` does, is played, and so is a second tune with no `X:`.
 
+### Choruses
+Music with lines for verse 1 alone is a chorus. Every verse of the song sings it, and has its leftovers. To keep the words to verse 1, add an empty `w:` for verse 2. Saving writes a line for every verse, so words that the game puts in verse 1 alone stay there.
+
 NOTES.md has the choices that were made where ABC can be read in more than one way.
 
 ## What's proved, checked and tested

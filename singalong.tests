@@ -113,6 +113,8 @@ type Composer {
   // Where a "|]" ends in the text, if no note, rest or bar line has followed it.
   final_bar_line: Size? = none,
   singers: List<Singer> = [],
+  // What a verse sings if it has no lines of its own.
+  choruses: Singer = Singer {},
   syllable_count: Int = 0,
 }
 
@@ -317,18 +319,28 @@ fn Composer.close_tie(edit self) {
 fn Composer.write_verses(edit self, count: Int) {
   @text += "\n"
   for verse in 0..count {
-    if verse == @singers.size { @singers.push(Singer {}) }
-    @write_lyrics(verse)
-    if one_in(6) { @text += sim.one_of(["% w:no\n", "\n", "N:a note\n"]) }
-    if one_in(6) { @text += lines_to_print() }
+    if verse == @singers.size { @singers.push(@choruses) }
+    part = @write_lyrics()
+    if count == 1 {
+      @choruses.learn(part)
+      for edit singer in @singers { singer.learn(part) }
+    } else {
+      @singers[verse].learn(part)
+    }
   }
 
   @bars = [[]]
 }
 
-// Writes one verse's line, which may have too many words or too few.
-fn Composer.write_lyrics(edit self, verse: Int) {
+fn Singer.learn(edit self, part: Singer) {
+  for at, word in part.words { @words[at] = word }
+  @leftovers.extend(part.leftovers)
+}
+
+// Writes a line, which may have too many words or too few, and returns what it means.
+fn Composer.write_lyrics(edit self) -> Singer {
   line = @text.count("\n") + 1
+  var part = Singer {}
   var bars = @bars.map(bar => bar.filter(at => @sounds[at].pitch is not none))
   @text += "w:"
   for _ in 0..Sim.below(bars.sum(bar => bar.size) + 4) {
@@ -342,14 +354,17 @@ fn Composer.write_lyrics(edit self, verse: Int) {
     for word in @write_word() {
       while bars.size > 0 and bars[0].is_empty() { _ = bars.remove(0) }
       if bars.size > 0 {
-        @singers[verse].words[bars[0].remove(0)] = word
+        part.words[bars[0].remove(0)] = word
       } else if word is :syllable(text, joins_next) {
-        @singers[verse].leftovers.push((text, joins_next, line))
+        part.leftovers.push((text, joins_next, line))
       }
     }
   }
 
   @text += "\n"
+  if one_in(6) { @text += sim.one_of(["% w:no\n", "\n", "N:a note\n"]) }
+  if one_in(6) { @text += lines_to_print() }
+  part
 }
 
 // Returns what the word puts under each note. No two syllables are alike, so none can be mistaken.
@@ -702,4 +717,38 @@ test "saving a song keeps its title and its printed words" {
 test "saving keeps a field that's continued from or onto an empty line" {
   song = read_tune(each("T:\n+:Hop", "H:\n+:An old song", "N:Slowly\n+:") + "\nK:C")
   expect read_tune(write_tune(song, 0)) == song
+}
+
+// Returns the timeline of a song with these lines after its header, which saving has to keep.
+fn hear(lines: [Str]) -> Timeline {
+  song = read_tune(hop_header + lines.join("\n"))
+  heard = timeline_of(song)
+  expect timeline_of(read_tune(write_tune(song, 100))) == heard
+  heard
+}
+
+fn time_text(time: Fraction) -> Text {
+  if time.denominator == 1 { "{time.numerator}" } else { "{time.numerator}/{time.denominator}" }
+}
+
+// Each verse's syllables with their starts, and then its leftovers in brackets.
+fn hops(heard: Timeline) -> List<Text> {
+  heard.verses.map(verse => {
+    sung = verse.cues.map(cue => "{cue.syllable.text} {time_text(cue.start)}")
+    (sung + verse.leftovers.map(extra => "({extra.text})")).join(", ")
+  })
+}
+
+test "every verse sings a chorus, unless verse 2 has an empty line there" {
+  lines: List<Str> = ["C D|", "w:up we", "w:down we", "E F|]", "w:go now please"]
+  first = "up 0, we 1/4, go 1/2, now 3/4, (please)"
+  expect hops(hear(lines)) == [first, "down 0, we 1/4, go 1/2, now 3/4, (please)"]
+  expect hops(hear(lines + ["w:"])) == [first, "down 0, we 1/4"]
+}
+
+test "words that the game leaves in verse 1 alone stay there when it saves" {
+  var song = read_tune("{hop_header}C8|\nw:up\nw:down\nE8|]\nw:go now")
+  song.notes[1].lyrics.truncate(1)
+  song.verses[1].leftovers.clear()
+  expect hops(timeline_of(read_tune(write_tune(song, 8)))) == ["up 0, go 2, (now)", "down 0"]
 }

@@ -66,13 +66,14 @@ pub fn Sheet.continue_lyrics(edit self, text: Str) {
   last.continue_with(text)
 }
 
-// How many times a syllable is in a verse's lines of lyrics.
+// How many times a syllable is in a verse's lines of lyrics, which include each chorus.
 pub spec fn Sheet.times_written(self, word: Syllable, verse: Size) -> Int {
+  if verse >= @verse_count() { return 0 }
   @passages.sum(passage => passage.times_written(word, verse))
 }
 
 spec fn Passage.times_written(self, word: Syllable, verse: Size) -> Int {
-  line = @lines.get(verse) else return 0
+  line = @lines.get(if @lines.size == 1 { 0 } else { verse }) else return 0
   syllables_written(parse_lyrics(line.words())).count_of(word)
 }
 
@@ -91,12 +92,18 @@ pub fn Sheet.set_to(self, edit song: Tune) {
   claim is_same_music(song.notes, old song.notes)
   claim song.verses.size <= max_verses and are_within_max_verses(song.notes)
 
+  song.verses.grow_to(@verse_count(), Verse {})
   for at, passage in @passages {
+    invariant song.verses.size == @verse_count()
     invariant every later in @passages[at..] { have_lyrics_up_to(song.notes, later.places, 0) }
     invariant every verse: Size {
       every word: Syllable {
         times_kept(song.notes, song.verses, word, verse)
-          == @passages[..at].sum(done => done.times_written(word, verse))
+          == if verse < song.verses.size {
+            @passages[..at].sum(done => done.times_written(word, verse))
+          } else {
+            0
+          }
       }
     }
 
@@ -104,21 +111,27 @@ pub fn Sheet.set_to(self, edit song: Tune) {
   }
 }
 
+fn Sheet.verse_count(self) -> Size { @passages.map(passage => passage.lines.size).max() else 0 }
+
+// A line for the first verse alone is a chorus, which every verse sings.
+fn Passage.line_for(self, verse: Size) -> read LyricLine? {
+  @lines.get(if @lines.size == 1 { 0 } else { verse })
+}
+
 fn Passage.set_to(self, edit notes: List<Note>, edit verses: List<Verse>) {
   proved require is_in_order(@places) and have_lyrics_up_to(notes, @places, 0)
   claim is_same_music(notes, old notes) and differ_only_at(@places, notes, old notes)
-  claim verses.size == max(old verses.size, @lines.size)
-  claim have_lyrics_up_to(notes, @places, @lines.size)
+  claim verses.size == old verses.size and have_lyrics_up_to(notes, @places, verses.size)
   claim every verse: Size {
     every word: Syllable {
       times_kept(notes, verses, word, verse)
-        == times_kept(old notes, old verses, word, verse) + @times_written(word, verse)
+        == times_kept(old notes, old verses, word, verse)
+          + if verse < verses.size { @times_written(word, verse) } else { 0 }
     }
   }
 
-  verses.grow_to(@lines.size, Verse {})
-  for verse, line in @lines {
-    invariant verses.size >= @lines.size and have_lyrics_up_to(notes, @places, verse)
+  for verse in 0..verses.size {
+    invariant verses.size == old verses.size and have_lyrics_up_to(notes, @places, verse)
     invariant is_same_music(notes, old notes) and differ_only_at(@places, notes, old notes)
     invariant every other: Size {
       every word: Syllable {
@@ -128,6 +141,7 @@ fn Passage.set_to(self, edit notes: List<Note>, edit verses: List<Verse>) {
       }
     }
 
+    line = @line_for(verse) else continue
     alignment = align(parse_lyrics(line.words()), @places)
     add_verse(edit notes, verse, alignment.lyrics, @places)
     verses[verse].leftovers.append(alignment.leftovers.map(syllable => Leftover {

@@ -26,7 +26,16 @@ test "too many or too few syllables don't disturb the next line, or another vers
 }
 
 test "a verse is silent where it has no line" {
-  expect verses_of("C\nw:a\nD\nw:b\nw:c\nE\nw:\nw:d") == ["a b *", "* c d"]
+  expect verses_of("C\nw:a\nw:e\nD\nw:b\nw:c\nw:f\nE\nw:\nw:d") == ["a b *", "e c d", "* f *"]
+}
+
+test "every verse sings a chorus and has its leftovers, wherever it comes" {
+  expect verses_of("C\nw:a x\nD\nw:b y\nw:c\nw:d\nEF\nw:e\n+:_ z")
+    == ["a b e _ x@3 y@5 z@9", "a c e _ x@3 z@9", "a d e _ x@3 z@9"]
+}
+
+test "an empty line for the second verse keeps words to the first" {
+  expect verses_of("C\nw:a x\nw:\nD\nw:b\nw:c\nw:d") == ["a b x@3", "* c", "* d"]
 }
 
 test "lyrics go with all the music since the last lyrics" {
