@@ -510,7 +510,7 @@ test "any passage may have 32 verses, and none may have 33" (passages: Passages)
 
 const mistakes: List<(Text, ReadReason)> = [
   ("[CEG]", :unsupported_chord),
-  (":|", :unsupported_repeat),
+  (":::", :unsupported_repeat),
   ("=a''''", :pitch_out_of_range),
   ("C0", :zero),
   ("[K:H]", :bad_key),

@@ -1,4 +1,4 @@
-// Builds a tune's notes from its symbols, in the order that they're written.
+// Builds a tune's notes from its symbols, in the order that they're played.
 
 import ./fields
 import ./fraction { Fraction, Length, Positive, zero }
@@ -28,6 +28,20 @@ pub type Melody {
   claim not @pending.has_tie or @previous is not none
 
 pub spec fn Melody.notes(self) -> [Note] { @tune.notes }
+
+pub fn Melody.note_count(self) -> Size { @tune.notes.size }
+
+// Whether a tuplet or a broken rhythm is waiting for a note.
+pub fn Melody.is_mid_rhythm(self) -> Bool {
+  @tuplet is not none or @pending.broken_rhythm is not none
+}
+
+// The fields that are in force at some place in the text.
+pub type Setting { key: KeySignature, meter: Meter, unit: Length? }
+
+pub fn Melody.setting(self) -> Setting {
+  Setting { key: @accidentals.key, meter: @meter, unit: @unit }
+}
 
 type OpenTuplet { scale: Length, notes_left: Positive }
 
@@ -141,6 +155,23 @@ pub fn Melody.add(edit self, symbol: Symbol) fails ReadReason {
     :field(letter, value) => @set_field(letter, value)
     :ornament => {}
   }
+}
+
+// Plays some symbols again in the setting that they were written in, and then returns to the
+// present one. They're read afresh, since a tie may give a note another pitch this time.
+pub fn Melody.replay(edit self, setting: Setting, written: [Symbol]) fails ReadReason {
+  present = @setting()
+  @jump_to(setting)
+  for symbol in written { @add(symbol) }
+  @jump_to(present)
+}
+
+// Goes on from a bar line somewhere else in the text.
+fn Melody.jump_to(edit self, setting: Setting) {
+  if setting.key != @accidentals.key { @pending.key = setting.key }
+  if setting.meter != @meter { @pending.meter = setting.meter }
+  (@accidentals, @meter, @unit) = (Accidentals(setting.key), setting.meter, setting.unit)
+  @pending.has_bar_line = true
 }
 
 pub fn Melody.finish(take self) -> Tune fails ReadReason {

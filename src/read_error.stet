@@ -22,13 +22,15 @@ pub table ReadReason       | message: Str {
   missing_letter           | "an accidental needs a note after it"
   unclosed                 | "this isn't closed"
   unexpected_character     | "this character isn't understood here"
-  unsupported_repeat       | "repeats aren't supported, so write them out"
+  unsupported_repeat       | "this kind of repeat isn't supported, so write it out"
   unsupported_chord        | "chords aren't supported"
   unsupported_grace_notes  | "grace notes aren't supported"
   unsupported_tempo_change | "the tempo can't change after the first note"
   unsupported_field        | "this field isn't supported here"
   too_many_verses          | "a tune can have at most {max_verses} verses"
   music_after_end          | "the tune has already ended"
+  nested_repeat            | "a repeat can't start inside another"
+  repeat_in_rhythm         | "a repeat or an ending can't start or end inside a tuplet or a broken rhythm"
 }
 
 // Lines and columns count from 1, and a column is a character.

@@ -1,11 +1,12 @@
 // Reads a song's text a line at a time.
 
-import scan
+import scan { Position }
 import ./escapes { field_marks, unescape, without_comment }
 import ./fraction { Natural }
 import ./melody { Melody }
 import ./pitch { Pitch }
 import ./read_error { ReadError, ReadReason }
+import ./repeats { Repeats }
 import ./symbols { Symbol }
 import ./tune {
   Field, Note, Syllable, Tune, are_within_max_verses, has_sound_ties, information_letters,
@@ -22,7 +23,7 @@ pub fn read_tune(bytes: [u8]) -> Tune fails ReadError {
     result.verses.size <= 32 and every note in result.notes { note.lyrics.size <= 32 }
   }
 
-  var reader = Reader { melody: Melody(), sheet: Sheet() }, last_line = 1, end_column = 1
+  var reader = Reader(), last_line = 1, end_column = 1
   var block = TextBlock {}
   for index, raw in split_lines(bytes) {
     number = index + 1
@@ -49,6 +50,7 @@ pub fn read_tune(bytes: [u8]) -> Tune fails ReadError {
   }
 
   block.check_closed()
+  reader.repeats.check_closed()
   reader.finish() catch reason {
     fail ReadError { line: last_line, column: end_column, reason }
   }
@@ -96,6 +98,7 @@ fn changes_pitches(directive: Str) -> Bool {
 type Reader {
   melody: Melody,
   sheet: Sheet,
+  repeats: Repeats,
   is_in_header: Bool = true,
   number: Natural? = none,
   information: List<Field> = [],
@@ -108,6 +111,11 @@ type Continued = nothing | information | lyrics
 
 // A blank line only ends the tune after a final bar line, so that a stray one can't cut it short.
 type Progress = unfinished | at_final_bar_line | over
+
+fn Reader.new() -> Reader {
+  silence = Melody()
+  Reader { repeats: Repeats(silence), melody: silence, sheet: Sheet() }
+}
 
 fn Reader.add_blank_line(edit self) {
   if @progress is :at_final_bar_line { @progress = :over }
@@ -143,6 +151,7 @@ fn Reader.add_field(edit self, letter: u8, value: Str) fails ReadReason {
     'I' => if changes_pitches(value) { fail :unsupported_field }
     'r' | 's' => {}  // These are remarks and lines of decorations.
     else => {
+      @repeats.add_field(letter, value, @melody)
       @melody.add(:field(letter, value))
       if letter == 'K' { @is_in_header = false }
     }
@@ -170,31 +179,41 @@ fn Reader.add_music(edit self, text: Str, number: Int) fails ReadError {
     fail ReadError { line: number, column: 1, reason: :missing_key }
   }
 
-  var line = scan.new(text)
+  var line = scan.new(text), column = 1
   while not line.is_at_end() {
     start = line.offset()
     {
-      if symbols.next_symbol(edit line) is some(symbol) { @add_symbol(symbol) }
-    } catch reason {
-      fail ReadError { line: number, column: scan.position(text, start).column, reason }
+      if symbols.next_symbol(edit line) is some(symbol) {
+        @add_symbol(symbol, Position { line: number, column })
+      }
+    } catch ReadReason(reason) {
+      fail ReadError { line: number, column, reason }
     }
+
+    column += line.text_since(start).char_count()
   }
 
   @continued = :nothing
 }
 
-fn Reader.add_symbol(edit self, symbol: Symbol) fails ReadReason {
+fn Reader.add_symbol(edit self, symbol: Symbol, at: Position) fails ReadReason | ReadError {
   if symbol is :field(letter, value) { return @add_field(letter, value) }
   match (@progress, symbol) {
     (:over, :note(_, _) | :rest(_) | :rest_for_bars(_)) => fail :music_after_end
     (:over, _) => {}
-    (_, :bar_line(:final)) => @progress = :at_final_bar_line
+    (_, :bar_line(:final | :final_repeat_end)) => @progress = :at_final_bar_line
     (_, :note(_, _) | :rest(_) | :rest_for_bars(_) | :bar_line(_)) => @progress = :unfinished
     else => {}
   }
 
+  closed = @repeats.add(symbol, at, @melody)
   @melody.add(symbol)
   @sheet.add_music(symbol)
+  if closed is some(repeat) {
+    if @progress is :over { fail :music_after_end }
+    @melody.replay(repeat.setting, repeat.symbols)
+    @sheet.repeat(repeat.start, repeat.end)
+  }
 }
 
 fn Reader.finish(take self) -> Tune fails ReadReason {

@@ -49,7 +49,7 @@ test refusal {
   "K:C\nC-\nD"                          => some((3, 1, :bad_tie))
   "K:C\nC-\nN:end"                      => some((2, 3, :bad_tie))
   "K:C\nC\n\nX:2"                       => some((4, 1, :second_tune))
-  "K:C\nC\nG:|"                         => some((3, 2, :unsupported_repeat))
+  "K:C\nC\nG::|"                        => some((3, 2, :unsupported_repeat))
   "P:AAB\nK:C"                          => some((1, 1, :unsupported_repeat))
   "K:C\nV:2"                            => some((2, 1, :unsupported_field))
   "K:C\n+:minor"                        => some((2, 1, :unsupported_field))

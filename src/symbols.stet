@@ -17,8 +17,14 @@ pub type Symbol =
   | field(u8, Text)
   | ornament  // This is anything that changes no pitch or time, even a space.
 
-// A final bar line is "|]". Double and invisible ones count as ordinary.
-pub type BarLine = ordinary | final
+pub type BarLine =
+  | ordinary              // This is "|", or the invisible "[|]".
+  | double                // "||" or "[|"
+  | final                 // "|]"
+  | repeat_start          // "|:"
+  | repeat_end            // ":|"
+  | repeat_end_and_start  // "::", ":|:" or ":||:"
+  | final_repeat_end      // ":|]"
 
 // `notes` are played `in_time_of` some other number, and that applies to the next `count`.
 pub data Tuplet { notes: Positive, in_time_of: Positive?, count: Positive }
@@ -45,14 +51,14 @@ pub fn next_symbol(edit line: Scanner) -> Symbol? fails ReadReason {
     'z' | 'x' => :rest(read_length(edit line))
     'Z' | 'X' => :rest_for_bars(read_number(edit line) else 1)
     '-' => :tie
-    '|' => finish_bar_line(edit line)
+    '|' => :bar_line(finish_bar_line(edit line))
+    ':' => :bar_line(finish_repeat_end(edit line))
     '[' => finish_bracket(edit line)
     '(' => finish_parenthesis(edit line)
     '>' => finish_broken_rhythm(edit line, ">")
     '<' => finish_broken_rhythm(edit line, "<")
     '"' => finish_annotation(edit line)
     '!' => finish_decoration(edit line)
-    ':' => fail :unsupported_repeat
     '{' => fail :unsupported_grace_notes
     else => if short_ornaments.has(first) { :ornament } else { fail :unexpected_character }
   }
@@ -102,14 +108,38 @@ fn read_number(edit line: Scanner) -> Positive? fails ReadReason {
 
 // Each of the functions below is called after its symbol's first character.
 
-fn finish_bar_line(edit line: Scanner) -> Symbol fails ReadReason {
-  if line.peek_byte() is some(':' | '0'..='9') { fail :unsupported_repeat }
-  :bar_line(if line.eat("]") { :final } else { :ordinary })
+fn finish_bar_line(edit line: Scanner) -> BarLine fails ReadReason {
+  if line.eat("]") { return :final }
+  if line.eat(":") { return whole_sign(line, :repeat_start) }
+  match line.peek_byte() {
+    some('0'..='9') => fail :unsupported_repeat
+    some('|') => :double  // The second stroke is left to be read, since it may begin "|]" or "|:".
+    else => :ordinary
+  }
+}
+
+fn finish_repeat_end(edit line: Scanner) -> BarLine fails ReadReason {
+  if line.eat(":") or line.eat("|:") or line.eat("||:") {
+    return whole_sign(line, :repeat_end_and_start)
+  }
+
+  if not line.eat("|") or line.peek_byte() is some('0'..='9') { fail :unsupported_repeat }
+  if line.eat("]") { :final_repeat_end } else { :repeat_end }
+}
+
+// A longer sign, such as "::|" or "|::", means something else, and mustn't be read in two parts.
+fn whole_sign(line: Scanner, sign: BarLine) -> BarLine fails ReadReason {
+  if line.peek_byte() is some(':' | '|' | '0'..='9') { fail :unsupported_repeat }
+  sign
 }
 
 fn finish_bracket(edit line: Scanner) -> Symbol fails ReadReason {
   if line.eat("|]") { return :bar_line(:ordinary) }  // "[|]" is an invisible bar line.
-  if line.eat("|") { return finish_bar_line(edit line) }
+  if line.eat("|") {
+    if line.peek_byte() is some(':' | '0'..='9') { fail :unsupported_repeat }
+    return :bar_line(:double)
+  }
+
   if line.peek_byte() is some('0'..='9') { fail :unsupported_repeat }
   (letter, value) = split_field(line.eat_until(']')) else fail :unsupported_chord
   field = Symbol.field(letter, value)
@@ -121,8 +151,11 @@ fn finish_bracket(edit line: Scanner) -> Symbol fails ReadReason {
 pub fn split_field(text: Str) -> (u8, Str)? {
   [letter, ':', ..] = text.bytes else return none
 
-  // "G:|" is a note before a repeat sign.
-  if letter.upper_ascii() is 'A'..='G' | 'Z' and text.get(2) is some('|' | ':') { return none }
+  // "G:|" is a note before a repeat sign, and "x:|" is a rest before one.
+  if letter.upper_ascii() is 'A'..='G' | 'X' | 'Z' and text.get(2) is some('|' | ':') {
+    return none
+  }
+
   if letter.is_letter() or letter == '+' { (letter, text[2..].trim()) } else { none }
 }
 

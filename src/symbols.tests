@@ -24,12 +24,25 @@ test "rests have lengths too" {
 
 test "marks between notes" {
   expect symbols("[| - [K: G] |]")
-    == [:bar_line(:ordinary), :tie, :field('K', "G"), :bar_line(:final)]
+    == [:bar_line(:double), :tie, :field('K', "G"), :bar_line(:final)]
   expect symbols(">") == [:broken_rhythm(Fraction(3, 2), Fraction(1, 2))]
   expect symbols("<<<") == [:broken_rhythm(Fraction(1, 8), Fraction(15, 8))]
   expect symbols("(3") == [:tuplet(Tuplet { notes: 3, in_time_of: none, count: 3 })]
   expect symbols("(3::2") == [:tuplet(Tuplet { notes: 3, in_time_of: none, count: 2 })]
   expect symbols("(5:4") == [:tuplet(Tuplet { notes: 5, in_time_of: 4, count: 5 })]
+}
+
+fn bar_lines(text: Str) -> List<BarLine> {
+  symbols(text).filter_map(symbol => if symbol is :bar_line(sign) { some(sign) } else { none })
+}
+
+test bar_lines {
+  "| | [|]"     => [:ordinary, :ordinary, :ordinary]
+  "||]"         => [:double, :final]
+  "||:"         => [:double, :repeat_start]
+  "|: :| :|]"   => [:repeat_start, :repeat_end, :final_repeat_end]
+  ":: :|: :||:" => [:repeat_end_and_start, :repeat_end_and_start, :repeat_end_and_start]
+  ":||"         => [:repeat_end, :ordinary]
 }
 
 test "letters in chord names and decorations aren't notes" {
@@ -38,7 +51,22 @@ test "letters in chord names and decorations aren't notes" {
 
 test "what can't be followed is refused" {
   expect symbols(
-    each("|:", ":|", "|1", "[2", "!D.C.!", "!D.S.!", "!dacapo!", "!dacoda!")
+    each(
+      ":",
+      "::|",
+      "|::",
+      ":::",
+      "|:|",
+      ":|:|",
+      "[|:",
+      "|:1",
+      "|1",
+      "[2",
+      "!D.C.!",
+      "!D.S.!",
+      "!dacapo!",
+      "!dacoda!",
+    )
   ) fails :unsupported_repeat
   expect symbols("[CEG]") fails :unsupported_chord
   expect symbols(`{g}A`) fails :unsupported_grace_notes

@@ -51,6 +51,11 @@ pub fn Sheet.add_music(edit self, symbol: Symbol) {
   @is_at_bar_line = symbol is :bar_line(_)
 }
 
+// Passes over the notes and rests at `start..end` in the tune, as they're played again.
+pub fn Sheet.repeat(edit self, start: Size, end: Size) {
+  for _ in start..end { @note_count += 1 }
+}
+
 // Adds the next verse's line, or goes on with the last line if that ended with a backslash.
 pub fn Sheet.add_lyrics(edit self, number: Int, text: Str) fails ReadReason {
   if edit @passage().lines.last() is some(last) and is_unfinished(last.text) {

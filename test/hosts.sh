@@ -28,8 +28,8 @@ expect_refusal() {
   test "$status" = 1
 }
 
-printf 'K:C\nC |: D\n' > dist/repeat.abc
-expect_refusal "line 2, column 3: repeats aren't supported, so write them out" \
+printf 'K:C\nC ::| D\n' > dist/repeat.abc
+expect_refusal "line 2, column 3: this kind of repeat isn't supported, so write it out" \
   dist/hop dist/repeat.abc
 
 # Prints a song that has this meter and music, and 32 verses.

@@ -1,0 +1,56 @@
+import ./reader { read_tune }
+
+const header = "M:2/4\nL:1/4\nK:C\n"
+
+test "a repeat gives the same tune as writing it out" {
+  (short, full) = each(
+    ("G|:C D:|E", "G|C D|C D|E"),
+    ("C D:|E F:|]", "C D|C D|E F|E F"),
+    ("|:C::D:|:E:||:F:|", "C|C|D|D|E|E|F|F"),
+    ("C||D:|E[|F:|G|]A:|", "C|D|D|E|F|F|G|A|A"),
+    ("C| |D[|]E:|", "C|D|E|C|D|E"),
+    ("C|:D||E|]F:|", "C|D|E|F|D|E|F"),
+    ("C|: :|D:| :|", "C|D|D"),
+    ("C\nx:|\nX::\nG:|", "Cz|Cz|z2|z2|G|G"),
+    ("^F|:F ^F:|F", "^F|F ^F|F ^F|F"),
+    ("|:(3CDE F>G:|", "(3CDE F>G|(3CDE F>G"),
+    ("|:[Q:1/4=90]C:|", "[Q:1/4=90]C|C"),
+    // Each note is read in the key, meter and unit in force where it's written.
+    ("F [K:G]F:|F", "F [K:G]F|[K:C]F [K:G]F|F"),
+    ("C|:\nK:G\nF:|F", "C|[K:G]F|F|F"),
+    ("|:C [L:1/8]C:|C", "C C/|C C/|C/"),
+    ("|:Z|[M:6/8](5::1C:|Z", "Z|[M:6/8](5::1C|[M:2/4]Z|[M:6/8](5::1C|Z"),
+    // A tie joins notes that are played in turn.
+    ("|:C D C-:|C", "C D C-|C D C-|C"),
+    ("^F-|:F-|F G:|", "^F-|F-|F G|F-|F G"),
+    ("|:F G ^F-:|F", "F G ^F-|F G ^F-|F"),
+    ("|:C D:|-D", "C D|C D-|D"),
+  )
+  expect read_tune(header + short) == read_tune(header + full)
+}
+
+// Returns the column at which a line of music is refused, and why.
+fn refusal(music: Str) -> (Int, ReadReason)? {
+  _ = read_tune(header + music) catch error { return (error.column, error.reason) }
+  none
+}
+
+test refusal {
+  "|:C|:D:|"         => some((4, :nested_repeat))
+  "C::D||:E:|"       => some((6, :nested_repeat))
+  "\"é\"C|:D|]"      => some((5, :unclosed))
+  "|:C:||:D"         => some((4, :unclosed))
+  "(3C|:DE:|"        => some((4, :repeat_in_rhythm))
+  "(3CD:|E"          => some((5, :repeat_in_rhythm))
+  "C>::D:|"          => some((3, :repeat_in_rhythm))
+  "C:| |>D"          => some((2, :repeat_in_rhythm))
+  "|:>D:|"           => some((3, :bad_broken_rhythm))
+  "(3C||DE:|"        => some((4, :repeat_in_rhythm))
+  "C>||D:|"          => some((3, :repeat_in_rhythm))
+  "C||>D:|"          => some((2, :repeat_in_rhythm))
+  "(3C||DE|:F||>G:|" => none
+  "|:C D-:|D"        => some((7, :bad_tie))
+  "|:C C-:|"         => some((9, :bad_tie))
+  "|:C|]\n\n :|"     => some((2, :music_after_end))
+  "C|]\n\n:| |: :|"  => none
+}
