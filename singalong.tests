@@ -2,6 +2,7 @@
 // keeps its own account of what the text means. It follows NOTES.md, and shares no code with src/.
 
 import sim
+import ./src/pitch { Pitch }
 import ./src/read_error { ReadReason }
 import ./src/timeline { TimedVerse }
 import ./src/tune { Field, Verse }
@@ -751,4 +752,28 @@ test "words that the game leaves in verse 1 alone stay there when it saves" {
   song.notes[1].lyrics.truncate(1)
   song.verses[1].leftovers.clear()
   expect hops(timeline_of(read_tune(write_tune(song, 8)))) == ["up 0, go 2, (now)", "down 0"]
+}
+
+fn pitches_in(heard: Timeline) -> List<Pitch> { heard.tones.map(tone => tone.pitch) }
+
+test "a repeat is read in the key where it's written, and goes back to the latest sign" {
+  expect pitches_in(hear(["|:F [K:G]F:|F2|]"])) == [65, 66, 65, 66, 66]
+  expect pitches_in(hear(["C D||E F::G A:|]"])) == [60, 62, 64, 65, 64, 65, 67, 69, 67, 69]
+}
+
+test "a repeat that can't be followed is refused at the sign at fault" {
+  (music, column, reason) = each(
+    ("|:C D|:E F:|", 6, ReadReason.nested_repeat),
+    ("C D|:E F|]", 4, ReadReason.unclosed),
+    ("C D|1E F:|G A|]", 4, ReadReason.bad_ending),
+    ("C D|[3E F|]", 5, ReadReason.bad_ending),
+    ("C D|1E F:|2G A:|", 15, ReadReason.repeat_of_second_ending),
+    ("|:C D-:|D F|]", 7, ReadReason.bad_tie),
+  )
+  expect refusal(hop_header + music) == ReadError { line: 6, column, reason }
+}
+
+test "a repeat may end with a final bar line" {
+  expect message_for("{hop_header}|:C D:|]\n\nBaa, baa")
+    == "line 8, column 1: the tune has already ended"
 }

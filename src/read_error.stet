@@ -31,6 +31,8 @@ pub table ReadReason       | message: Str {
   music_after_end          | "the tune has already ended"
   nested_repeat            | "a repeat can't start inside another"
   repeat_in_rhythm         | "a repeat or an ending can't start or end inside a tuplet or a broken rhythm"
+  bad_ending               | "an ending has to be one of a pair, which are numbered 1 and 2 and have :| between them"
+  repeat_of_second_ending  | "this would go back to a second ending, so the repeat needs a |:"
 }
 
 // Lines and columns count from 1, and a column is a character.

@@ -10,6 +10,8 @@ pub type Repeats {
   section: Section,
   // The first repeat sign since the last note or rest.
   recent_sign: Position? = none,
+  // A first ending that has been closed, until its second ending starts.
+  unanswered: Position? = none,
 }
 
 // The music since the place that a repeat would go back to.
@@ -20,15 +22,21 @@ type Section {
   // Its symbols, and the setting at the first of them. Earlier fields are part of the setting.
   setting: Setting,
   symbols: List<Symbol> = [],
+  // From here on nothing is played again, so no more symbols are kept.
+  first_ending: FirstEnding? = none,
 }
+
+type FirstEnding { sign: Position, first_note: Size }
 
 type Start =
   | plain  // This is the start of the tune, or the end of a repeat.
   | opened(Position)
+  | second_ending
   | double_bar_line(Position)
   | mid_rhythm(Position)  // This is a double bar line inside a tuplet or a broken rhythm.
 
-// What's played a second time. Its notes and rests were first played at `start..end` in the tune.
+// What's played a second time. Its notes and rests were first played at `start..end` in the tune,
+// and any after those are its first ending.
 pub data Repeat { start: Size, end: Size, setting: Setting, symbols: List<Symbol> }
 
 pub fn Repeats.new(melody: Melody) -> Repeats { Repeats { section: Section(:plain, melody) } }
@@ -44,7 +52,10 @@ pub fn Repeats.add(edit self, symbol: Symbol, at: Position, melody: Melody) -> R
       if @recent_sign is some(sign) { fail fault(sign, :repeat_in_rhythm) }
       if @section.first_note == melody.note_count() { @section.start = @section.start.in_rhythm() }
     }
-    :note(_, _) | :rest(_) | :rest_for_bars(_) => @recent_sign = none
+    :note(_, _) | :rest(_) | :rest_for_bars(_) => {
+      @check_no_ending_is_due()
+      @recent_sign = none
+    }
     else => {}
   }
 
@@ -57,32 +68,73 @@ pub fn Repeats.add_field(edit self, letter: u8, value: Str, melody: Melody) {
 }
 
 pub fn Repeats.check_closed(self) fails ReadError {
+  @check_no_ending_is_due()
+  @section.check_not_in_first_ending()
   if @section.start is :opened(sign) { fail fault(sign, :unclosed) }
+}
+
+fn Repeats.check_no_ending_is_due(self) fails ReadError {
+  if @unanswered is some(sign) { fail fault(sign, :bad_ending) }
 }
 
 fn Repeats.add_bar_line(edit self, sign: BarLine, at: Position, melody: Melody) -> Repeat?
     fails ReadError {
-  if sign is :ordinary | :double | :final {
-    if sign is :ordinary or @section.start is :opened(_) {
-      @section.keep(:bar_line(sign), melody)
-    } else {
-      start = if melody.is_mid_rhythm() { Start.mid_rhythm(at) } else { :double_bar_line(at) }
-      @section = Section(start, melody)
+  if sign is not :ordinary | :double | :final {
+    if melody.is_mid_rhythm() { fail fault(at, :repeat_in_rhythm) }
+    if sign is not :second_ending { @check_no_ending_is_due() }
+    @recent_sign = @recent_sign else at
+  }
+
+  match sign {
+    :double | :final if not @section.is_in_repeat() => {
+      @section = Section(:double_bar_line(at), melody)
+      if melody.is_mid_rhythm() { @section.start = :mid_rhythm(at) }
     }
-
-    return none
+    :ordinary | :double | :final => @section.keep(:bar_line(sign), melody)
+    :repeat_start => {
+      if @section.is_in_repeat() { fail fault(at, :nested_repeat) }
+      @section = Section(:opened(at), melody)
+    }
+    :first_ending => {
+      @section.check_not_in_first_ending()
+      @section.first_ending = FirstEnding { sign: at, first_note: melody.note_count() }
+    }
+    :second_ending => @start_second_ending(at, melody)
+    :repeat_end | :final_repeat_end => return @close(at, melody)
+    :repeat_end_and_start => {
+      @section.check_not_in_first_ending()
+      repeat = @close(at, melody)
+      @section.start = :opened(at)
+      return repeat
+    }
+    :repeat_end_and_second_ending => {
+      repeat = @close(at, melody)
+      @start_second_ending(at, melody)
+      return repeat
+    }
   }
 
-  if melody.is_mid_rhythm() { fail fault(at, :repeat_in_rhythm) }
-  @recent_sign = @recent_sign else at
-  if sign is :repeat_start {
-    if @section.start is :opened(_) { fail fault(at, :nested_repeat) }
-    @section = Section(:opened(at), melody)
-    return none
-  }
+  none
+}
 
-  start = if sign is :repeat_end_and_start { Start.opened(at) } else { :plain }
-  replace(edit @section, Section(start, melody)).close(melody.note_count())
+fn Repeats.close(edit self, at: Position, melody: Melody) -> Repeat? fails ReadError {
+  Section { start, first_note, setting, symbols, first_ending } =
+    replace(edit @section, Section(:plain, melody))
+  if start is :mid_rhythm(sign) { fail fault(sign, :repeat_in_rhythm) }
+  if start is :second_ending { fail fault(at, :repeat_of_second_ending) }
+  @unanswered = first_ending?.sign
+  if first_note == melody.note_count() { return none }
+  Repeat {
+    start: first_note,
+    end: first_ending?.first_note else melody.note_count(),
+    setting,
+    symbols,
+  }
+}
+
+fn Repeats.start_second_ending(edit self, at: Position, melody: Melody) fails ReadError {
+  if @unanswered.take() is none { fail fault(at, :bad_ending) }
+  @section = Section(:second_ending, melody)
 }
 
 fn Section.new(start: Start, melody: Melody) -> Section {
@@ -91,7 +143,7 @@ fn Section.new(start: Start, melody: Melody) -> Section {
 
 fn Section.keep(edit self, symbol: Symbol, melody: Melody) {
   // A tempo is for the whole tune, so it isn't given again.
-  if symbol is :ornament | :field('Q', _) { return }
+  if symbol is :ornament | :field('Q', _) or @first_ending is not none { return }
   if @symbols.is_empty() {
     if symbol is :field(_, _) | :bar_line(_) { return }
     @setting = melody.setting()
@@ -100,10 +152,11 @@ fn Section.keep(edit self, symbol: Symbol, melody: Melody) {
   @symbols.push(symbol)
 }
 
-fn Section.close(take self, end: Size) -> Repeat? fails ReadError {
-  if @start is :mid_rhythm(sign) { fail fault(sign, :repeat_in_rhythm) }
-  if @first_note == end { return none }
-  Repeat { start: @first_note, end, setting: @setting, symbols: take @symbols }
+// Whether a sign has shown that this is a repeat, before it's closed.
+fn Section.is_in_repeat(self) -> Bool { @start is :opened(_) or @first_ending is not none }
+
+fn Section.check_not_in_first_ending(self) fails ReadError {
+  if @first_ending is some(ending) { fail fault(ending.sign, :bad_ending) }
 }
 
 fn Start.in_rhythm(self) -> Start {

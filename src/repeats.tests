@@ -29,6 +29,23 @@ test "a repeat gives the same tune as writing it out" {
   expect read_tune(header + short) == read_tune(header + full)
 }
 
+test "so do its endings" {
+  (short, full) = each(
+    ("|:C|1D:|2E", "C|D|C|E"),
+    ("C[1D:|[2E||F:|", "C|D|C|E|F|F"),
+    ("C|[1D:|]\nN:\n| [2E|:F:|", "N:\nC|D|C|E|F|F"),
+    ("C|1D||E:|2F", "C|D|E|C|F"),
+    ("C||1D:|2E", "C|D|E"),
+    ("C|1:|2", "C|C"),
+    ("^F[1F ^F:|2F", "^F|F ^F|^F|F"),
+    ("F|1[K:G][L:1/8]F:|2F", "F|[K:G]F/|[K:C]F|[K:G]F/"),
+    ("^F-|1F G:|2F A", "^F-|F G|^F-|F A"),
+    ("C|1D C-:|2C", "C|D C-|C|C"),
+    ("C|1-C:|2C", "C-|C|C|C"),
+  )
+  expect read_tune(header + short) == read_tune(header + full)
+}
+
 // Returns the column at which a line of music is refused, and why.
 fn refusal(music: Str) -> (Int, ReadReason)? {
   _ = read_tune(header + music) catch error { return (error.column, error.reason) }
@@ -52,5 +69,22 @@ test refusal {
   "|:C D-:|D"        => some((7, :bad_tie))
   "|:C C-:|"         => some((9, :bad_tie))
   "|:C|]\n\n :|"     => some((2, :music_after_end))
+  "C|1D|]"           => some((2, :bad_ending))
+  "C|1D:|"           => some((2, :bad_ending))
+  "C|1D:|z[2E"       => some((2, :bad_ending))
+  "C|1D::[2E:|"      => some((2, :bad_ending))
+  "C|1D:| |:[2E:|"   => some((2, :bad_ending))
+  "C|1D[1E:|2F"      => some((2, :bad_ending))
+  "C:|2D"            => some((2, :bad_ending))
+  "C:|[2D"           => some((4, :bad_ending))
+  "C|1D[2E"          => some((5, :bad_ending))
+  "C|1D|:E:|2F"      => some((5, :nested_repeat))
+  "C|1D:|2E::F:|"    => some((9, :repeat_of_second_ending))
+  "C|1D:|2E|1F:|2G"  => some((12, :repeat_of_second_ending))
+  "(3C|1DE:|2F"      => some((4, :repeat_in_rhythm))
+  "C|1D:|(3[2EFG"    => some((9, :repeat_in_rhythm))
+  "C[1>D:|2E"        => some((2, :repeat_in_rhythm))
+  "C-|1C:|2D"        => some((9, :bad_tie))
+  "C|1D|]\n\n:|2"    => some((1, :music_after_end))
   "C|]\n\n:| |: :|"  => none
 }

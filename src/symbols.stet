@@ -18,13 +18,16 @@ pub type Symbol =
   | ornament  // This is anything that changes no pitch or time, even a space.
 
 pub type BarLine =
-  | ordinary              // This is "|", or the invisible "[|]".
-  | double                // "||" or "[|"
-  | final                 // "|]"
-  | repeat_start          // "|:"
-  | repeat_end            // ":|"
-  | repeat_end_and_start  // "::", ":|:" or ":||:"
-  | final_repeat_end      // ":|]"
+  | ordinary                      // This is "|", or the invisible "[|]".
+  | double                        // "||" or "[|"
+  | final                         // "|]"
+  | repeat_start                  // "|:"
+  | repeat_end                    // ":|"
+  | repeat_end_and_start          // "::", ":|:" or ":||:"
+  | final_repeat_end              // ":|]"
+  | first_ending                  // "[1" or "|1"
+  | second_ending                 // "[2"
+  | repeat_end_and_second_ending  // ":|2"
 
 // `notes` are played `in_time_of` some other number, and that applies to the next `count`.
 pub data Tuplet { notes: Positive, in_time_of: Positive?, count: Positive }
@@ -111,10 +114,13 @@ fn read_number(edit line: Scanner) -> Positive? fails ReadReason {
 fn finish_bar_line(edit line: Scanner) -> BarLine fails ReadReason {
   if line.eat("]") { return :final }
   if line.eat(":") { return whole_sign(line, :repeat_start) }
-  match line.peek_byte() {
-    some('0'..='9') => fail :unsupported_repeat
-    some('|') => :double  // The second stroke is left to be read, since it may begin "|]" or "|:".
-    else => :ordinary
+
+  // A second stroke is left to be read, since it may begin "|]", "|:" or "|1".
+  if line.peek_byte() is some('|') { return :double }
+  match read_ending_number(edit line) {
+    "" => :ordinary
+    "1" => :first_ending
+    else => fail :bad_ending
   }
 }
 
@@ -123,8 +129,24 @@ fn finish_repeat_end(edit line: Scanner) -> BarLine fails ReadReason {
     return whole_sign(line, :repeat_end_and_start)
   }
 
-  if not line.eat("|") or line.peek_byte() is some('0'..='9') { fail :unsupported_repeat }
-  if line.eat("]") { :final_repeat_end } else { :repeat_end }
+  if not line.eat("|") { fail :unsupported_repeat }
+  if line.eat("]") { return :final_repeat_end }
+  match read_ending_number(edit line) {
+    "" => :repeat_end
+    "2" => :repeat_end_and_second_ending
+    else => fail :bad_ending
+  }
+}
+
+// Returns the digits that come next, if any. An ending with several numbers, such as "1,3" or
+// "1-3", is refused.
+fn read_ending_number(edit line: Scanner) -> Str fails ReadReason {
+  number = line.eat_while(digits)
+  if not number.is_empty() and line.rest.bytes is [',', ..] | ['-', '0'..='9', ..] {
+    fail :bad_ending
+  }
+
+  number
 }
 
 // A longer sign, such as "::|" or "|::", means something else, and mustn't be read in two parts.
@@ -140,7 +162,13 @@ fn finish_bracket(edit line: Scanner) -> Symbol fails ReadReason {
     return :bar_line(:double)
   }
 
-  if line.peek_byte() is some('0'..='9') { fail :unsupported_repeat }
+  match read_ending_number(edit line) {
+    "" => {}
+    "1" => return :bar_line(:first_ending)
+    "2" => return :bar_line(:second_ending)
+    else => fail :bad_ending
+  }
+
   (letter, value) = split_field(line.eat_until(']')) else fail :unsupported_chord
   field = Symbol.field(letter, value)
   if not line.eat("]") { fail :unclosed }

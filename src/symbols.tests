@@ -43,31 +43,37 @@ test bar_lines {
   "|: :| :|]"   => [:repeat_start, :repeat_end, :final_repeat_end]
   ":: :|: :||:" => [:repeat_end_and_start, :repeat_end_and_start, :repeat_end_and_start]
   ":||"         => [:repeat_end, :ordinary]
+  "|1 [1 ||1"   => [:first_ending, :first_ending, :double, :first_ending]
+  ":|2 :|[2"    => [:repeat_end_and_second_ending, :repeat_end, :second_ending]
 }
 
 test "letters in chord names and decorations aren't notes" {
   expect symbols(`"Gm7" (!fermata!C .D) \`) == symbols("CD")
 }
 
+test "other forms of repeat are refused" {
+  sign = each(
+    ":",
+    "::|",
+    "|::",
+    ":::",
+    "|:|",
+    ":|:|",
+    "[|:",
+    "|:1",
+    "!D.C.!",
+    "!D.S.!",
+    "!dacapo!",
+    "!dacoda!",
+  )
+  expect symbols(sign) fails :unsupported_repeat
+}
+
+test "so are other endings" {
+  expect symbols(each("[3", "|2", ":|1", "[0", "|12", "[01", "[1,2", ":|2-3")) fails :bad_ending
+}
+
 test "what can't be followed is refused" {
-  expect symbols(
-    each(
-      ":",
-      "::|",
-      "|::",
-      ":::",
-      "|:|",
-      ":|:|",
-      "[|:",
-      "|:1",
-      "|1",
-      "[2",
-      "!D.C.!",
-      "!D.S.!",
-      "!dacapo!",
-      "!dacoda!",
-    )
-  ) fails :unsupported_repeat
   expect symbols("[CEG]") fails :unsupported_chord
   expect symbols(`{g}A`) fails :unsupported_grace_notes
   expect symbols(each(`"Gm`, `"Gm\"`, "!trill", "! CDE !", "[K:G")) fails :unclosed
