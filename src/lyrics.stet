@@ -129,6 +129,20 @@ pub fn align(steps: [Step], places: [Place]) -> Alignment {
   Alignment { lyrics, leftovers: steps[next..].filter_map(step => step.syllable()) }
 }
 
+// Puts two lines' lyrics on the same places. Each takes a syllable from either line, or failing
+// that a hold. If both have a syllable, the second is left over.
+pub fn merge(first: [Lyric], second: [Lyric]) -> Alignment {
+  var lyrics = List<Lyric>(), leftovers = List<Syllable>()
+  for at in 0..max(first.size, second.size) {
+    one = first.get(at) else :wordless
+    other = second.get(at) else :wordless
+    lyrics.push(if one is :syllable(_) or other is :wordless { one } else { other })
+    if one is :syllable(_) and other is :syllable(syllable) { leftovers.push(syllable) }
+  }
+
+  Alignment { lyrics, leftovers }
+}
+
 fn Step.syllable(self) -> Syllable? {
   if self is :sing(:syllable(syllable)) { syllable } else { none }
 }

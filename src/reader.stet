@@ -217,13 +217,12 @@ fn Reader.add_symbol(edit self, symbol: Symbol, at: Position) fails ReadReason |
 }
 
 fn Reader.finish(take self) -> Tune fails ReadReason {
-  // **No lost words.** Each syllable in a verse's lines is on a note or left over, just once and in
-  // that verse.
+  // **No lost words.** Each syllable is sung each time that its verse reaches it, or is left over
+  // from that verse.
   claim if succeeds {
     every verse: Size {
       every word: Syllable {
-        times_kept(result.notes, result.verses, word, verse)
-          == (old @sheet).times_written(word, verse)
+        times_kept(result.notes, result.verses, word, verse) == (old @sheet).times_due(word, verse)
       }
     }
   }

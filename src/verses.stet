@@ -1,6 +1,6 @@
 // Works out which notes and which verse each line of lyrics belongs to.
 
-import ./lyrics { Place, align, parse_lyrics, syllables_in, syllables_written }
+import ./lyrics { Place, align, merge, parse_lyrics, syllables_in, syllables_written }
 import ./read_error { ReadReason }
 import ./symbols { Symbol }
 import ./tune {
@@ -9,14 +9,14 @@ import ./tune {
 }
 
 // A song's music and lyrics, as they alternate down the page.
-pub type Sheet { passages: List<Passage>, note_count: Size = 0, is_at_bar_line: Bool = false }
+pub type Sheet { passages: List<Passage>, turns: List<Turn> = [], is_at_bar_line: Bool = false }
   where passages.size > 0
   claim every passage in @passages { passage.lines.size <= max_verses }
   // No note has two places, so no lyric can be put on top of another.
   claim every passage in @passages { is_in_order(passage.places) }
   claim every passage in @passages {
     every place in passage.places {
-      if place is :note(index) { index < @note_count }
+      if place is :note(index) { index < @turns.size }
     }
   }
   claim every j, later in @passages {
@@ -25,7 +25,12 @@ pub type Sheet { passages: List<Passage>, note_count: Size = 0, is_at_bar_line: 
     }
   }
 
-// Some music, and the lines of lyrics under it. The first line is the first verse's.
+// Each note and rest of the tune has a turn, which says whether it's played again, and at what
+// index.
+type Turn = before(Size) | in_first_ending | last
+
+// Some music, and the lines of lyrics under it, from the first verse's on. The places are those of
+// the first time through.
 type Passage { places: List<Place> = [], lines: List<LyricLine> = [] }
 
 type LyricLine { number: Int, text: Text }
@@ -43,17 +48,26 @@ pub fn Sheet.add_music(edit self, symbol: Symbol) {
     // A double bar line has no bar inside it for lyrics to skip.
     if not @is_at_bar_line { @passage().places.push(:bar_line) }
   } else {
-    index = @note_count
+    index = @turns.size
     if symbol is :note(_, _) { @passage().places.push(:note(index)) }
-    @note_count += 1
+    @turns.push(:last)
   }
 
   @is_at_bar_line = symbol is :bar_line(_)
 }
 
-// Passes over the notes and rests at `start..end` in the tune, as they're played again.
+// The notes and rests at `start..end` in the tune are played again, and any after them are a first
+// ending.
 pub fn Sheet.repeat(edit self, start: Size, end: Size) {
-  for _ in start..end { @note_count += 1 }
+  written = @turns.size
+  for index in start..written {
+    if index < end {
+      @turns[index] = :before(@turns.size)
+      @turns.push(:last)
+    } else {
+      @turns[index] = :in_first_ending
+    }
+  }
 }
 
 // Adds the next verse's line, or goes on with the last line if that ended with a backslash.
@@ -71,26 +85,55 @@ pub fn Sheet.continue_lyrics(edit self, text: Str) {
   last.continue_with(text)
 }
 
-// How many times a syllable is in a verse's lines of lyrics, which include each chorus.
-pub spec fn Sheet.times_written(self, word: Syllable, verse: Size) -> Int {
+// How many times a verse has to sing a syllable or leave it over.
+pub spec fn Sheet.times_due(self, word: Syllable, verse: Size) -> Int {
   if verse >= @verse_count() { return 0 }
-  @passages.sum(passage => passage.times_written(word, verse))
+  @passages.sum(passage => passage.times_due(word, verse, @turns))
 }
 
-spec fn Passage.times_written(self, word: Syllable, verse: Size) -> Int {
-  line = @lines.get(if @lines.size == 1 { 0 } else { verse }) else return 0
-  syllables_written(parse_lyrics(line.words())).count_of(word)
+// That's once for each time that it's in the verse's lines, or in a chorus. In a line that serves
+// both times, it's once more for each note that it's under and that's played again.
+spec fn Passage.times_due(self, word: Syllable, verse: Size, turns: [Turn]) -> Int {
+  is_in_twos = any place in @places {
+    place is :note(index) and turns.get(index) is some(:before(_) | :in_first_ending)
+  }
+
+  at = if is_in_twos {
+    if @lines.size <= 2 { 0 } else { 2 * verse }
+  } else {
+    if @lines.size <= 1 { 0 } else { verse }
+  }
+
+  line = @lines.get(at) else return 0
+  if is_in_twos and @lines.get(at + 1) is some(partner) {
+    return line.times_written(word) + partner.times_written(word)
+  }
+
+  line.times_written(word) + times_repeated(
+    align(parse_lyrics(line.words()), @places).lyrics,
+    word,
+    second_places(@places, turns),
+  )
+}
+
+spec fn LyricLine.times_written(self, word: Syllable) -> Int {
+  syllables_written(parse_lyrics(@words())).count_of(word)
+}
+
+spec fn times_repeated(lyrics: [Lyric], word: Syllable, again: [Place]) -> Int {
+  range_list(0, lyrics.size)
+    .count(at => lyrics[at] == Lyric.syllable(word) and again.get(at) is some(:note(_)))
 }
 
 // Gives the tune's notes their lyrics, and its verses their leftovers.
 pub fn Sheet.set_to(self, edit song: Tune) {
   proved require song.has_no_words()
 
-  // **No lost words.** Each syllable in a verse's lines is on a note or left over, just once and in
-  // that verse.
+  // **No lost words.** Each syllable is sung each time that its verse reaches it, or is left over
+  // from that verse.
   claim every verse: Size {
     every word: Syllable {
-      times_kept(song.notes, song.verses, word, verse) == @times_written(word, verse)
+      times_kept(song.notes, song.verses, word, verse) == @times_due(word, verse)
     }
   }
 
@@ -105,25 +148,45 @@ pub fn Sheet.set_to(self, edit song: Tune) {
       every word: Syllable {
         times_kept(song.notes, song.verses, word, verse)
           == if verse < song.verses.size {
-            @passages[..at].sum(done => done.times_written(word, verse))
+            @passages[..at].sum(done => done.times_due(word, verse, @turns))
           } else {
             0
           }
       }
     }
 
-    passage.set_to(edit song.notes, edit song.verses)
+    passage.set_to(edit song.notes, edit song.verses, @turns)
   }
 }
 
-fn Sheet.verse_count(self) -> Size { @passages.map(passage => passage.lines.size).max() else 0 }
-
-// A line for the first verse alone is a chorus, which every verse sings.
-fn Passage.line_for(self, verse: Size) -> read LyricLine? {
-  @lines.get(if @lines.size == 1 { 0 } else { verse })
+fn Sheet.verse_count(self) -> Size {
+  @passages.map(passage => passage.lines.size.ceil_div(passage.lines_per_verse(@turns))).max()
+    else 0
 }
 
-fn Passage.set_to(self, edit notes: List<Note>, edit verses: List<Verse>) {
+// Under a repeat, a verse has a line for the first time and one for the second.
+fn Passage.lines_per_verse(self, turns: [Turn]) -> LinesPerVerse {
+  if @places.any(place => turn_at(place, turns) is :before(_) | :in_first_ending) { 2 } else { 1 }
+}
+
+type LinesPerVerse = Int where 1 <= it <= 2
+
+fn turn_at(place: Place, turns: [Turn]) -> Turn {
+  :note(index) = place else return :last
+  turns.get(index) else panic("each note has a turn")
+}
+
+// Returns where each place is played for the second time. One that isn't is passed over, just as a
+// bar line is.
+fn second_places(places: [Place], turns: [Turn]) -> List<Place> {
+  places.map(place => if turn_at(place, turns) is :before(index) {
+    Place.note(index)
+  } else {
+    :bar_line
+  })
+}
+
+fn Passage.set_to(self, edit notes: List<Note>, edit verses: List<Verse>, turns: [Turn]) {
   proved require is_in_order(@places) and have_lyrics_up_to(notes, @places, 0)
   claim is_same_music(notes, old notes) and differ_only_at(@places, notes, old notes)
   claim verses.size == old verses.size and have_lyrics_up_to(notes, @places, verses.size)
@@ -131,10 +194,12 @@ fn Passage.set_to(self, edit notes: List<Note>, edit verses: List<Verse>) {
     every word: Syllable {
       times_kept(notes, verses, word, verse)
         == times_kept(old notes, old verses, word, verse)
-          + if verse < verses.size { @times_written(word, verse) } else { 0 }
+          + if verse < verses.size { @times_due(word, verse, turns) } else { 0 }
     }
   }
 
+  again = second_places(@places, turns)
+  lines_per_verse = @lines_per_verse(turns)
   for verse in 0..verses.size {
     invariant verses.size == old verses.size and have_lyrics_up_to(notes, @places, verse)
     invariant is_same_music(notes, old notes) and differ_only_at(@places, notes, old notes)
@@ -142,18 +207,56 @@ fn Passage.set_to(self, edit notes: List<Note>, edit verses: List<Verse>) {
       every word: Syllable {
         times_kept(notes, verses, word, other)
           == times_kept(old notes, old verses, word, other)
-            + if other < verse { @times_written(word, other) } else { 0 }
+            + if other < verse { @times_due(word, other, turns) } else { 0 }
       }
     }
 
-    line = @line_for(verse) else continue
-    alignment = align(parse_lyrics(line.words()), @places)
-    add_verse(edit notes, verse, alignment.lyrics, @places)
-    verses[verse].leftovers.append(alignment.leftovers.map(syllable => Leftover {
-      syllable,
-      line: line.number,
-    }))
+    part = @part_for(verse, lines_per_verse, again)
+    add_verse(edit notes, verse, part.first_time, @places)
+    add_verse(edit notes, verse, part.second_time, again)
+    verses[verse].leftovers.append(take part.leftovers)
   }
+}
+
+// What one verse sings at a passage's places, each time that they're played.
+type Part {
+  first_time: List<Lyric> = [],
+  second_time: List<Lyric> = [],
+  leftovers: List<Leftover> = [],
+}
+
+fn Passage.part_for(self, verse: Size, lines_per_verse: LinesPerVerse, again: [Place]) -> Part {
+  // Lines for the first verse alone are a chorus, which every verse sings.
+  at = if @lines.size <= lines_per_verse { 0 } else { verse * lines_per_verse }
+  line = @lines.get(at) else return Part {}
+  first = align(parse_lyrics(line.words()), @places)
+  if lines_per_verse == 2 and @lines.get(at + 1) is some(partner) {
+    second = align(parse_lyrics(partner.words()), @places)
+    merged = merge(first.lyrics, kept_where(second.lyrics, again, is_repeated: false))
+    return Part {
+      first_time: take merged.lyrics,
+      second_time: kept_where(second.lyrics, again, is_repeated: true),
+      leftovers: line.leave_over(first.leftovers)
+        + partner.leave_over(merged.leftovers + second.leftovers),
+    }
+  }
+
+  Part {
+    second_time: kept_where(first.lyrics, again, is_repeated: true),
+    leftovers: line.leave_over(first.leftovers),
+    first_time: take first.lyrics,
+  }
+}
+
+// Keeps just the lyrics on the notes that are played again, or else on those that aren't.
+fn kept_where(lyrics: [Lyric], again: [Place], is_repeated: Bool) -> List<Lyric> {
+  List.filled_by(lyrics.size, at => {
+    if (again.get(at) is some(:note(_))) == is_repeated { lyrics[at] } else { :wordless }
+  })
+}
+
+fn LyricLine.leave_over(self, syllables: [Syllable]) -> List<Leftover> {
+  syllables.map(syllable => Leftover { syllable, line: @number })
 }
 
 fn add_verse(edit notes: List<Note>, verse: Size, lyrics: [Lyric], places: [Place]) {

@@ -73,3 +73,32 @@ test "lyrics need a line of their own, after the header" {
 test "an accent that's spelled with a tilde stays as it's written" {
   expect verses_of("CDEF\nw:" + `ni-\~no n\~ao f\'e`) == [`ni \~no n\~ao f\'e`]
 }
+
+test "under a repeat, lines go in twos" {
+  expect verses_of("CD:|\nw:a b\nw:c d\nw:e f\nw:g h") == ["a b c d", "e f g h"]
+  expect verses_of("C\nw:a\nw:b\n|1D\nw:c\nw:d\n:|2E\nw:e\nw:f") == ["a c b e d@7", "a c b f d@7"]
+}
+
+test "they don't if only a rest is played twice" {
+  expect verses_of("z:|C\nw:a\nw:b") == ["* * a", "* * b"]
+}
+
+test "a last line with no partner serves both times, and its leftovers count once" {
+  expect verses_of("C|:D:|E\nw:a b c x") == ["a b b c x@3"]
+}
+
+test "a note that's played once takes a syllable from either line, or else a hold" {
+  expect verses_of("CDEFGABcd|:e:|\nw:a b c _ _ _ * * * d x\nw:y _ * e _ * f _ * g z")
+    == ["a b c e _ _ f _ * d g x@3 y@4 z@4"]
+  expect verses_of("|:C:|DE\nw:a\nw:b c d") == ["a b c d"]
+}
+
+test "a repeat's signs are bar lines to the lyrics" {
+  expect verses_of("CD|:EF|[1GA:|[2B\nw:a | b | c\nw:| d | | e") == ["a * b * c * d * e"]
+}
+
+test "a pair of lines is a chorus, unless an empty one follows" {
+  verses = "C\nw:a\nw:b\n|:D:|\nw:c\nw:d x"
+  expect verses_of(verses) == ["a c d x@7", "b c d x@7"]
+  expect verses_of("{verses}\nw:") == ["a c d x@7", "b * *"]
+}
