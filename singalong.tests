@@ -798,3 +798,28 @@ test "three lines under a repeat are two verses" {
   expect hops(hear(["|:C D:|E2|]", "w:a b end", "w:c d stop", "w:e f home"]))
     == ["a 0, b 1/4, c 1/2, d 3/4, end 1, (stop)", "e 0, f 1/4, e 1/2, f 3/4, home 1"]
 }
+
+// Two notes, some lines of lyrics, and more music.
+fn with_lines(count: Size, music: Str) -> Text { "C D|\n{"w:up we\n".repeat(count)}{music}" }
+
+test "32 verses have 64 lines under a repeat, even one that's only closed after them" {
+  expect hops(hear([with_lines(each(63, 64), "E F:|")]))
+    == List.filled(32, "up 0, we 1/4, up 1, we 5/4")
+}
+
+test "a 33rd verse is refused at its first line, unless that depends on another mistake" {
+  too_many = "column 1: a tune can have at most 32 verses"
+  (count, music, message) = each(
+    (65, "E F:|", "line 71, {too_many}"),
+    (64, "E F|", "line 39, {too_many}"),
+    (65, "E F|", "line 39, {too_many}"),
+    (33, "|:E F:|", "line 39, {too_many}"),
+    (33, "[CE]", "line 39, {too_many}"),
+    (33, "E-", "line 39, {too_many}"),
+    (33, "%%begintext", "line 39, {too_many}"),
+    (33, "[CE]\nF:|", "line 40, column 1: chords aren't supported"),
+    (33, ":|[CE]", "line 40, column 3: chords aren't supported"),
+    (33, "::E", "line 40, column 1: this isn't closed"),
+  )
+  expect message_for(hop_header + with_lines(count, music)) == message
+}

@@ -23,38 +23,29 @@ pub fn read_tune(bytes: [u8]) -> Tune fails ReadError {
     result.verses.size <= 32 and every note in result.notes { note.lyrics.size <= 32 }
   }
 
-  var reader = Reader(), last_line = 1, end_column = 1
-  var block = TextBlock {}
-  for index, raw in split_lines(bytes) {
-    number = index + 1
-    text = raw.utf8() else fail ReadError { line: number, column: 1, reason: :not_utf8 }
-    directive = without_comment(text.trim_start().strip_prefix("%%") else "")
-    block.follow(directive, number)
-    if block.start is not none { continue }
-    if changes_pitches(directive) {
-      fail ReadError { line: number, column: 1, reason: :unsupported_field }
-    }
-
-    if text.trim_chars(ascii_set(" \t")).is_empty() { reader.add_blank_line() }
-    line = without_comment(text).trim_end()
-    if line.is_empty() { continue }
-
-    if symbols.split_field(line.trim_start()) is some((letter, value)) {
-      reader.add_field_line(letter, value, number) catch reason {
-        fail ReadError { line: number, column: 1, reason }
+  var reader = Reader()
+  lines = split_lines(bytes)
+  for index, line in lines {
+    reader.add_line(line, index + 1) catch error {
+      // A verse too many is the earlier mistake, unless a repeat could still make it right.
+      if not lines[index..].any(later => may_close_repeat(later)) {
+        reader.sheet.check_verse_count()
       }
-    } else {
-      reader.add_music(line, number)
-      (last_line, end_column) = (number, line.char_count() + 1)
+
+      fail error
     }
   }
 
-  block.check_closed()
   reader.repeats.check_closed()
+  reader.sheet.check_verse_count()
+  reader.block.check_closed()
+  end = reader.end_of_music
   reader.finish() catch reason {
-    fail ReadError { line: last_line, column: end_column, reason }
+    fail ReadError { line: end.line, column: end.column, reason }
   }
 }
+
+fn may_close_repeat(line: [u8]) -> Bool { line.contains(":|") or line.contains("::") }
 
 // A line may end with LF, CR LF or CR.
 fn split_lines(bytes: [u8]) -> List<List<u8>> {
@@ -99,6 +90,8 @@ type Reader {
   melody: Melody,
   sheet: Sheet,
   repeats: Repeats,
+  block: TextBlock = TextBlock {},
+  end_of_music: Position = Position { line: 1, column: 1 },
   is_in_header: Bool = true,
   number: Natural? = none,
   information: List<Field> = [],
@@ -115,6 +108,28 @@ type Progress = unfinished | at_final_bar_line | over
 fn Reader.new() -> Reader {
   silence = Melody()
   Reader { repeats: Repeats(silence), melody: silence, sheet: Sheet() }
+}
+
+fn Reader.add_line(edit self, raw: [u8], number: Int) fails ReadError {
+  text = raw.utf8() else fail ReadError { line: number, column: 1, reason: :not_utf8 }
+  directive = without_comment(text.trim_start().strip_prefix("%%") else "")
+  @block.follow(directive, number)
+  if @block.start is not none { return }
+  if changes_pitches(directive) {
+    fail ReadError { line: number, column: 1, reason: :unsupported_field }
+  }
+
+  if text.trim_chars(ascii_set(" \t")).is_empty() { @add_blank_line() }
+  line = without_comment(text).trim_end()
+  if line.is_empty() { return }
+
+  if symbols.split_field(line.trim_start()) is some((letter, value)) {
+    @add_field_line(letter, value, number) catch reason {
+      fail ReadError { line: number, column: 1, reason }
+    }
+  } else {
+    @add_music(line, number)
+  }
 }
 
 fn Reader.add_blank_line(edit self) {
@@ -193,6 +208,7 @@ fn Reader.add_music(edit self, text: Str, number: Int) fails ReadError {
     column += line.text_since(start).char_count()
   }
 
+  @end_of_music = Position { line: number, column }
   @continued = :nothing
 }
 
@@ -217,6 +233,8 @@ fn Reader.add_symbol(edit self, symbol: Symbol, at: Position) fails ReadReason |
 }
 
 fn Reader.finish(take self) -> Tune fails ReadReason {
+  proved require @sheet.verse_count() <= max_verses
+
   // **No lost words.** Each syllable is sung each time that its verse reaches it, or is left over
   // from that verse.
   claim if succeeds {

@@ -1,7 +1,7 @@
 // Works out which notes and which verse each line of lyrics belongs to.
 
 import ./lyrics { Place, align, merge, parse_lyrics, syllables_in, syllables_written }
-import ./read_error { ReadReason }
+import ./read_error { ReadError }
 import ./symbols { Symbol }
 import ./tune {
   Leftover, Lyric, Note, Syllable, Tune, Verse, are_within_max_verses, is_same_music, max_verses,
@@ -11,7 +11,6 @@ import ./tune {
 // A song's music and lyrics, as they alternate down the page.
 pub type Sheet { passages: List<Passage>, turns: List<Turn> = [], is_at_bar_line: Bool = false }
   where passages.size > 0
-  claim every passage in @passages { passage.lines.size <= max_verses }
   // No note has two places, so no lyric can be put on top of another.
   claim every passage in @passages { is_in_order(passage.places) }
   claim every passage in @passages {
@@ -71,11 +70,10 @@ pub fn Sheet.repeat(edit self, start: Size, end: Size) {
 }
 
 // Adds the next verse's line, or goes on with the last line if that ended with a backslash.
-pub fn Sheet.add_lyrics(edit self, number: Int, text: Str) fails ReadReason {
+pub fn Sheet.add_lyrics(edit self, number: Int, text: Str) {
   if edit @passage().lines.last() is some(last) and is_unfinished(last.text) {
     last.continue_with(text)
   } else {
-    if @passage().lines.size == max_verses { fail :too_many_verses }
     @passage().lines.push(LyricLine { number, text })
   }
 }
@@ -83,6 +81,16 @@ pub fn Sheet.add_lyrics(edit self, number: Int, text: Str) fails ReadReason {
 pub fn Sheet.continue_lyrics(edit self, text: Str) {
   edit last = @passage().lines.last() else panic("this is only called straight after lyrics")
   last.continue_with(text)
+}
+
+// Refuses the first line of a verse too many. A later repeat may make lines go in twos, so this
+// has to wait until none can follow.
+pub fn Sheet.check_verse_count(self) fails ReadError {
+  for passage in @passages {
+    if passage.lines.get(max_verses * passage.lines_per_verse(@turns)) is some(line) {
+      fail ReadError { line: line.number, column: 1, reason: :too_many_verses }
+    }
+  }
 }
 
 // How many times a verse has to sing a syllable or leave it over.
@@ -127,7 +135,7 @@ spec fn times_repeated(lyrics: [Lyric], word: Syllable, again: [Place]) -> Int {
 
 // Gives the tune's notes their lyrics, and its verses their leftovers.
 pub fn Sheet.set_to(self, edit song: Tune) {
-  proved require song.has_no_words()
+  proved require song.has_no_words() and @verse_count() <= max_verses
 
   // **No lost words.** Each syllable is sung each time that its verse reaches it, or is left over
   // from that verse.
@@ -159,7 +167,7 @@ pub fn Sheet.set_to(self, edit song: Tune) {
   }
 }
 
-fn Sheet.verse_count(self) -> Size {
+pub fn Sheet.verse_count(self) -> Size {
   @passages.map(passage => passage.lines.size.ceil_div(passage.lines_per_verse(@turns))).max()
     else 0
 }
