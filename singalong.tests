@@ -88,14 +88,21 @@ const endings: List<(Text, Bool, Int)> = [
   ("_-", true, 1),
 ]
 
-// A note or a rest as it's written, so a tie has two.
-type Sound { pitch: Int?, start: Int, end: Int, is_tied_from_last: Bool }
+// A note or a rest each time that it's played, so a tie has two. `written` is its first time's
+// index.
+type Sound { pitch: Int?, start: Int, end: Int, is_tied_from_last: Bool, role: Role, written: Int }
+
+type Role = once | first_time | second_time | first_ending
 
 // What's under a note in one verse.
 type Word = skip | hold | syllable(Text, Bool)
 
-// `words` is by the index of a sound, and each leftover has its line.
-type Singer { words: Map<Int, Word> = Map(), leftovers: List<(Text, Bool, Int)> = [] }
+// Words are by the index of a sound's first time, and each leftover has its line.
+type Singer {
+  words: Map<Int, Word> = Map(),
+  second_words: Map<Int, Word> = Map(),
+  leftovers: List<(Text, Bool, Int)> = [],
+}
 
 type Composer {
   text: Text = "",
@@ -113,6 +120,9 @@ type Composer {
   bars: List<List<Int>> = [[]],
   // Where a "|]" ends in the text, if no note, rest or bar line has followed it.
   final_bar_line: Size? = none,
+  role: Role = :once,
+  // Whether a repeat with no "|:" has begun, which a double bar line would cut short.
+  needs_plain_bar_lines: Bool = false,
   singers: List<Singer> = [],
   // What a verse sings if it has no lines of its own.
   choruses: Singer = Singer {},
@@ -207,8 +217,13 @@ fn Composer.write_remark(edit self) {
 }
 
 fn Composer.write_bar_line(edit self) {
+  if @needs_plain_bar_lines { return @write_sign(sim.one_of([" | ", " [|]\t"])) }
+  @write_sign(sim.one_of(["|", " | ", "||", "|]", "[|"]))
+}
+
+fn Composer.write_sign(edit self, sign: Str) {
   @carry_on()
-  @text += sim.one_of(["|", " | ", "||", "|]", "[|"])
+  @text += sign
   if @text.ends_with("|]") { @final_bar_line = @text.size }
   if @bars.size == 1 or not @bars[@bars.size - 1].is_empty() { @bars.push([]) }
   @marked.clear()
@@ -310,18 +325,97 @@ fn Composer.add(edit self, pitch: Int?, ticks: Int) {
   @carry_on()
   start = @now()
   @bars[@bars.size - 1].push(@sounds.size)
-  @sounds.push(Sound { pitch, start, end: start + ticks, is_tied_from_last: @tie is not none })
+  @sounds.push(Sound {
+    pitch,
+    start,
+    end: start + ticks,
+    is_tied_from_last: @tie is not none,
+    role: @role,
+    written: @sounds.size,
+  })
 }
 
 fn Composer.close_tie(edit self) {
   while @tie is not none { @write_sound(1, 1) }
 }
 
+// Writes some music, which may have words under it or share those of the music that follows.
+fn Composer.write_phrase(edit self, role: Role, verses: Int) {
+  @role = role
+  for _ in 0..1 + Sim.below(2) {
+    @write_music(Sim.below(6))
+    if one_in(3) { @write_verses(1 + Sim.below(verses)) }
+  }
+
+  @close_tie()
+}
+
+// Writes a repeat that has been opened, up to its closing sign, and plays it again.
+fn Composer.write_repeat(edit self, has_ending: Bool, verses: Int) {
+  start = @sounds.size
+  @write_phrase(:first_time, verses)
+  @needs_plain_bar_lines = false
+  body = copy @sounds[start..]
+  if has_ending {
+    @write_sign(sim.one_of([" |1 ", " [1 ", " |[1 "]))
+    @write_phrase(:first_ending, verses)
+  }
+
+  delay = @now() - body[0].start
+  for sound in body {
+    @sounds.push(Sound {
+      ..sound,
+      start: sound.start + delay,
+      end: sound.end + delay,
+      role: :second_time,
+    })
+  }
+}
+
+// Writes repeats with and without their opening signs and endings, and music between them.
+fn Composer.write_repeats(edit self, count: Int, verses: Int) {
+  var is_open = false
+  for at in 0..count {
+    if not is_open {
+      @needs_plain_bar_lines = one_in(2)
+      if not @needs_plain_bar_lines { @write_sign(" |: ") }
+    }
+
+    has_endings = one_in(2)
+    @write_repeat(has_endings, verses)
+    is_open = not has_endings and at < count - 1 and one_in(2)
+    if is_open {
+      @write_sign(sim.one_of([" :: ", " :|: ", " :||: "]))
+      continue
+    }
+
+    @write_sign(
+      sim.one_of(
+        if has_endings { [" :|2 ", " :|[2 ", " :|\n[2 "] } else { [" :| ", " :|| ", " :|] "] }
+      )
+    )
+    if has_endings or one_in(2) {
+      @write_phrase(:once, verses)
+      @write_sign(sim.one_of([" || ", " [| "]))
+    }
+  }
+}
+
 fn Composer.write_verses(edit self, count: Int) {
   @text += "\n"
+  is_in_twos =
+    @bars.any(bar => bar.any(at => @sounds[at].pitch is not none and @sounds[at].role != :once))
   for verse in 0..count {
     if verse == @singers.size { @singers.push(@choruses) }
-    part = @write_lyrics()
+    var part = @write_lyrics()
+    if is_in_twos and (verse < count - 1 or one_in(2)) {
+      line = @text.count("\n") + 1
+      partner = @write_lyrics()
+      @add_second_time(edit part, partner, line)
+    } else {
+      part.second_words = part.words
+    }
+
     if count == 1 {
       @choruses.learn(part)
       for edit singer in @singers { singer.learn(part) }
@@ -333,7 +427,28 @@ fn Composer.write_verses(edit self, count: Int) {
   @bars = [[]]
 }
 
+fn Composer.add_second_time(self, edit part: Singer, partner: Singer, line: Int) {
+  for at, word in partner.words {
+    first = part.words.get(at) else Word.skip
+    match (first, word) {
+      _ if @sounds[at].role == :first_time => part.second_words[at] = word
+      (:syllable(_, _), :syllable(text, joins_next)) =>
+        part.leftovers.push((text, joins_next, line))
+      (:skip, _) | (:hold, :syllable(_, _)) => part.words[at] = word
+      else => {}
+    }
+  }
+
+  part.leftovers.extend(partner.leftovers)
+}
+
+fn Singer.word_on(self, sound: Sound) -> Word {
+  if sound.role == :second_time { return @second_words.get(sound.written) else :skip }
+  @words.get(sound.written) else :skip
+}
+
 fn Singer.learn(edit self, part: Singer) {
+  for at, word in part.second_words { @second_words[at] = word }
   for at, word in part.words { @words[at] = word }
   @leftovers.extend(part.leftovers)
 }
@@ -387,11 +502,11 @@ fn Composer.write_word(edit self) -> List<Word> {
 fn Composer.cues(self, singer: Singer) -> List<(Text, Bool, Int, Int, Int)> {
   var cues = List<(Text, Bool, Int, Int, Int)>()
   for at, sound in @sounds {
-    some(:syllable(text, joins_next)) = singer.words.get(at) else continue
+    :syllable(text, joins_next) = singer.word_on(sound) else continue
     var end = sound.end
     for later in at + 1..@sounds.size {
       if @sounds[later].pitch is none { continue }
-      word = singer.words.get(later) else :skip
+      word = singer.word_on(@sounds[later])
       if word is :syllable(_, _) or (word is :skip and not @sounds[later].is_tied_from_last) {
         break
       }
@@ -476,7 +591,18 @@ test "each verse has the words that its composer meant" (passages: Passages, ver
   }
 
   composer.close_tie()
+  expect_song(composer)
+}
 
+test "so does one that's sung through repeats and endings" (repeats: Passages, verses: Verses) {
+  var composer = Composer {}
+  composer.write_header()
+  composer.write_repeats(repeats, verses)
+  composer.write_verses(1 + Sim.below(verses))
+  expect_song(composer)
+}
+
+fn expect_song(composer: Composer) {
   song = read_tune(composer.text)
   for heard in [timeline_of(song), timeline_of(read_tune(write_tune(song, 100_000)))] {
     expect_tones(heard, composer)

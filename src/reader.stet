@@ -222,12 +222,11 @@ fn Reader.add_symbol(edit self, symbol: Symbol, at: Position) fails ReadReason |
     else => {}
   }
 
-  closed = @repeats.add(symbol, at, @melody)
+  closed = @repeats.add(symbol, at, edit @melody)
   @melody.add(symbol)
   @sheet.add_music(symbol)
   if closed is some(repeat) {
     if @progress is :over { fail :music_after_end }
-    @melody.replay(repeat.setting, repeat.symbols)
     @sheet.repeat(repeat.start, repeat.end)
   }
 }

@@ -37,16 +37,16 @@ type Start =
 
 // What's played a second time. Its notes and rests were first played at `start..end` in the tune,
 // and any after those are its first ending.
-pub data Repeat { start: Size, end: Size, setting: Setting, symbols: List<Symbol> }
+pub data Repeat { start: Size, end: Size }
 
 pub fn Repeats.new(melody: Melody) -> Repeats { Repeats { section: Section(:plain, melody) } }
 
 // Follows a symbol that's about to be added to the melody. If that closes a repeat that has any
-// notes or rests, this returns it.
-pub fn Repeats.add(edit self, symbol: Symbol, at: Position, melody: Melody) -> Repeat?
-    fails ReadError {
+// notes or rests, this plays it again and returns it.
+pub fn Repeats.add(edit self, symbol: Symbol, at: Position, edit melody: Melody) -> Repeat?
+    fails ReadError | ReadReason {
   match symbol {
-    :bar_line(sign) => return @add_bar_line(sign, at, melody)
+    :bar_line(sign) => return @add_bar_line(sign, at, edit melody)
     :broken_rhythm(_, _) => if melody.note_count() > 0 {
       // The arrow reaches back past any bar lines to the note before.
       if @recent_sign is some(sign) { fail fault(sign, :repeat_in_rhythm) }
@@ -77,8 +77,8 @@ fn Repeats.check_no_ending_is_due(self) fails ReadError {
   if @unanswered is some(sign) { fail fault(sign, :bad_ending) }
 }
 
-fn Repeats.add_bar_line(edit self, sign: BarLine, at: Position, melody: Melody) -> Repeat?
-    fails ReadError {
+fn Repeats.add_bar_line(edit self, sign: BarLine, at: Position, edit melody: Melody) -> Repeat?
+    fails ReadError | ReadReason {
   if sign is not :ordinary | :double | :final {
     if melody.is_mid_rhythm() { fail fault(at, :repeat_in_rhythm) }
     if sign is not :second_ending { @check_no_ending_is_due() }
@@ -100,15 +100,15 @@ fn Repeats.add_bar_line(edit self, sign: BarLine, at: Position, melody: Melody) 
       @section.first_ending = FirstEnding { sign: at, first_note: melody.note_count() }
     }
     :second_ending => @start_second_ending(at, melody)
-    :repeat_end | :final_repeat_end => return @close(at, melody)
+    :repeat_end | :final_repeat_end => return @close(at, edit melody)
     :repeat_end_and_start => {
       @section.check_not_in_first_ending()
-      repeat = @close(at, melody)
+      repeat = @close(at, edit melody)
       @section.start = :opened(at)
       return repeat
     }
     :repeat_end_and_second_ending => {
-      repeat = @close(at, melody)
+      repeat = @close(at, edit melody)
       @start_second_ending(at, melody)
       return repeat
     }
@@ -117,19 +117,21 @@ fn Repeats.add_bar_line(edit self, sign: BarLine, at: Position, melody: Melody) 
   none
 }
 
-fn Repeats.close(edit self, at: Position, melody: Melody) -> Repeat? fails ReadError {
-  Section { start, first_note, setting, symbols, first_ending } =
-    replace(edit @section, Section(:plain, melody))
-  if start is :mid_rhythm(sign) { fail fault(sign, :repeat_in_rhythm) }
-  if start is :second_ending { fail fault(at, :repeat_of_second_ending) }
-  @unanswered = first_ending?.sign
-  if first_note == melody.note_count() { return none }
-  Repeat {
-    start: first_note,
-    end: first_ending?.first_note else melody.note_count(),
-    setting,
-    symbols,
+fn Repeats.close(edit self, at: Position, edit melody: Melody) -> Repeat?
+    fails ReadError | ReadReason {
+  if @section.start is :mid_rhythm(sign) { fail fault(sign, :repeat_in_rhythm) }
+  if @section.start is :second_ending { fail fault(at, :repeat_of_second_ending) }
+
+  var repeat: Repeat? = none
+  if @section.first_note != melody.note_count() {
+    end = @section.first_ending?.first_note else melody.note_count()
+    repeat = Repeat { start: @section.first_note, end }
+    melody.replay(@section.setting, @section.symbols)
   }
+
+  @unanswered = @section.first_ending?.sign
+  @section = Section(:plain, melody)
+  repeat
 }
 
 fn Repeats.start_second_ending(edit self, at: Position, melody: Melody) fails ReadError {

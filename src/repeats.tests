@@ -1,4 +1,5 @@
 import ./reader { read_tune }
+import ./timeline { Timeline, timeline_of }
 
 const header = "M:2/4\nL:1/4\nK:C\n"
 
@@ -44,6 +45,54 @@ test "so do its endings" {
     ("C|1-C:|2C", "C-|C|C|C"),
   )
   expect read_tune(header + short) == read_tune(header + full)
+}
+
+// Ties, accidentals and fields, which may meet on each side of any sign.
+const figures: List<Text> = [
+  "F", "F", "F-", "^F", "^F-", "G", "Z", "|", "[K:G]", "[K:C]", "[L:1/8]", "[M:3/4]",
+]
+
+type Choice = Int where 0 <= it < figures.size
+type Phrase = List<Choice> where it.size <= 4
+type Strain { before: Phrase, body: Phrase, endings: (Phrase, Phrase)? }
+type Strains = List<Strain> where it.size <= 3
+
+// Returns a phrase, and then the same after all the fields that are in force at the end of `text`.
+fn placed_after(text: Str, phrase: Phrase) -> (Text, Text) {
+  fields = text.words().filter(word => word.starts_with("[") and word.has(':')).join("")
+  music = phrase.map(choice => figures[choice]).join(" ")
+  (music, "| [K:C][L:1/4][M:2/4]{fields} {music} ")
+}
+
+// Returns a tune's timeline, or why it's refused.
+fn outcome(music: Str) -> (Timeline?, ReadReason?) {
+  song = read_tune(header + music) catch error { return (none, error.reason) }
+  (timeline_of(song), none)
+}
+
+test "any tune sounds as it would if it were written out, or is refused as that is" (
+  strains: Strains,
+) {
+  var short = "", full = ""
+  for strain in strains {
+    (before, full_before) = placed_after(short, strain.before)
+    short += "{before} |: "
+    (body, full_body) = placed_after(short, strain.body)
+    short += "{body} "
+    full += full_before + full_body
+    if strain.endings is some(endings) {
+      (first, full_first) = placed_after(short, endings.0)
+      short += "[1 {first} :|2 "
+      (second, full_second) = placed_after(short, endings.1)
+      short += "{second} | "
+      full += full_first + full_body + full_second
+    } else {
+      short += ":| "
+      full += full_body
+    }
+  }
+
+  expect (short, outcome("{short} F")) == (short, outcome("{full}{placed_after(short, []).1} F"))
 }
 
 // Returns the column at which a line of music is refused, and why.

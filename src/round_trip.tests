@@ -141,7 +141,10 @@ const sample = """
   w:The bun-ny hops_ up | and~so o\\-ver * the hill too far
   w:A sec-ond one that
   +:goes on
-  [M:2/4] [K:Em] Z2 | (3:2:2FG/ =F3/4 x// |]
+  [M:2/4] [K:Em] Z2 | (3:2:2FG/ =F3/4 x// ||
+  E2 :: G A- |1 A B :|[2 A2 |]
+  w:Hop and stop_ now
+  w:Skip to bed * * _ now
   """
 
 test "a song with every part of the format comes to rest after one rewriting" {
@@ -202,7 +205,7 @@ test "a text whose numbers don't fit isn't called a bug" {
 
 // Random text is seldom a tune, but random runs of these often are.
 const fragments: List<Text> =
-  "C,^F,F,_b,z,Z,2,3,/,-,|,>,(3,[K:D],[M:3/8],[M:none],4000000007".split(',')
+  "C,^F,F,_b,z,Z,2,3,/,-,|,>,(3,[K:D],[M:3/8],[M:none],4000000007,|:,:|,::,[1,:|2".split(',')
       .map(fragment => "{fragment}")
     + ["\n", "\nw:", "\nT:", "\n+:", " ", "_", "*", "~", "\\", "%", "é", "\u{c}"]
 

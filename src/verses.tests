@@ -79,7 +79,11 @@ test "under a repeat, lines go in twos" {
   expect verses_of("C\nw:a\nw:b\n|1D\nw:c\nw:d\n:|2E\nw:e\nw:f") == ["a c b e d@7", "a c b f d@7"]
 }
 
-test "they don't if only a rest is played twice" {
+test "a repeat that follows another has its own words" {
+  expect verses_of("|:C:|D::E:|\nw:a b c\nw:d e f") == ["a d b e c f"]
+}
+
+test "lines don't go in twos if only a rest is played twice" {
   expect verses_of("z:|C\nw:a\nw:b") == ["* * a", "* * b"]
 }
 
