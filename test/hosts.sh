@@ -15,8 +15,10 @@ compile tests hosts/c/tests.c
 dist/tests
 
 compile hop hosts/c/hop.c
-dist/hop songs/bunny.abc > dist/bunny.hops
-diff test/bunny.hops dist/bunny.hops
+for name in bunny frog; do
+  dist/hop "songs/$name.abc" > "dist/$name.hops"
+  diff "test/$name.hops" "dist/$name.hops"
+done
 
 # Runs the command that follows a message. It has to print just that, and exit with 1.
 expect_refusal() {

@@ -97,6 +97,14 @@ static void test_inserting_a_note(void) {
   singalong_drop_Tune(&tune);
 }
 
+static void test_editing_one_time_or_one_chorus(void) {
+  singalong_Tune tune = tune_of("K:C\nC\nw:a\nw:b\n|:D:|\nw:go");
+  tune.notes.data[2].pitch.value = 64;
+  tune.notes.data[1].lyrics.data[1].syllable.joins_next = true;
+  CHECK(writes_as(&tune, "X:1\nT:\nM:none\nL:1/8\nK:C\nC D E |]\nw:a go go\nw:b go-go\n"));
+  singalong_drop_Tune(&tune);
+}
+
 static void test_bad_edit_is_refused(void) {
   singalong_Tune tune = tune_of("K:C\nC E\nw:up go");
   tune.notes.data[1].pitch.is_some = false;
@@ -170,6 +178,7 @@ int main(void) {
   test_ticks();
   test_editing_in_place();
   test_inserting_a_note();
+  test_editing_one_time_or_one_chorus();
   test_bad_edit_is_refused();
   test_number_out_of_range_stops_the_call();
   test_memory_grows_in_step_with_the_text();
