@@ -238,22 +238,20 @@ fn Passage.part_for(self, verse: Size, lines_per_verse: LinesPerVerse, again: [P
   at = if @lines.size <= lines_per_verse { 0 } else { verse * lines_per_verse }
   line = @lines.get(at) else return Part {}
   first = align(parse_lyrics(line.words()), @places)
-  if lines_per_verse == 2 and @lines.get(at + 1) is some(partner) {
-    second = align(parse_lyrics(partner.words()), @places)
-    merged = merge(first.lyrics, kept_where(second.lyrics, again, is_repeated: false))
-    return Part {
-      first_time: take merged.lyrics,
-      second_time: kept_where(second.lyrics, again, is_repeated: true),
-      leftovers: line.leave_over(first.leftovers)
-        + partner.leave_over(merged.leftovers + second.leftovers),
-    }
+  var part = Part { leftovers: line.leave_over(first.leftovers), first_time: take first.lyrics }
+  if lines_per_verse == 1 { return part }
+
+  partner = @lines.get(at + 1) else {
+    part.second_time = kept_where(part.first_time, again, is_repeated: true)
+    return part
   }
 
-  Part {
-    second_time: kept_where(first.lyrics, again, is_repeated: true),
-    leftovers: line.leave_over(first.leftovers),
-    first_time: take first.lyrics,
-  }
+  second = align(parse_lyrics(partner.words()), @places)
+  merged = merge(part.first_time, kept_where(second.lyrics, again, is_repeated: false))
+  part.leftovers.append(partner.leave_over(merged.leftovers + second.leftovers))
+  part.first_time = take merged.lyrics
+  part.second_time = kept_where(second.lyrics, again, is_repeated: true)
+  part
 }
 
 // Keeps just the lyrics on the notes that are played again, or else on those that aren't.

@@ -130,25 +130,36 @@ static void test_number_out_of_range_stops_the_call(void) {
   CHECK(try_writing((singalong_Note){.length = {1, 0}}) == singalong_PANICKED);
 }
 
-// What README.md tells the game to allow for each byte of a song.
-enum { memory_per_byte = 2000 };
+// What README.md tells the game to allow for each byte of a song, and what's enough for the
+// songs here that have no repeat.
+enum { memory_per_byte = 7000, memory_per_plain_byte = 2000 };
 
 static char *repeat(char *end, const char *text, size_t count) {
   for (size_t i = 0; i < count; i++) end = stpcpy(end, text);
   return end;
 }
 
-// Reads and times a song of `count` figures, whose last verse has as many words.
-static void check_memory(const char *figure, const char *word, size_t count, size_t verses) {
-  char *text = malloc(64 + count * (strlen(figure) + strlen(word)) + 3 * verses);
-  CHECK(text);
-  char *end = repeat(stpcpy(text, "M:2/4\nK:C\n"), figure, count);
-  repeat(repeat(stpcpy(end, "C"), "\nw:", verses), word, count);
+// How a song is laid out around its figures.
+typedef struct {
+  size_t earlier_verses;
+  const char *ending;
+  size_t max_lines;
+  size_t memory_per_byte;
+} Form;
 
-  singalong_Heap heap = {.limit = memory_per_byte * strlen(text)};
+// Reads and times a song of `count` figures, whose last line of lyrics has as many words.
+static void check_memory(Form form, const char *figure, const char *word, size_t count,
+                         size_t lines) {
+  char *text = malloc(256 + count * (strlen(figure) + strlen(word)) + 3 * lines);
+  CHECK(text);
+  char *end = repeat(stpcpy(text, "M:2/4\nK:C\n"), "w:\n", form.earlier_verses);
+  end = stpcpy(repeat(end, figure, count), form.ending);
+  repeat(repeat(end, "\nw:", lines), word, count);
+
+  singalong_Heap heap = {.limit = form.memory_per_byte * strlen(text)};
   singalong_TuneOrReadError tune;
   CHECK(singalong_TRY(&heap, tune = singalong_read_tune(bytes_of(text))) == singalong_RETURNED);
-  CHECK((tune.kind == singalong_TuneOrReadError_ok) == (verses <= 32));
+  CHECK((tune.kind == singalong_TuneOrReadError_ok) == (lines <= form.max_lines));
   if (tune.kind == singalong_TuneOrReadError_ok) {
     CHECK(singalong_TRY(&heap, singalong_timeline_of(&tune.ok)) == singalong_RETURNED);
   }
@@ -157,16 +168,18 @@ static void check_memory(const char *figure, const char *word, size_t count, siz
   free(text);
 }
 
-static void test_memory_grows_in_step_with_the_text(void) {
-  const char *figures[] = {"C", "C|", "C-", "Z999", "C\nw:a\n", "N:a\n+:b\n"};
+static void test_memory_grows_in_step_with_the_text(Form form, size_t max_count) {
+  const char *figures[] = {"C", "C|", "C-", "Z999", "C\nw:a\n", "N:a\n+:b\n", "C:| "};
   const char *words[] = {"", "_", "a-", "|", "\n+:a", "a\\\nw:"};
   for (size_t f = 0; f < sizeof figures / sizeof *figures; f++) {
+    // The last figure is a repeat, so it's only for a form that has one.
+    if (strstr(figures[f], ":|") && !strstr(form.ending, ":|")) continue;
     for (size_t w = 0; w < sizeof words / sizeof *words; w++) {
       // A list has the most room to spare when it's just past a power of two.
-      for (size_t count = 129; count < 40000; count = 16 * (count - 1) + 1) {
-        check_memory(figures[f], words[w], count, 1);
-        check_memory(figures[f], words[w], count, 32);
-        check_memory(figures[f], words[w], count, count);
+      for (size_t count = 129; count <= max_count; count = 16 * (count - 1) + 1) {
+        check_memory(form, figures[f], words[w], count, 1);
+        check_memory(form, figures[f], words[w], count, form.max_lines);
+        check_memory(form, figures[f], words[w], count, count);
       }
     }
   }
@@ -181,5 +194,12 @@ int main(void) {
   test_editing_one_time_or_one_chorus();
   test_bad_edit_is_refused();
   test_number_out_of_range_stops_the_call();
-  test_memory_grows_in_step_with_the_text();
+  test_memory_grows_in_step_with_the_text((Form){0, "C", 32, memory_per_plain_byte}, 32769);
+
+  // Here everything is played twice, and a single line is a chorus for 32 verses.
+  Form repeated = {32, "C:|", 64, memory_per_byte};
+  test_memory_grows_in_step_with_the_text(repeated, 2049);
+  check_memory(repeated, "C", "a-", 32769, 1);
+  check_memory(repeated, "C", "_", 32769, 64);
+  check_memory(repeated, "C:| ", "a-", 32769, 1);
 }
