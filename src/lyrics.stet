@@ -132,8 +132,30 @@ pub fn align(steps: [Step], places: [Place]) -> Alignment {
 // Puts two lines' lyrics on the same places. Each takes a syllable from either line, or failing
 // that a hold. If both have a syllable, the second is left over.
 pub fn merge(first: [Lyric], second: [Lyric]) -> Alignment {
+  // **No lost words.**
+  claim every word: Syllable {
+    syllables_in(result.lyrics).count_of(word) + result.leftovers.count_of(word)
+      == syllables_in(first).count_of(word) + syllables_in(second).count_of(word)
+  }
+
+  claim result.lyrics.size == max(first.size, second.size)
+  claim every at, lyric in result.lyrics {
+    match (first.get(at), second.get(at)) {
+      (some(:syllable(syllable)), _) | (_, some(:syllable(syllable))) =>
+        lyric == Lyric.syllable(syllable)
+      (some(:hold), _) | (_, some(:hold)) => lyric is :hold
+      else => lyric is :wordless
+    }
+  }
+
   var lyrics = List<Lyric>(), leftovers = List<Syllable>()
   for at in 0..max(first.size, second.size) {
+    invariant every word: Syllable {
+      syllables_in(lyrics).count_of(word) + leftovers.count_of(word)
+        == syllables_in(first[..min(at, first.size)]).count_of(word)
+          + syllables_in(second[..min(at, second.size)]).count_of(word)
+    }
+
     one = first.get(at) else :wordless
     other = second.get(at) else :wordless
     lyrics.push(if one is :syllable(_) or other is :wordless { one } else { other })

@@ -160,6 +160,15 @@ pub fn Melody.add(edit self, symbol: Symbol) fails ReadReason {
 // Plays some symbols again in the setting that they were written in, and then returns to the
 // present one. They're read afresh, since a tie may give a note another pitch this time.
 pub fn Melody.replay(edit self, setting: Setting, written: [Symbol]) fails ReadReason {
+  // What follows is read as if there had been no repeat, and what came before keeps its pitches.
+  claim if succeeds {
+    @setting() == (old self).setting() and @accidentals == Accidentals(old @accidentals.key)
+  }
+
+  claim if succeeds {
+    pitches_of(@tune.notes).starts_with(pitches_of(old @tune.notes))
+  }
+
   present = @setting()
   @jump_to(setting)
   for symbol in written { @add(symbol) }
@@ -168,6 +177,12 @@ pub fn Melody.replay(edit self, setting: Setting, written: [Symbol]) fails ReadR
 
 // Goes on from a bar line somewhere else in the text.
 fn Melody.jump_to(edit self, setting: Setting) {
+  // **Accidentals** don't come along, but a tie does.
+  claim @setting() == setting and @accidentals == Accidentals(setting.key)
+  claim @tune == old @tune
+    and @pending.has_tie == old @pending.has_tie
+    and @previous == old @previous
+
   if setting.key != @accidentals.key { @pending.key = setting.key }
   if setting.meter != @meter { @pending.meter = setting.meter }
   (@accidentals, @meter, @unit) = (Accidentals(setting.key), setting.meter, setting.unit)

@@ -205,7 +205,7 @@ fn Reader.add_music(edit self, text: Str, number: Int) fails ReadError {
       fail ReadError { line: number, column, reason }
     }
 
-    column += line.text_since(start).char_count()
+    for _ in line.text_since(start).chars { column += 1 }
   }
 
   @end_of_music = Position { line: number, column }
@@ -213,6 +213,11 @@ fn Reader.add_music(edit self, text: Str, number: Int) fails ReadError {
 }
 
 fn Reader.add_symbol(edit self, symbol: Symbol, at: Position) fails ReadReason | ReadError {
+  // **The end.** Once the tune is over, not even a repeat sign adds a note or a rest.
+  claim if succeeds and old @progress is :over {
+    @progress is :over and @melody.notes().size == (old @melody).notes().size
+  }
+
   if symbol is :field(letter, value) { return @add_field(letter, value) }
   match (@progress, symbol) {
     (:over, :note(_, _) | :rest(_) | :rest_for_bars(_)) => fail :music_after_end

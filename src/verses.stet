@@ -13,11 +13,8 @@ pub type Sheet { passages: List<Passage>, turns: List<Turn> = [], is_at_bar_line
   where passages.size > 0
   // No note has two places, so no lyric can be put on top of another.
   claim every passage in @passages { is_in_order(passage.places) }
-  claim every passage in @passages {
-    every place in passage.places {
-      if place is :note(index) { index < @turns.size }
-    }
-  }
+  claim every passage in @passages { have_turns(passage.places, @turns) }
+  claim every passage in @passages { are_fresh(@turns, passage.places) }
   claim every j, later in @passages {
     every i in 0..j {
       every place in later.places { place is :bar_line or not @passages[i].places.has(place) }
@@ -58,6 +55,11 @@ pub fn Sheet.add_music(edit self, symbol: Symbol) {
 // The notes and rests at `start..end` in the tune are played again, and any after them are a first
 // ending.
 pub fn Sheet.repeat(edit self, start: Size, end: Size) {
+  // Each is played again in its order, after all that has been played so far.
+  claim every index in start..min(end, old @turns.size) {
+    @turns[index] is :before(second) and second == old @turns.size + index - start
+  }
+
   written = @turns.size
   for index in start..written {
     if index < end {
@@ -86,6 +88,8 @@ pub fn Sheet.continue_lyrics(edit self, text: Str) {
 // Refuses the first line of a verse too many. A later repeat may make lines go in twos, so this
 // has to wait until none can follow.
 pub fn Sheet.check_verse_count(self) fails ReadError {
+  claim fails == (@verse_count() > max_verses)
+
   for passage in @passages {
     if passage.lines.get(max_verses * passage.lines_per_verse(@turns)) is some(line) {
       fail ReadError { line: line.number, column: 1, reason: :too_many_verses }
@@ -102,26 +106,26 @@ pub spec fn Sheet.times_due(self, word: Syllable, verse: Size) -> Int {
 // That's once for each time that it's in the verse's lines, or in a chorus. In a line that serves
 // both times, it's once more for each note that it's under and that's played again.
 spec fn Passage.times_due(self, word: Syllable, verse: Size, turns: [Turn]) -> Int {
-  is_in_twos = any place in @places {
-    place is :note(index) and turns.get(index) is some(:before(_) | :in_first_ending)
+  if not @goes_in_twos(turns) {
+    only = @lines.get(if @lines.size == 1 { 0 } else { verse }) else return 0
+    return only.times_written(word)
   }
 
-  at = if is_in_twos {
-    if @lines.size <= 2 { 0 } else { 2 * verse }
-  } else {
-    if @lines.size <= 1 { 0 } else { verse }
-  }
-
+  at = if @lines.size <= 2 { 0 } else { 2 * verse }
   line = @lines.get(at) else return 0
-  if is_in_twos and @lines.get(at + 1) is some(partner) {
+  if @lines.get(at + 1) is some(partner) {
     return line.times_written(word) + partner.times_written(word)
   }
 
-  line.times_written(word) + times_repeated(
-    align(parse_lyrics(line.words()), @places).lyrics,
-    word,
-    second_places(@places, turns),
-  )
+  sung = align(parse_lyrics(line.words()), @places).lyrics
+  line.times_written(word)
+    + times_repeated(sung, word, @places.map(place => second_place(place, turns)))
+}
+
+spec fn Passage.goes_in_twos(self, turns: [Turn]) -> Bool {
+  any place in @places {
+    place is :note(index) and turns.get(index) is some(:before(_) | :in_first_ending)
+  }
 }
 
 spec fn LyricLine.times_written(self, word: Syllable) -> Int {
@@ -129,8 +133,9 @@ spec fn LyricLine.times_written(self, word: Syllable) -> Int {
 }
 
 spec fn times_repeated(lyrics: [Lyric], word: Syllable, again: [Place]) -> Int {
-  range_list(0, lyrics.size)
-    .count(at => lyrics[at] == Lyric.syllable(word) and again.get(at) is some(:note(_)))
+  last = lyrics.last() else return 0
+  is_repeated = last == Lyric.syllable(word) and again.get(lyrics.size - 1) is some(:note(_))
+  times_repeated(lyrics[..lyrics.size - 1], word, again) + if is_repeated { 1 } else { 0 }
 }
 
 // Gives the tune's notes their lyrics, and its verses their leftovers.
@@ -151,7 +156,12 @@ pub fn Sheet.set_to(self, edit song: Tune) {
   song.verses.grow_to(@verse_count(), Verse {})
   for at, passage in @passages {
     invariant song.verses.size == @verse_count()
-    invariant every later in @passages[at..] { have_lyrics_up_to(song.notes, later.places, 0) }
+    invariant every later in @passages[at..] {
+      every index, note in song.notes {
+        if later.reaches(index, @turns) { note.lyrics.is_empty() }
+      }
+    }
+
     invariant every verse: Size {
       every word: Syllable {
         times_kept(song.notes, song.verses, word, verse)
@@ -168,36 +178,92 @@ pub fn Sheet.set_to(self, edit song: Tune) {
 }
 
 pub fn Sheet.verse_count(self) -> Size {
-  @passages.map(passage => passage.lines.size.ceil_div(passage.lines_per_verse(@turns))).max()
-    else 0
+  // Every line has a verse, and the last verse has a line.
+  claim every passage in @passages { passage.lines.size <= passage.lines_for(result, @turns) }
+  claim result == 0
+    or any passage in @passages { passage.lines.size > passage.lines_for(result - 1, @turns) }
+
+  var count = 0
+  for passage in @passages {
+    count = max(count, passage.lines.size.ceil_div(passage.lines_per_verse(@turns)))
+  }
+
+  count
 }
 
-// Under a repeat, a verse has a line for the first time and one for the second.
-fn Passage.lines_per_verse(self, turns: [Turn]) -> LinesPerVerse {
-  if @places.any(place => turn_at(place, turns) is :before(_) | :in_first_ending) { 2 } else { 1 }
+spec fn Passage.lines_for(self, verses: Int, turns: [Turn]) -> Int {
+  if @goes_in_twos(turns) { 2 * verses } else { verses }
 }
 
 type LinesPerVerse = Int where 1 <= it <= 2
 
-fn turn_at(place: Place, turns: [Turn]) -> Turn {
-  :note(index) = place else return :last
-  turns.get(index) else panic("each note has a turn")
+// Under a repeat, a verse has a line for the first time and one for the second.
+fn Passage.lines_per_verse(self, turns: [Turn]) -> LinesPerVerse {
+  proved require have_turns(@places, turns)
+  claim (result == 2) == @goes_in_twos(turns)
+
+  if @places.any(place => place is :note(index) and turns[index] is not :last) { 2 } else { 1 }
 }
 
 // Returns where each place is played for the second time. One that isn't is passed over, just as a
 // bar line is.
 fn second_places(places: [Place], turns: [Turn]) -> List<Place> {
-  places.map(place => if turn_at(place, turns) is :before(index) {
-    Place.note(index)
-  } else {
-    :bar_line
+  proved require have_turns(places, turns)
+  claim result == places.map(place => second_place(place, turns))
+
+  places.map(place => {
+    if place is :note(first) and turns[first] is :before(second) {
+      Place.note(second)
+    } else {
+      :bar_line
+    }
   })
 }
 
+spec fn have_turns(places: [Place], turns: [Turn]) -> Bool {
+  every place in places {
+    if place is :note(index) { index < turns.size }
+  }
+}
+
+spec fn second_place(place: Place, turns: [Turn]) -> Place {
+  :note(first) = place else return :bar_line
+  if turns.get(first) is some(:before(second)) { :note(second) } else { :bar_line }
+}
+
+// Whether this passage's words go on the note at `index`, for its first time or its second.
+spec fn Passage.reaches(self, index: Size, turns: [Turn]) -> Bool {
+  any place in @places {
+    place is :note(first) and (first == index or turns.get(first) == Turn.before(index))
+  }
+}
+
+// Whether no two notes are played again at one index, and none at any of these places.
+spec fn are_fresh(turns: [Turn], places: [Place]) -> Bool {
+  every at, turn in turns {
+    if turn is :before(index) {
+      index < turns.size
+        and not places.has(:note(index))
+        and every other in 0..at { turns[other] != turn }
+    }
+  }
+}
+
 fn Passage.set_to(self, edit notes: List<Note>, edit verses: List<Verse>, turns: [Turn]) {
-  proved require is_in_order(@places) and have_lyrics_up_to(notes, @places, 0)
-  claim is_same_music(notes, old notes) and differ_only_at(@places, notes, old notes)
-  claim verses.size == old verses.size and have_lyrics_up_to(notes, @places, verses.size)
+  proved require is_in_order(@places) and have_turns(@places, turns) and are_fresh(turns, @places)
+  proved require every index, note in notes {
+    if @reaches(index, turns) { note.lyrics.is_empty() }
+  }
+
+  claim is_same_music(notes, old notes) and verses.size == old verses.size
+  claim every index, note in notes {
+    if @reaches(index, turns) {
+      note.lyrics.size <= verses.size
+    } else {
+      note == (old notes)[index]
+    }
+  }
+
   claim every verse: Size {
     every word: Syllable {
       times_kept(notes, verses, word, verse)
@@ -209,8 +275,9 @@ fn Passage.set_to(self, edit notes: List<Note>, edit verses: List<Verse>, turns:
   again = second_places(@places, turns)
   lines_per_verse = @lines_per_verse(turns)
   for verse in 0..verses.size {
-    invariant verses.size == old verses.size and have_lyrics_up_to(notes, @places, verse)
-    invariant is_same_music(notes, old notes) and differ_only_at(@places, notes, old notes)
+    invariant verses.size == old verses.size and is_same_music(notes, old notes)
+    invariant have_lyrics_up_to(notes, @places, verse) and have_lyrics_up_to(notes, again, verse)
+    invariant every index, note in notes { @reaches(index, turns) or note == (old notes)[index] }
     invariant every other: Size {
       every word: Syllable {
         times_kept(notes, verses, word, other)
@@ -219,7 +286,7 @@ fn Passage.set_to(self, edit notes: List<Note>, edit verses: List<Verse>, turns:
       }
     }
 
-    part = @part_for(verse, lines_per_verse, again)
+    part = @part_for(verse, lines_per_verse, again, proof_only(turns))
     add_verse(edit notes, verse, part.first_time, @places)
     add_verse(edit notes, verse, part.second_time, again)
     verses[verse].leftovers.append(take part.leftovers)
@@ -233,7 +300,23 @@ type Part {
   leftovers: List<Leftover> = [],
 }
 
-fn Passage.part_for(self, verse: Size, lines_per_verse: LinesPerVerse, again: [Place]) -> Part {
+fn Passage.part_for(
+  self,
+  verse: Size,
+  lines_per_verse: LinesPerVerse,
+  again: [Place],
+  turns: ProofOnly<[Turn]>,
+) -> Part {
+  proved require again == @places.map(place => second_place(place, turns))
+    and (lines_per_verse == 2) == @goes_in_twos(turns)
+  claim are_on_notes(result.first_time, @places) and are_on_notes(result.second_time, again)
+  claim every word: Syllable {
+    syllables_in(result.first_time).count_of(word)
+        + syllables_in(result.second_time).count_of(word)
+        + result.leftovers.map(leftover => leftover.syllable).count_of(word)
+      == @times_due(word, verse, turns)
+  }
+
   // Lines for the first verse alone are a chorus, which every verse sings.
   at = if @lines.size <= lines_per_verse { 0 } else { verse * lines_per_verse }
   line = @lines.get(at) else return Part {}
@@ -242,32 +325,68 @@ fn Passage.part_for(self, verse: Size, lines_per_verse: LinesPerVerse, again: [P
   if lines_per_verse == 1 { return part }
 
   partner = @lines.get(at + 1) else {
-    part.second_time = kept_where(part.first_time, again, is_repeated: true)
+    part.second_time = split(part.first_time, again).repeated
     return part
   }
 
   second = align(parse_lyrics(partner.words()), @places)
-  merged = merge(part.first_time, kept_where(second.lyrics, again, is_repeated: false))
+  Split { once, repeated } = split(second.lyrics, again)
+  merged = merge(part.first_time, once)
   part.leftovers.append(partner.leave_over(merged.leftovers + second.leftovers))
   part.first_time = take merged.lyrics
-  part.second_time = kept_where(second.lyrics, again, is_repeated: true)
+  part.second_time = repeated
   part
 }
 
-// Keeps just the lyrics on the notes that are played again, or else on those that aren't.
-fn kept_where(lyrics: [Lyric], again: [Place], is_repeated: Bool) -> List<Lyric> {
-  List.filled_by(lyrics.size, at => {
-    if (again.get(at) is some(:note(_))) == is_repeated { lyrics[at] } else { :wordless }
-  })
+spec fn are_on_notes(lyrics: [Lyric], places: [Place]) -> Bool {
+  lyrics.size <= places.size
+    and every at, lyric in lyrics { lyric is :wordless or places[at] is :note(_) }
+}
+
+// A line's lyrics on the notes that are played once, and on those that are played again. Each is
+// wordless at the other's places.
+type Split { once: List<Lyric> = [], repeated: List<Lyric> = [] }
+
+fn split(lyrics: [Lyric], again: [Place]) -> Split {
+  proved require lyrics.size <= again.size
+  claim every word: Syllable {
+    syllables_in(result.repeated).count_of(word) == times_repeated(lyrics, word, again)
+  }
+
+  claim result.once.size == lyrics.size and result.repeated.size == lyrics.size
+  claim every at, lyric in lyrics {
+    (result.once[at], result.repeated[at])
+      == if again[at] is :note(_) { (Lyric.wordless, lyric) } else { (lyric, Lyric.wordless) }
+  }
+
+  claim every word: Syllable {
+    syllables_in(result.once).count_of(word) + syllables_in(result.repeated).count_of(word)
+      == syllables_in(lyrics).count_of(word)
+  }
+
+  var parts = Split {}
+  for at, lyric in lyrics {
+    invariant every word: Syllable {
+      syllables_in(parts.repeated).count_of(word) == times_repeated(lyrics[..at], word, again)
+    }
+
+    is_repeated = again[at] is :note(_)
+    parts.once.push(if is_repeated { :wordless } else { lyric })
+    parts.repeated.push(if is_repeated { lyric } else { :wordless })
+  }
+
+  parts
 }
 
 fn LyricLine.leave_over(self, syllables: [Syllable]) -> List<Leftover> {
+  claim result.map(leftover => leftover.syllable) == syllables
+
   syllables.map(syllable => Leftover { syllable, line: @number })
 }
 
 fn add_verse(edit notes: List<Note>, verse: Size, lyrics: [Lyric], places: [Place]) {
   require lyrics.size <= places.size
-  proved require is_in_order(places) and have_lyrics_up_to(notes, places, verse)
+  proved require are_distinct(places) and have_lyrics_up_to(notes, places, verse)
   proved require every at, lyric in lyrics { lyric is :wordless or places[at] is :note(_) }
 
   // Each lyric is on the note that it was paired with, and nothing else changes.
@@ -310,6 +429,12 @@ spec fn is_in_order(places: [Place]) -> Bool {
     every i in 0..j {
       if places[i] is :note(a) and later is :note(b) { a < b }
     }
+  }
+}
+
+spec fn are_distinct(places: [Place]) -> Bool {
+  every j, later in places {
+    every i in 0..j { later is :bar_line or places[i] != later }
   }
 }
 
