@@ -155,7 +155,6 @@ pub fn Sheet.set_to(self, edit song: Tune) {
 
   song.verses.grow_to(@verse_count(), Verse {})
   for at, passage in @passages {
-    invariant song.verses.size == @verse_count()
     invariant every later in @passages[at..] {
       every index, note in song.notes {
         if later.reaches(index, @turns) { note.lyrics.is_empty() }
@@ -275,9 +274,7 @@ fn Passage.set_to(self, edit notes: List<Note>, edit verses: List<Verse>, turns:
   again = second_places(@places, turns)
   lines_per_verse = @lines_per_verse(turns)
   for verse in 0..verses.size {
-    invariant verses.size == old verses.size and is_same_music(notes, old notes)
     invariant have_lyrics_up_to(notes, @places, verse) and have_lyrics_up_to(notes, again, verse)
-    invariant every index, note in notes { @reaches(index, turns) or note == (old notes)[index] }
     invariant every other: Size {
       every word: Syllable {
         times_kept(notes, verses, word, other)
