@@ -47,7 +47,7 @@ Repeats and choruses:
 - A rest that's played twice doesn't make `w:` lines go in twos.
 - A pair's leftovers are in the order that they're written, the first line's before the second's.
 - Lines for verse 1 alone are a chorus even if there's no note above them, so every verse has their leftovers.
-- A 33rd line of lyrics may turn out to be under a repeat. So if there's a mistake after it, and then a `:|` or a `::`, the song is refused for that mistake.
+- A 33rd line of lyrics may turn out to be under a repeat. So if there's a mistake after it, and then a sign that closes a repeat, the song is refused for that mistake.
 
 Writing:
 - Bar lines are laid out again from the meter and the pickup, so those after a wrong bar move. A tune with no meter gets only the final one.

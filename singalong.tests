@@ -941,6 +941,8 @@ test "a 33rd verse is refused at its first line, unless that depends on another 
     (65, "E F|", "line 39, {too_many}"),
     (33, "|:E F:|", "line 39, {too_many}"),
     (33, "[CE]", "line 39, {too_many}"),
+    (33, "[CE](3::2CD % :|\nw:| a", "line 39, {too_many}"),
+    (33, "^ _ = [1, ! ♪ (0 \"", "line 39, {too_many}"),
     (33, "E-", "line 39, {too_many}"),
     (33, "%%begintext", "line 39, {too_many}"),
     (33, "[CE]\nF:|", "line 40, column 1: chords aren't supported"),

@@ -45,7 +45,20 @@ pub fn read_tune(bytes: [u8]) -> Tune fails ReadError {
   }
 }
 
-fn may_close_repeat(line: [u8]) -> Bool { line.contains(":|") or line.contains("::") }
+// Whether this is a line of music that has a closing sign, whatever mistakes it has too.
+fn may_close_repeat(raw: [u8]) -> Bool {
+  decoded = raw.utf8_lossy()
+  text = without_comment(decoded).trim()
+  if symbols.split_field(text) is not none { return false }
+
+  var line = scan.new(text)
+  while not line.is_at_end() {
+    symbol = symbols.next_symbol(edit line) catch _ { continue }
+    if symbol is some(:bar_line(sign)) and sign.closes_repeat() { return true }
+  }
+
+  false
+}
 
 // A line may end with LF, CR LF or CR.
 fn split_lines(bytes: [u8]) -> List<List<u8>> {

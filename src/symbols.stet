@@ -29,6 +29,10 @@ pub type BarLine =
   | second_ending                 // "[2"
   | repeat_end_and_second_ending  // ":|2"
 
+pub fn BarLine.closes_repeat(self) -> Bool {
+  self is :repeat_end | :repeat_end_and_start | :final_repeat_end | :repeat_end_and_second_ending
+}
+
 // `notes` are played `in_time_of` some other number, and that applies to the next `count`.
 pub data Tuplet { notes: Positive, in_time_of: Positive?, count: Positive }
 
