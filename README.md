@@ -10,8 +10,9 @@ stet release singalong.stet --lib c -o out
 cc -O2 -iquote out hosts/c/hop.c out/singalong_rt.c out/libsingalong.a -pthread -o out/hop
 out/hop songs/bunny.abc      # prints each verse's hops and leftover syllables
 out/hop songs/bunny.abc 2    # writes the song two semitones higher
+out/hop songs/frog.abc 0     # writes out a song's repeat, endings and chorus
 ```
-The song begins `G | c G ^F- | F F E |`, over `w:The bun-ny hops_ up and`. Its hops begin:
+The first song begins `G | c G ^F- | F F E |`, over `w:The bun-ny hops_ up and`. Its hops begin:
 ```text
 Verse 1
      0 ms   0/1   pitch 67  The
@@ -51,14 +52,15 @@ int main(void) {
   singalong_drop_Text(&text.ok);
 }
 ```
+- A `Tune` has the song as it's played. Each time through a repeat has its own notes, and each verse its own copy of a chorus, so editing one changes no other. Saving writes it all out, with no repeat signs.
 - A `Tune` is plain data, so change its numbers in place. To add or remove notes or words, point a copy of the struct at an array of your own, with a `capacity` of 0, as `test_inserting_a_note` does in hosts/c/tests.c.
 - Free each `Tune`, `Timeline` and `Text` that the library returns with its `singalong_drop_` function. Text has no zero byte after it.
 - An edit that makes no musical sense, such as a syllable on a rest, is returned as a `TuneError`. **A value that the header rules out aborts the program,** unless the call is inside `singalong_TRY`. Examples are a pitch of 128, a length of 0, and a syllable that isn't UTF-8. `singalong_read_tune` may be given any bytes.
 
 ## Songs from strangers
-A tune has at most 32 verses, and any number of notes. One that the game builds with more verses can be timed, but not written. The memory that reading and timing take grows only in step with the text, so **check a file's size before you read it,** and allow 2,000 bytes for each of its bytes. The most that was measured for a 64 KB song is 94 MB, with 32,700 notes that are all held in verse 32.
+A tune has at most 32 verses, and any number of notes. One that the game builds with more verses can be timed, but not written. The memory that reading and timing take grows only in step with the text, so **check a file's size before you read it,** and allow 7,000 bytes for each of its bytes. The most that was measured at any size is 5,800 for each. For a 64 KB song it's 325 MB, with a chorus of 21,800 syllables that's sung twice in each of 32 verses. With no repeat or chorus it's 94 MB.
 
-**Writing can take far more,** since a long note is written as many tied ones, with every verse under each. Under `hop`'s limit of 100,000 bars, a rest with 32 verses takes about 90 MB and a sung note about 235 MB, but a 180-byte song in a contrived meter would take 4 GB. So write a stranger's song inside `singalong_TRY`, on a heap that has a `limit`, and running out of memory only stops that call. `print_tune` in hosts/c/hop.c allows 256 MB, and beyond that reports a lack of memory.
+**Writing can take far more,** since a long note is written as many tied ones, with every verse under each. Under `hop`'s limit of 100,000 bars, a rest with 32 verses takes about 110 MB and a sung note about 240 MB, but a 180-byte song in a contrived meter would take 4 GB. So write a stranger's song inside `singalong_TRY`, on a heap that has a `limit`, and running out of memory only stops that call. `print_tune` in hosts/c/hop.c allows 256 MB, and beyond that reports a lack of memory.
 
 ## The ABC that it reads
 | | |
@@ -66,35 +68,57 @@ A tune has at most 32 verses, and any number of notes. One that the game builds 
 | Fields | `K:` with modes, which ends the header; `M:`, `L:`, `Q:1/4=120`, `X:`, `T:`, and information such as `C:`. The key, meter and unit may change later, on a line or as `[K:G]` |
 | Notes | `C c c' C,`, accidentals `^ ^^ _ __ =`, lengths `C2 C/ C3/2`, and rests `z x Z2` |
 | Rhythm | Ties `C-C`, broken rhythm `C>D`, tuplets `(3` and `(3:2:2`, and single, double and final bar lines |
+| Repeats | `\|:` and `:\|`, `::`, `:\|:`, `:\|\|:` and `:\|]`, and the endings `[1` or `\|1` and `[2` or `:\|2` |
 | Lyrics | A `w:` line for each verse, under the music. `-` parts syllables, `_` holds one, `*` skips a note, `\|` skips to the next bar, `~` is a space, and a backslash escapes any of those. `+:` continues a line |
 | Skipped | Comments, chord names, slurs, decorations, part labels, printing directives and `%%begintext` blocks. **These aren't written back** |
-| Refused | Repeats, chords, grace notes, voices, changes of tempo, transposing clefs and directives, included files, a 33rd verse, music after the end, and an `X:` that starts a second tune |
+| Refused | Other repeats, such as `::\|`, `[3` and `!D.C.!`, chords, grace notes, voices, changes of tempo, transposing clefs and directives, included files, a 33rd verse, music after the end, and an `X:` that starts a second tune |
 
-**A tune is over at a blank line, if the last note, rest or bar line before it is `|]`.** A note or a rest after that is refused, while lyrics, fields and comments are still read. A blank line has only spaces and tabs, and isn't in a block of text. **A tune without `|]` doesn't get this protection:** prose under it that looks like music, as `Baa, baa` does, is played, and so is a second tune with no `X:`.
+**A tune is over at a blank line, if the last note, rest or bar line before it is `|]` or `:|]`.** A note or a rest after that is refused, as is a sign that would repeat one, while lyrics, fields and comments are still read. A blank line has only spaces and tabs, and isn't in a block of text. **A tune without `|]` doesn't get this protection:** prose under it that looks like music, as `Baa, baa` does, is played, and so is a second tune with no `X:`.
+
+### Repeats
+Music from `|:` to `:|` is played twice. With no `|:`, a repeat goes back to the latest `:|`, double or final bar line, or else to the start. A first ending runs to the `:|` and is skipped the second time, and the second ending follows straight away. All these signs are bar lines.
+
+Each note is read in the key, meter and unit in force where it's written. A tie joins notes that are played in turn, so one before a first ending leads into both endings.
+
+These are refused, at the sign at fault: a `|:` inside a repeat or never closed, an ending without its partner or with another number, a repeat that would go back to a second ending, and a sign inside a tuplet or a broken rhythm.
+
+### Words under a repeat
+Words are paired with notes as they're written. **If any note that they go with is played twice or is in a first ending, `w:` lines go in twos:** verse 1's first and second time, then verse 2's, and so on, up to 64 lines. A last line with no partner serves both times, and its leftovers count once. Under a pair, a note that's played only once takes a syllable from either line, or failing that a hold. If both give it a syllable, the second line's is left over.
+
+The text can't show whether two lines mean two verses or two times through, so **two lines under a repeat are always one verse.** For several verses that each repeat their words, write each verse's line twice, and leave the notes that are played once to one of the two:
+```text
+|: C D | E C :| G2 |]
+w:Are you sleep-ing, John?
+w:Are you sleep-ing,
+w:Are you hop-ping, Jill?
+w:Are you hop-ping,
+```
+songs/frog.abc has two verses with other words the second time, two endings and a chorus.
 
 ### Choruses
-Music with lines for verse 1 alone is a chorus. Every verse of the song sings it, and has its leftovers. To keep the words to verse 1, add an empty `w:` for verse 2. Saving writes a line for every verse, so words that the game puts in verse 1 alone stay there.
+Music with lines for verse 1 alone is a chorus, so under a repeat it may have one line or two. Every verse of the song sings it, and has its leftovers. To keep the words to verse 1, add an empty `w:` for verse 2. Saving writes a line for every verse, so words that the game puts in verse 1 alone stay there.
 
 NOTES.md has the choices that were made where ABC can be read in more than one way.
 
 ## What's proved, checked and tested
 **Proved** for every input:
 - **Exact time.** Adding, subtracting and multiplying fractions never rounds, and always has an answer if no number is over a billion. Each note starts exactly when the one before it ends, each tone starts and ends with its tied notes, and each syllable has its own note's pitch and start. A time in ticks is less than one tick early, and is only refused if its numbers don't fit in 64 bits. That never happens on a clock of up to a million ticks a second, if the time's numbers are at most a billion, the beat's at most 64, and there are at most 1000 beats a minute. Working out a note's length from the text, adding up tied notes as they're read, and finding where a syllable ends are only tested.
-- **Accidentals and ties.** Each key signature has the right sharps or flats. An accidental changes only its own letter, lasts past other notes and rests, and is gone after a bar line or a new key. A note that a tie leads to keeps its pitch in any bar or key, if it has the same letter and octave and no accidental of its own. Each note goes into the tune with the pitch that those rules give, and adding lyrics and joining ties change no tone's pitch. In any tune that's read or timed, a tie joins two notes of the same pitch. Finding the notes, ties, keys and bar lines in the text, and handing them on in order, are only tested.
-- **No lost words.** Each syllable in a verse's lines is on a note or left over, just once and in that verse, in the tune that's read. A timeline has exactly each verse's syllables and leftovers, in the tune's order. Within a line, syllables are paired with notes in order, and none is left over until the last note has been passed. If the line has no `|`, each note in turn is paired with its next syllable, `_` or `*`. Finding each line of lyrics, its verse and the notes above it, splitting it into syllables, where a `|` skips to, and the order of the words from line to line are only tested. So is keeping each syllable at its paired note's time from there into the tune.
-- **The end.** Once a tune is over, no line of music adds a note or a rest to it. Finding where it's over, and that other lines don't start it again, are only tested.
+- **Accidentals and ties.** Each key signature has the right sharps or flats. An accidental changes only its own letter, lasts past other notes and rests, and is gone after a bar line or a new key. A note that a tie leads to keeps its pitch in any bar or key, if it has the same letter and octave and no accidental of its own. Each note goes into the tune with the pitch that those rules give, and adding lyrics and joining ties change no tone's pitch. In any tune that's read or timed, a tie joins two notes of the same pitch. Playing a repeat again changes no earlier pitch, and leaves the key, meter and unit as they were at its closing sign. Finding the notes, ties, keys and bar lines in the text, and handing them on in the order that they're played, are only tested.
+- **No lost words.** In the tune that's read, each syllable in a verse's lines or in a chorus is on a note or left over, in that verse. That's just once, or twice if its line serves both times and its note is played again. A timeline has exactly each verse's syllables and leftovers, in the tune's order. Within a line, syllables are paired with notes in order, and none is left over until the last note has been passed. If the line has no `|`, each note in turn is paired with its next syllable, `_` or `*`. Finding each line of lyrics and the notes above it, finding which of those are played twice or are in a first ending, splitting a line into syllables, which line of a pair a note sings, where a `|` skips to, and the order of the words from line to line are only tested. So is keeping each syllable at its paired note's time from there into the tune.
+- **The end.** Once a tune is over, no line of music adds a note or a rest to it, even by a repeat sign. Finding where it's over, and that other lines don't start it again, are only tested.
 - **Full bars.** When a tune is divided into bars, each is exactly as long as its meter or its pickup says, through any changes of meter. Only the last bar and one before a change may be shorter, and none is longer. Every note keeps its whole length and its place in the order. Turning those bars into text, with its tuplets, bar lines and meters, is only tested.
 - **Spelling.** The letter, octave and accidental that are chosen for a note mean its pitch, in any key and after any other accidentals. Starting again at each bar line, and turning them into text, are only tested.
-- **No crash.** No song can overflow a number or put an index out of range, apart from a count of notes that memory limits, and seven assertions about the library's own lists, which are checked at run time. A tune that's read has at most 32 verses, and no note has lyrics for more. Writing a tune with more is refused for that reason. How much memory a song takes is only tested.
+- **No crash.** No song can overflow a number or put an index out of range, apart from a count of a line's characters that memory limits, and seven assertions about the library's own lists, which are checked at run time. A tune that's read has at most 32 verses, and no note has lyrics for more. Writing a tune with more is refused for that reason. How much memory a song takes is only tested.
 
 Most of these are about the calls that succeed. That a good song is read, timed and written, and not refused, is only tested.
 
 **Checked on every call: the round trip.** `singalong_write_tune` reads its text back, and fails unless it has the same tones, cues, leftovers and length, the same number, title and tempo, and the same information fields in the same order. Spaces at the ends of a title or a field don't count. It's proved that no text is returned without passing that check. It doesn't compare keys or meters, so keeping those is only tested, as is finding the fields in the text that's first read.
 
 **Tested:**
-- Songs are made up at random by a composer that shares no code with the library (singalong.tests). They have changes of key, meter and unit, ties, tuplets, a tempo, printed words that look like music, and up to 32 verses, and must be read with every pitch, time, syllable and leftover that it meant. A mistake that's put in one, or a note after its end, must be refused at its line and column.
+- Songs are made up at random by a composer that shares no code with the library (singalong.tests). They have changes of key, meter and unit, ties, tuplets, repeats, endings, choruses, a tempo, printed words that look like music, and up to 32 verses, and must be read with every pitch, time, syllable and leftover that it meant. A mistake that's put in one, or a note after its end, must be refused at its line and column.
+- That a song with repeats sounds as if it were written out is only tested. Besides the composer's, tunes with ties, accidentals and fields on each side of each sign are compared with the same tunes in full (src/repeats.tests).
 - Made-up songs with information fields of every letter, in any order and place, keep them when they're read and when they're saved.
 - Generated tunes pass the round trip's check, and texts that are wrong in one way fail it. A second, plain reader finds full bars and the right pitches and times in what's written, through changes of key and meter (src/round_trip.tests).
-- Damaged text never causes a crash, and the calls work from C, up to a song of 200,000 notes (test/hosts.sh). Songs of many shapes and sizes are read and timed within 2,000 bytes for each of theirs, and `hop` reports a lack of memory for writing.
+- Damaged text never causes a crash, and the calls work from C, up to a song of 200,000 notes (test/hosts.sh). Songs of many shapes and sizes are read and timed within 7,000 bytes for each of theirs, and `hop` reports a lack of memory for writing beyond 256 MB.
 
 The composer and the second reader follow the same reading of ABC as the library. It hasn't been compared with another ABC program.

@@ -925,6 +925,19 @@ test "three lines under a repeat are two verses" {
     == ["a 0, b 1/4, c 1/2, d 3/4, end 1, (stop)", "e 0, f 1/4, e 1/2, f 3/4, home 1"]
 }
 
+test "several verses may each repeat their words, as README.md shows" {
+  heard = hear([
+    "|: C D | E C :| G2 |]",
+    "w:Are you sleep-ing, John?",
+    "w:Are you sleep-ing,",
+    "w:Are you hop-ping, Jill?",
+    "w:Are you hop-ping,",
+  ])
+  expect heard.verses.map(verse => verse.cues.map(cue => cue.syllable.text).join(" "))
+    == ["Are you sleep ing, Are you sleep ing, John?", "Are you hop ping, Are you hop ping, Jill?"]
+  expect heard.verses.all(verse => verse.leftovers.is_empty())
+}
+
 // Two notes, some lines of lyrics, and more music.
 fn with_lines(count: Size, music: Str) -> Text { "C D|\n{"w:up we\n".repeat(count)}{music}" }
 

@@ -1,5 +1,5 @@
 // A tune as plain data, which a caller can edit or build for itself. It has no bar lines or
-// accidentals, so no edit can leave those out of date.
+// accidentals, so no edit can leave those out of date. Its repeats and choruses are written out.
 
 import ./fraction { Length, Natural }
 import ./pitch { KeySignature, Pitch }

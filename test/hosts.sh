@@ -50,7 +50,7 @@ with_verses 23456248059221/8 '[L:23456248059221/8] C100000' > dist/many_ties.abc
 no_memory="there isn't enough memory to write this song"
 expect_refusal "$no_memory" dist/hop dist/many_ties.abc 0
 
-# These take about 235 MB and 260 MB, on each side of what hop allows.
+# These take about 240 MB and 260 MB, on each side of what hop allows.
 with_verses 2/4 '[L:1/2] C100000' > dist/most_memory.abc
 dist/hop dist/most_memory.abc 0 > /dev/null
 with_verses 5/8 '[L:5/8] C65000' > dist/more_memory.abc
