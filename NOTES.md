@@ -1,9 +1,7 @@
 # Notes
 
 ## Open questions
-SPEC.md doesn't say which subset of ABC is meant. Where it's silent, the library follows ABC 2.1.
-
-- **Which other ways of writing a repeat sign are wanted?** `||:`, `||1` and `:||` are read as one of the known signs beside a bar line. `[|:`, `|:|`, `|:1`, `:|1` and a `|2` with no colon before it are refused.
+None. SPEC.md doesn't say which subset of ABC is meant. Where it's silent, the library follows ABC 2.1.
 
 ## Rules that must always hold
 1. **Exact time.** Lengths and times are exact fractions, so the animal never drifts from the music.
@@ -16,6 +14,7 @@ SPEC.md doesn't say which subset of ABC is meant. Where it's silent, the library
 8. **The end.** Nothing is played from after the end of a tune, and no music is dropped without a refusal.
 9. **Kept fields.** A song that's read and then saved keeps its number, title, fields and tempo.
 10. **As if written out.** A song with repeats or a chorus has exactly the pitches, syllables and times that it would have if written out in full, and keeps them when it's saved.
+11. **Verse numbers.** A verse number is never sung or left over, and never takes a note.
 
 ## Other rules
 Reading:
@@ -28,7 +27,9 @@ Reading:
 - Only ASCII spaces part syllables. A no-break space or another Unicode one is part of a syllable, or is one by itself.
 - Each half of a tie takes a place in the lyrics, so `G2-|G2 A` is sung as `star _ how`. Without the `_`, "how" starts halfway through the G.
 - A syllable lasts through a tie even with no `_`, and a `_` holds it across a rest.
-- Verse numbers such as `1.~`, and accents spelled as `\'e` or `\~n`, stay in a syllable as they're written. So a plain tilde before a, i, n, o or u is read and written as `\u007e`.
+- Tabs and form feeds count as spaces around a verse number. A `~` before the digits makes them a word, and an escaped `\~` after the stop belongs to the first syllable.
+- Lines are joined, with a space, before a verse number is looked for. So it may be on the `+:` line after an empty `w:`.
+- Accents spelled as `\'e` or `\~n` stay in a syllable as they're written. So a plain tilde before a, i, n, o or u is read and written as `\u007e`.
 - A title or a field has no spaces at its ends, even if it's continued from or onto an empty line. Any that the game puts there are lost in saving.
 - In quoted words, `\"` doesn't close the quote.
 - An accidental reaches every octave, so both notes of `^F f` are sharp. Printed music says otherwise, so tunes are written back in a way that means the same under either rule.
@@ -38,6 +39,7 @@ Reading:
 - A directive is skipped unless it's known to change pitches. Those are `transpose`, `octave`, `abc-include`, `propagate-accidentals` other than `pitch`, and MIDI's `transpose`, `rtranspose` and `nobarlines`.
 
 Repeats and choruses:
+- `||:`, `||1` and `:||` are read as one of the known signs beside a bar line. `[|:`, `|:|`, `|:1`, `:|1` and a `|2` with no colon before it are refused.
 - `||` and `[|` are double bar lines. `| |` and `[|]` aren't.
 - A double or final bar line after `|:`, or inside a first ending, doesn't change where the repeat goes back to.
 - A second ending lasts until a `|:`, or a double or final bar line. Plain bar lines, fields and lyrics may come before its `[2`, but no note or rest.
@@ -52,5 +54,6 @@ Repeats and choruses:
 Writing:
 - Bar lines are laid out again from the meter and the pickup, so those after a wrong bar move. A tune with no meter gets only the final one.
 - The text has `L:1/8` and four bars to a line, and pitches are spelled for the key, so `_A` in C major comes back as `^G`.
+- A line whose first syllable would be taken for a verse number gets its verse's number in front, as in `w:1.~3. Go`, so that the syllable is kept. No other line is numbered.
 - A verse's leftovers move to its end, where they're still left over.
 - A rest that's cut, as at a bar line, reads back as several rests.
