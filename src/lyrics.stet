@@ -10,6 +10,31 @@ const syllable_ends = ascii_set(" \t\u{c}-_*|")
 // These would end a syllable or its line, and have no escape.
 const unwritable = ascii_set("\t\n\u{c}\r")
 
+const digits = ascii_set("0123456789")
+
+// These are dropped with the verse number that they follow.
+const after_verse_number = ascii_set(" \t\u{c}~")
+
+// A verse number is one or two digits and a full stop, with no digit straight after it. Returns
+// what follows the one that starts this line, or none if it has none.
+fn strip_verse_number(line: Str) -> Str? {
+  number = line.trim_start()
+  stop = number.bytes.skip(0, digits)
+  if stop is not 1 | 2 { return none }
+
+  rest = try number[stop..].strip_prefix(".")
+  if rest.get(0) is some(next) and next.is_digit() { return none }
+  rest.trim_start_chars(after_verse_number)
+}
+
+pub fn without_verse_number(line: Str) -> Str { strip_verse_number(line) else line }
+
+// The reverse of `without_verse_number`. A line has one number at most, so words that begin like
+// one are safe behind a real one.
+pub fn with_verse_number_if_needed(words: Str, verse: Size) -> Text {
+  if strip_verse_number(words) is none { words } else { "{verse + 1}.~{words}" }
+}
+
 pub fn parse_lyrics(line: Str) -> List<Step> {
   var steps = List<Step>(), last_syllable: Size? = none, follows_lyric = false, rest = line
   while rest.get(0) is some(first) {

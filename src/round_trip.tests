@@ -108,6 +108,24 @@ test "so is one in which backslashes, tildes and accents meet" {
   expect read_tune(write_checked(song, 1)) == song
 }
 
+test "so is one that looks like a verse number, sung or left over, in the first verse or the last" {
+  parts = ["", "1", "23", ".", " ", "~"]
+  text = List.filled_by(3, _ => each(parts)).join("") + each(".", "a")
+  syllable = Syllable { text, joins_next: each(false, true) }
+  for music in ["C", "z"] {
+    var song = read_tune("K:C\n{music}\n{"w:a\n".repeat(32)}")
+    for verse in [0, 31] {
+      if song.notes[0].pitch is none {
+        song.verses[verse].leftovers[0].syllable = syllable
+      } else {
+        song.notes[0].lyrics[verse] = :syllable(syllable)
+      }
+    }
+
+    expect timeline_of(read_tune(write_checked(song, 1))) == timeline_of(song)
+  }
+}
+
 test "it keeps titles and fields, whatever signs they have" (choices: List<Small>) {
   text = text_from(choices)
   song = Tune { title: text.trim(), information: [Field { letter: 'C', text: text.trim() }] }

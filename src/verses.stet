@@ -1,6 +1,8 @@
 // Works out which notes and which verse each line of lyrics belongs to.
 
-import ./lyrics { Place, align, merge, parse_lyrics, syllables_in, syllables_written }
+import ./lyrics {
+  Place, align, merge, parse_lyrics, syllables_in, syllables_written, without_verse_number,
+}
 import ./read_error { ReadError }
 import ./symbols { Symbol }
 import ./tune {
@@ -451,7 +453,7 @@ spec fn differ_only_at(places: [Place], notes: [Note], others: [Note]) -> Bool {
 fn Sheet.passage(self) -> edit Passage { @passages[@passages.size - 1] }
 
 fn LyricLine.words(self) -> Str {
-  if is_unfinished(@text) { @text.trim_suffix("\\") } else { @text }
+  without_verse_number(if is_unfinished(@text) { @text.trim_suffix("\\") } else { @text })
 }
 
 fn LyricLine.continue_with(edit self, text: Str) {

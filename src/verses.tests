@@ -106,3 +106,20 @@ test "a pair of lines is a chorus, unless an empty one follows" {
   expect verses_of(verses) == ["a c d x@7", "b c d x@7"]
   expect verses_of("{verses}\nw:") == ["a c d x@7", "b * *"]
 }
+
+test "a line that's continued has one verse number at most" {
+  next = each("\n+:", "\\\nw:")
+  expect verses_of("CD\nw:1.{next}~a b") == ["a b"]
+  expect verses_of("CD\nw:{next}1. a b") == ["a b"]
+  expect verses_of("CD\nw:1.{next}2. a") == ["2. a"]
+  expect verses_of("CD\nw:1.{next}5 cups") == ["5 cups"]
+  expect verses_of("CD\nw:a{next}2. b") == ["a 2. b@3"]
+}
+
+test "a verse number isn't left over, even with no note above it" {
+  expect verses_of("w:1. a\nw:2.\\\nC") == ["* a@2", "*"]
+}
+
+test "a line with only a number is an empty line, in a pair too" {
+  expect verses_of("|:C:|\nw:1. a\nw:1.\nw:2.~\nw:2. b") == ["a *", "* b"]
+}

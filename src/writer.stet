@@ -4,7 +4,7 @@ import ./bars { Bar, Piece, bars_of }
 import ./escapes { escape, field_marks }
 import ./fields { key_text, meter_text, tempo_text }
 import ./fraction { Fraction, Length, Natural, Positive, zero }
-import ./lyrics { lyrics_text }
+import ./lyrics { lyrics_text, with_verse_number_if_needed }
 import ./pitch { KeySignature, Tie }
 import ./speller { Speller, spelling_text }
 import ./tune { Lyric, Note, Tune, information_letters }
@@ -119,7 +119,7 @@ fn verse_lines(song: Tune, line: [Stretch], is_last: Bool) -> Text fails TuneErr
 
     while sung.last() is some(:wordless) { _ = sung.pop() }
     words = lyrics_text(sung) else fail TuneError { reason: :bad_syllable }
-    text += "w:{words}\n"
+    text += "w:{with_verse_number_if_needed(words, index)}\n"
   }
 
   text

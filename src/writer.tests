@@ -78,6 +78,13 @@ test "signs in a syllable are escaped" {
   expect rewritten("CDE\nw:{words}") == "C D E |]\nw:{words}"
 }
 
+test "a line is only numbered if its first syllable would be taken for a number" {
+  expect rewritten("CD\nw:1.~a b\nw:2. 1.5 2.\nw:3. * 3.") == "C D |]\nw:a b\nw:1.5 2.\nw:* 3."
+  expect rewritten("CD\nw:7. 3. Go\nw:7. 12.~a-b") == "C D |]\nw:1.~3. Go\nw:2.~12.~a-b"
+  expect rewritten("C16 D\nw:a 3.") == "C4- | C4- | C4- | C4 |\nw:a _ _ _\nD |]\nw:1.~3."
+  expect rewritten("w:7. 3.") == "w:1.~3."
+}
+
 test "a syllable that would move the others is refused" {
   var song = read_tune("K:C\nCD\nw:a b")
   song.notes[0].lyrics[0] = :syllable(Syllable { text: each("", "a\tb", "a\nb", "a\r", "\u{c}") })
