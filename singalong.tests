@@ -76,6 +76,9 @@ const spellings: List<(Text, Text)> = [
   (`caf\'e`, `caf\'e`),
 ]
 
+// These begin as a verse number does, so they're only written where one can't be.
+const numeric_spellings: List<(Text, Text)> = [("3.~", "3. "), ("12.a", "12.a"), ("1.", "1.")]
+
 // What may follow a syllable, whether that joins it to the next, and how many more notes it holds.
 const endings: List<(Text, Bool, Int)> = [
   (" ", false, 0),
@@ -459,7 +462,8 @@ fn Composer.write_lyrics(edit self) -> Singer {
   var part = Singer {}
   var bars = @bars.map(bar => bar.filter(at => @sounds[at].pitch is not none))
   @text += "w:"
-  for _ in 0..Sim.below(bars.sum(bar => bar.size) + 4) {
+  is_after_number = one_in(2) and @write_verse_number()
+  for at in 0..Sim.below(bars.sum(bar => bar.size) + 4) {
     if one_in(12) { @text += sim.one_of([" % so\n+:", "\\\nw:"]) }
     if one_in(8) {
       @text += "| "
@@ -467,7 +471,7 @@ fn Composer.write_lyrics(edit self) -> Singer {
       continue
     }
 
-    for word in @write_word() {
+    for word in @write_word(may_be_numeric: is_after_number or at > 0) {
       while bars.size > 0 and bars[0].is_empty() { _ = bars.remove(0) }
       if bars.size > 0 {
         part.words[bars[0].remove(0)] = word
@@ -483,8 +487,16 @@ fn Composer.write_lyrics(edit self) -> Singer {
   part
 }
 
+// Returns whether a digit may come next.
+fn Composer.write_verse_number(edit self) -> Bool {
+  before = sim.one_of(["", "", " ", "\t", "\n+:", "\\\nw:"])
+  after = sim.one_of(["", "~", " ", " ~\t~", "\n+:~"])
+  @text += "{before}{Sim.below(100).zero_pad(1 + Sim.below(2))}.{after}"
+  not after.is_empty()
+}
+
 // Returns what the word puts under each note. No two syllables are alike, so none can be mistaken.
-fn Composer.write_word(edit self) -> List<Word> {
+fn Composer.write_word(edit self, may_be_numeric: Bool) -> List<Word> {
   if one_in(4) {
     (written, word) = sim.one_of([("* ", Word.skip), ("_ ", Word.hold)])
     @text += written
@@ -492,7 +504,8 @@ fn Composer.write_word(edit self) -> List<Word> {
   }
 
   @syllable_count += 1
-  (spelled, meant) = sim.one_of(spellings)
+  (spelled, meant) =
+    sim.one_of(if may_be_numeric and one_in(4) { numeric_spellings } else { spellings })
   (ending, joins_next, holds) = sim.one_of(endings)
   @text += "{spelled}{@syllable_count}{ending}"
   [Word.syllable("{meant}{@syllable_count}", joins_next)] + List.filled(holds, Word.hold)

@@ -225,7 +225,7 @@ test "a text whose numbers don't fit isn't called a bug" {
 const fragments: List<Text> =
   "C,^F,F,_b,z,Z,2,3,/,-,|,>,(3,[K:D],[M:3/8],[M:none],4000000007,|:,:|,::,[1,:|2".split(',')
       .map(fragment => "{fragment}")
-    + ["\n", "\nw:", "\nT:", "\n+:", " ", "_", "*", "~", "\\", "%", "é", "\u{c}"]
+    + ["\n", "\nw:", "\nT:", "\n+:", " ", "_", "*", "~", "\\", "%", "é", "\u{c}", "1.", "\nw:2."]
 
 fn refusal(song: Tune) -> TuneReason? {
   _ = write_checked(song, 1000) catch error { return error.reason }
