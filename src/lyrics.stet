@@ -27,7 +27,28 @@ fn strip_verse_number(line: Str) -> Str? {
   rest.trim_start_chars(after_verse_number)
 }
 
-pub fn without_verse_number(line: Str) -> Str { strip_verse_number(line) else line }
+pub fn without_verse_number(line: Str) -> Str {
+  claim are_words_of(result.bytes, line.bytes)
+
+  strip_verse_number(line) else line
+}
+
+// Whether `words` is all that follows the line's verse number and the spaces and tildes after it,
+// or the whole line if it has no number.
+pub spec fn are_words_of(words: [u8], line: [u8]) -> Bool {
+  start = line.find_where(byte => not byte.is_space()) else line.size
+  stop = if line.get(start + 1) == '.' { start + 1 } else { start + 2 }
+  is_numbered = line.get(stop) == '.'
+    and (every at in start..stop { line[at] is '0'..='9' })
+    and line.get(stop + 1) is not some('0'..='9')
+  if not is_numbered { return words == line }
+
+  first = line.size - words.size
+  stop < first
+    and words == line[first..]
+    and (every at in stop + 1..first { line[at] is ' ' | '\t' | '\u{c}' | '~' })
+    and words.first() is not some(' ' | '\t' | '\u{c}' | '~')
+}
 
 // The reverse of `without_verse_number`. A line has one number at most, so words that begin like
 // one are safe behind a real one.

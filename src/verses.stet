@@ -1,7 +1,8 @@
 // Works out which notes and which verse each line of lyrics belongs to.
 
 import ./lyrics {
-  Place, align, merge, parse_lyrics, syllables_in, syllables_written, without_verse_number,
+  Place, align, are_words_of, merge, parse_lyrics, syllables_in, syllables_written,
+  without_verse_number,
 }
 import ./read_error { ReadError }
 import ./symbols { Symbol }
@@ -453,6 +454,12 @@ spec fn differ_only_at(places: [Place], notes: [Note], others: [Note]) -> Bool {
 fn Sheet.passage(self) -> edit Passage { @passages[@passages.size - 1] }
 
 fn LyricLine.words(self) -> Str {
+  // **Verse numbers.** A line's words are all that follows its number, or all of it if it has none.
+  claim are_words_of(
+    result.bytes,
+    if is_unfinished(@text) { @text.trim_suffix("\\").bytes } else { @text.bytes },
+  )
+
   without_verse_number(if is_unfinished(@text) { @text.trim_suffix("\\") } else { @text })
 }
 
