@@ -69,7 +69,7 @@ A tune has at most 32 verses, and any number of notes. One that the game builds 
 | Notes | `C c c' C,`, accidentals `^ ^^ _ __ =`, lengths `C2 C/ C3/2`, and rests `z x Z2` |
 | Rhythm | Ties `C-C`, broken rhythm `C>D`, tuplets `(3` and `(3:2:2`, and single, double and final bar lines |
 | Repeats | `\|:` and `:\|`, `::`, `:\|:`, `:\|\|:` and `:\|]`, and the endings `[1` or `\|1` and `[2` or `:\|2` |
-| Lyrics | A `w:` line for each verse, under the music. `-` parts syllables, `_` holds one, `*` skips a note, `\|` skips to the next bar, `~` is a space, and a backslash escapes any of those. `+:` continues a line |
+| Lyrics | A `w:` line for each verse, under the music. `-` parts syllables, `_` holds one, `*` skips a note, `\|` skips to the next bar, `~` is a space, and a backslash escapes any of those. `+:` continues a line. A verse number, as in `w:1.~This old man`, isn't sung |
 | Skipped | Comments, chord names, slurs, decorations, part labels, printing directives and `%%begintext` blocks. **These aren't written back** |
 | Refused | Other repeats, such as `::\|`, `[3` and `!D.C.!`, chords, grace notes, voices, changes of tempo, transposing clefs and directives, included files, a 33rd verse, music after the end, and an `X:` that starts a second tune |
 
@@ -81,6 +81,13 @@ Music from `|:` to `:|` is played twice. With no `|:`, a repeat goes back to the
 Each note is read in the key, meter and unit in force where it's written. A tie joins notes that are played in turn, so one before a first ending leads into both endings.
 
 These are refused, at the sign at fault: a `|:` inside a repeat or never closed, an ending without its partner or with another number, a repeat that would go back to a second ending, and a sign inside a tuplet or a broken rhythm.
+
+### Verse numbers
+**A verse number is never sung or left over, and takes no note.** It's one or two digits and a full stop at the start of a `w:` line, after any spaces, with no digit straight after the stop. It's dropped with any spaces and `~` signs that follow it, so a line with only a number is an empty line.
+
+A line has one at most, even if it's continued by `+:` or a backslash. Other digits are words, such as `1,`, `10`, `1.5` and `100.` at the start of a line, and any number later in it. Titles, `W:` lines and other fields keep their numbers.
+
+No line needs a number, and its value doesn't matter, since verses go by the order of the lines. The game isn't given the numbers, and saving doesn't put them back. To sing "3." at the start of a line, put a verse number before it, as in `w:1.~3. Go`. Saving does that where it's needed.
 
 ### Words under a repeat
 Words are paired with notes as they're written. **If any note that they go with is played twice or is in a first ending, `w:` lines go in twos:** verse 1's first and second time, then verse 2's, and so on, up to 64 lines. A last line with no partner serves both times, and its leftovers count once. Under a pair, a note that's played only once takes a syllable from either line, or failing that a hold. If both give it a syllable, the second line's is left over.
@@ -105,6 +112,7 @@ NOTES.md has the choices that were made where ABC can be read in more than one w
 - **Exact time.** Adding, subtracting and multiplying fractions never rounds, and always has an answer if no number is over a billion. Each note starts exactly when the one before it ends, each tone starts and ends with its tied notes, and each syllable has its own note's pitch and start. A time in ticks is less than one tick early, and is only refused if its numbers don't fit in 64 bits. That never happens on a clock of up to a million ticks a second, if the time's numbers are at most a billion, the beat's at most 64, and there are at most 1000 beats a minute. Working out a note's length from the text, adding up tied notes as they're read, and finding where a syllable ends are only tested.
 - **Accidentals and ties.** Each key signature has the right sharps or flats. An accidental changes only its own letter, lasts past other notes and rests, and is gone after a bar line or a new key. A note that a tie leads to keeps its pitch in any bar or key, if it has the same letter and octave and no accidental of its own. Each note goes into the tune with the pitch that those rules give, and adding lyrics and joining ties change no tone's pitch. In any tune that's read or timed, a tie joins two notes of the same pitch. Playing a repeat again changes no earlier pitch, and leaves the key, meter and unit as they were at its closing sign. Finding the notes, ties, keys and bar lines in the text, and handing them on in the order that they're played, are only tested.
 - **No lost words.** In the tune that's read, each syllable in a verse's lines or in a chorus is on a note or left over, in that verse. That's just once, or twice if its line serves both times and its note is played again. A timeline has exactly each verse's syllables and leftovers, in the tune's order. Within a line, syllables are paired with notes in order, and none is left over until the last note has been passed. If the line has no `|`, each note in turn is paired with its next syllable, `_` or `*`. Finding each line of lyrics and the notes above it, finding which of those are played twice or are in a first ending, splitting a line into syllables, which line of a pair a note sings, where a `|` skips to, and the order of the words from line to line are only tested. So is keeping each syllable at its paired note's time from there into the tune.
+- **Verse numbers.** The words that are taken from a line of lyrics are exactly what follows its verse number and the spaces and `~` signs after that, or the whole line if it has no number. Joining a line that's continued, and numbering a saved line that needs it, are only tested.
 - **The end.** Once a tune is over, no line of music adds a note or a rest to it, even by a repeat sign. Finding where it's over, and that other lines don't start it again, are only tested.
 - **Full bars.** When a tune is divided into bars, each is exactly as long as its meter or its pickup says, through any changes of meter. Only the last bar and one before a change may be shorter, and none is longer. Every note keeps its whole length and its place in the order. Turning those bars into text, with its tuplets, bar lines and meters, is only tested.
 - **Spelling.** The letter, octave and accidental that are chosen for a note mean its pitch, in any key and after any other accidentals. Starting again at each bar line, and turning them into text, are only tested.
@@ -115,7 +123,7 @@ Most of these are about the calls that succeed. That a good song is read, timed 
 **Checked on every call: the round trip.** `singalong_write_tune` reads its text back, and fails unless it has the same tones, cues, leftovers and length, the same number, title and tempo, and the same information fields in the same order. Spaces at the ends of a title or a field don't count. It's proved that no text is returned without passing that check. It doesn't compare keys or meters, so keeping those is only tested, as is finding the fields in the text that's first read.
 
 **Tested:**
-- Songs are made up at random by a composer that shares no code with the library (singalong.tests). They have changes of key, meter and unit, ties, tuplets, repeats, endings, choruses, a tempo, printed words that look like music, and up to 32 verses, and must be read with every pitch, time, syllable and leftover that it meant. A mistake that's put in one, or a note after its end, must be refused at its line and column.
+- Songs are made up at random by a composer that shares no code with the library (singalong.tests). They have changes of key, meter and unit, ties, tuplets, repeats, endings, choruses, verse numbers, a tempo, printed words that look like music, and up to 32 verses, and must be read with every pitch, time, syllable and leftover that it meant. A mistake that's put in one, or a note after its end, must be refused at its line and column.
 - That a song with repeats sounds as if it were written out is only tested. Besides the composer's, tunes with ties, accidentals and fields on each side of each sign are compared with the same tunes in full (src/repeats.tests).
 - Made-up songs with information fields of every letter, in any order and place, keep them when they're read and when they're saved.
 - Generated tunes pass the round trip's check, and texts that are wrong in one way fail it. A second, plain reader finds full bars and the right pitches and times in what's written, through changes of key and meter (src/round_trip.tests).
