@@ -1,0 +1,47 @@
+# Reviews
+
+## 2027-01-09, at 1038f1f
+One bug was found, in the bar lines that are saved. No wrong pitch, time or syllable was found, and no crash.
+
+### Bug: saving moves the bar lines of a song whose bars are all right
+It shows when the meter changes at a bar that's split by a repeat sign or a double bar line. That's usual in a song with a pickup and one odd bar near the end of a line. Run `hop song.abc 0` on:
+```text
+X:1
+T:Hop
+M:4/4
+L:1/4
+K:C
+|: G | c d e f | [M:2/4] d B | [M:4/4] c3 :|
+```
+**The right answer.** `c3` and the repeated `G` make one full bar, so the second time has the same downbeats as the first. SPEC.md asks for "correct bars". NOTES.md only lets bar lines move after a wrong bar, and rule 6 allows no short bar here, since `c3` starts on a downbeat and so isn't a pickup. The same song written out in full, with `[M:4/4] c3 G |`, is saved rightly:
+```text
+G2 | c2 d2 e2 f2 | [M:2/4] d2 B2 | [M:4/4] c6 G2 |
+c2 d2 e2 f2 | [M:2/4] d2 B2 | [M:4/4] c6 |]
+```
+**What it did.** With no warning, it wrote a bar of three beats, put the upbeat `G` on a downbeat, and then wrote a bar of one beat:
+```text
+G2 | c2 d2 e2 f2 | [M:2/4] d2 B2 | [M:4/4] c6 |
+G2 c2 d2 e2 | f2 | [M:2/4] d2 B2 | [M:4/4] c6 |]
+```
+Every bar line is a beat early until the next change of meter. The hops keep their times, but the game saves over its songs, so the right bar lines are lost. Two more lines of music show it, under the same header:
+- `G | c d e f | [M:2/4] d B | [M:4/4] c3 || G | c4 | e4 | c3 |]` has no repeat. It should end `c6 G2 | c8 | e8 | c6 |]`, as it does without the `||`. It ended `c6 | G2 c6- | c2 e6- | e2 c6 |]`.
+- `|: G | c d e f | [M:2/4] d B |1 [M:4/4] c3 :|2 c4 |]` has the change in a first ending, and also got `c6 | G2 c2 d2 e2 | f2 |`.
+
+### For the owner to decide
+These follow README.md, NOTES.md or ABC, but could hurt a user. Each was tried, and only the last gave any sign of trouble.
+1. **Saving loses what was skipped.** That's chord names, slurs and comments, as README.md warns. It's also `r:` remarks and a tempo's words, which it doesn't mention: `Q:"Gently" 1/4=60` comes back as `Q:1/4=60`.
+2. **A `%` starts a comment in words too.** `w:50% off we go` sings only "50", with no leftover, and `T:100% Frog` is saved as `T:100`.
+3. **Numbered verses under a repeat are paired.** Under `|:C D:|`, lines numbered 1, 2 and 3 make two verses, and the first sings lines 1 and 2. The numbers could now show what was meant.
+4. **Prose can still be played.** `Baa, baa` after a blank line adds six notes to a tune that ends with `:|`. So does `baa baa` after `|]` and its lyrics with no blank line, as when an editor wraps a `w:` line.
+5. **One short bar moves every later bar line on saving.** So does an introduction that stops for the pickup, as in `C E G |: G | c d e f | c3 :|` in 4/4, though its first bar adds up. A tune with no `M:` loses its bar lines.
+6. **A jump in quotes is skipped.** `!D.C.!` is refused, but a song with `"^D.C. al Fine"` is played straight through.
+7. **A counting song loses its first word.** `w:1. 2. 3. go` sings "2." on the first note, and `w:1... 2... 3... go` sings ".." there.
+8. **`||` in lyrics skips two bars,** even under a double bar line. Under `C D||E F|G A|]`, `w:a b || c d | e f` sings "c d" a bar late, and leaves "e f" over.
+
+### What was tried
+All of it went through the release build, from C.
+- 20,000 made-up songs were compared with a separate model, written from README.md and NOTES.md. They had repeats, endings, choruses, verse numbers, continued lines, tuplets, accidentals and changes of key and unit. Every tone, cue and leftover agreed, and saving twice gave the same text.
+- 500,000 jumbles of signs, ties and lyrics were read. The 109,000 that were accepted could all be timed and saved.
+- 300,000 tunes were built in C, with changes of meter, odd lengths, and syllables and fields full of escapes, numbers and Unicode spaces. All were saved.
+- The sample songs were cut short at every byte, and two tunes were put in one file.
+- Twenty extreme shapes of song were tried at 50 KB and 400 KB. Time grew in step with size, to 4.3 seconds at most, and reading and timing stayed within 7,000 bytes for each byte.
