@@ -108,19 +108,28 @@ Music with lines for verse 1 alone is a chorus, so under a repeat it may have on
 NOTES.md has the choices that were made where ABC can be read in more than one way.
 
 ## What's proved, checked and tested
-**Proved** for every input:
-- **Exact time.** Adding, subtracting and multiplying fractions never rounds, and always has an answer if no number is over a billion. Each note starts exactly when the one before it ends, each tone starts and ends with its tied notes, and each syllable has its own note's pitch and start. A time in ticks is less than one tick early, and is only refused if its numbers don't fit in 64 bits. That never happens on a clock of up to a million ticks a second, if the time's numbers are at most a billion, the beat's at most 64, and there are at most 1000 beats a minute. Working out a note's length from the text, adding up tied notes as they're read, and finding where a syllable ends are only tested.
-- **Accidentals and ties.** Each key signature has the right sharps or flats. An accidental changes only its own letter, lasts past other notes and rests, and is gone after a bar line or a new key. A note that a tie leads to keeps its pitch in any bar or key, if it has the same letter and octave and no accidental of its own. Each note goes into the tune with the pitch that those rules give, and adding lyrics and joining ties change no tone's pitch. In any tune that's read or timed, a tie joins two notes of the same pitch. Playing a repeat again changes no earlier pitch, and leaves the key, meter and unit as they were at its closing sign. Finding the notes, ties, keys and bar lines in the text, and handing them on in the order that they're played, are only tested.
-- **No lost words.** In the tune that's read, each syllable in a verse's lines or in a chorus is on a note or left over, in that verse. That's just once, or twice if its line serves both times and its note is played again. A timeline has exactly each verse's syllables and leftovers, in the tune's order. Within a line, syllables are paired with notes in order, and none is left over until the last note has been passed. If the line has no `|`, each note in turn is paired with its next syllable, `_` or `*`. Finding each line of lyrics and the notes above it, finding which of those are played twice or are in a first ending, splitting a line into syllables, which line of a pair a note sings, where a `|` skips to, and the order of the words from line to line are only tested. So is keeping each syllable at its paired note's time from there into the tune.
-- **Verse numbers.** The words that are taken from a line of lyrics are exactly what follows its verse number and the spaces and `~` signs after that, or the whole line if it has no number. Joining a line that's continued, and numbering a saved line that needs it, are only tested.
-- **The end.** Once a tune is over, no line of music adds a note or a rest to it, even by a repeat sign. Finding where it's over, and that other lines don't start it again, are only tested.
-- **Full bars.** When a tune is divided into bars, each is exactly as long as its meter or its pickup says, through any changes of meter. Only the last bar and one before a change may be shorter, and none is longer. Every note keeps its whole length and its place in the order. Turning those bars into text, with its tuplets, bar lines and meters, is only tested.
-- **Spelling.** The letter, octave and accidental that are chosen for a note mean its pitch, in any key and after any other accidentals. Starting again at each bar line, and turning them into text, are only tested.
-- **No crash.** No song can overflow a number or put an index out of range, apart from a count of a line's characters that memory limits, and seven assertions about the library's own lists, which are checked at run time. A tune that's read has at most 32 verses, and no note has lyrics for more. Writing a tune with more is refused for that reason. How much memory a song takes is only tested.
+The rules below are **proved** for every input, but they share three gaps:
+- **Understanding the text is only tested.** That covers finding its notes, ties, bar lines and lyrics, working out its lengths, meters, pickups and tempo, knowing which signature a key such as `K:Dm` has, and following its repeats. The proofs start from what was found.
+- **Turning bars and notes back into text is only tested,** apart from the round trip's check below.
+- **That a good song isn't refused is only tested.** Most of the rules are about the calls that succeed.
 
-Most of these are about the calls that succeed. That a good song is read, timed and written, and not refused, is only tested.
+The rules are:
+- **Exact time.** Each note starts exactly when the one before it ends. Each tone starts and ends with its tied notes, and each syllable has its own note's pitch and start. Adding up tied notes as they're read, and finding where a syllable ends, are only tested.
+- **No rounding.** Adding, subtracting and multiplying fractions is exact, and always has an answer if no number is over a billion.
+- **Ticks.** A time in ticks is less than one tick early, and is only refused if its numbers don't fit in 64 bits. They always fit with up to a million ticks a second and 1000 beats a minute, if the time's numbers are at most a billion and the beat's at most 64.
+- **Accidentals.** A signature with a given number of sharps or flats puts them on the right letters. An accidental changes only its own letter, lasts past other notes and rests, and is gone after a bar line or a new key. Each note goes into the tune with the pitch that these rules and the ties give, and adding lyrics or joining ties doesn't change it.
+- **Ties.** A note that a tie leads to keeps its pitch in any bar or key, if it has the same letter and octave and no accidental of its own. In any tune that's read or timed, a tie joins two notes of the same pitch.
+- **Repeats.** Playing a repeat again changes no earlier pitch, and leaves the key, meter and unit as they were at its closing sign.
+- **No lost words.** Each syllable of a verse or a chorus is on a note or left over, in that verse. It's there just once, or twice if one line serves both times through a repeat and its note is played again. A timeline has exactly the tune's syllables and leftovers for each verse, in order.
+- **Pairing words with notes.** A line's syllables are paired with its notes in order, and none is left over until the last note has been passed. If the line has no `|`, each note in turn gets the next syllable, `_` or `*`. That a syllable then reaches the tune at the right time is only tested. That includes where a `|` skips to, which line of a pair a note sings, and the order from line to line.
+- **Verse numbers.** A line's words are exactly what follows its verse number and the spaces and `~` signs after that, or the whole line if it has no number. Joining a line that's continued, and numbering a saved line that needs it, are only tested.
+- **The end.** Once a tune is over, no line of music adds a note or a rest to it, even by a repeat sign. Finding where it's over, keeping it over through other lines, and giving a refusal for the extra music are only tested.
+- **Full bars.** When a tune is divided into bars, each is exactly as long as the tune's meter or pickup says. Only the last bar and one before a change of meter may be shorter, and none is longer. Every note keeps its whole length and its place in the order. It isn't proved that the bar lines fall where the song had them, since a wrong pickup would move them and still meet this rule.
+- **Spelling.** The letter, octave and accidental that are chosen for a note mean its pitch, in any key and after any other accidentals. Starting again at each bar line is only tested.
+- **At most 32 verses.** A tune that's read has no more, and no note has lyrics for more. Writing a tune with more is refused for that reason.
+- **No crash.** No song can overflow a number or put an index out of range. Eight things are checked at run time instead: a count of a line's characters, which memory limits, and seven assertions about the library's own lists. That each call finishes, and how much memory it takes, are only tested.
 
-**Checked on every call: the round trip.** `singalong_write_tune` reads its text back, and fails unless it has the same tones, cues, leftovers and length, the same number, title and tempo, and the same information fields in the same order. Spaces at the ends of a title or a field don't count. It's proved that no text is returned without passing that check. It doesn't compare keys or meters, so keeping those is only tested, as is finding the fields in the text that's first read.
+**Checked on every call: the round trip.** `singalong_write_tune` reads its text back, and fails unless it has the same tones, cues, leftovers and length, the same number, title and tempo, and the same information fields in the same order. Spaces at the ends of a title or a field don't count. It's proved that no text is returned without passing that check. It doesn't compare keys, meters or bar lines, so keeping those is only tested, as is finding the fields in the text that's first read.
 
 **Tested:**
 - Songs are made up at random by a composer that shares no code with the library (singalong.tests). They have changes of key, meter and unit, ties, tuplets, repeats, endings, choruses, verse numbers, a tempo, printed words that look like music, and up to 32 verses, and must be read with every pitch, time, syllable and leftover that it meant. A mistake that's put in one, or a note after its end, must be refused at its line and column.
