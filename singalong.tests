@@ -1035,3 +1035,35 @@ test "a number later in a line is sung, and titles and fields keep theirs" {
       and version.information == [Field { letter: 'W', text: "2. Count to four" }]
   }
 }
+
+// Returns what a line of music in 4/4 is saved as, without its line breaks.
+fn saved_music(music: Str) -> Text {
+  song = read_tune(hop_header.replace("2/4", "4/4") + music)
+  text = write_tune(song, 1000)
+  expect timeline_of(read_tune(text)) == timeline_of(song)
+  text.lines()[5..].join(" ")
+}
+
+test "a meter's first bar is one bar, even if a repeat sign or a double bar line splits it" {
+  expect saved_music("|: G | c d e f | [M:2/4] d B | [M:4/4] c3 :|")
+    == "G2 | c2 d2 e2 f2 | [M:2/4] d2 B2 | [M:4/4] c6 G2 | "
+      + "c2 d2 e2 f2 | [M:2/4] d2 B2 | [M:4/4] c6 |]"
+  expect saved_music("G | c4 | [M:2/4] d B | [M:4/4] c3 || G | c4 | c3 |]")
+    == "G2 | c8 | [M:2/4] d2 B2 | [M:4/4] c6 G2 | c8 | c6 |]"
+}
+
+test "so it is if the meter changes on a jump, or is only given again" {
+  expect saved_music("|: G | c4 |1 [M:3/4] d3 | c2 :|2 c2 || G | c3 |]")
+    == "G2 | c8 | [M:3/4] d6 | c4 | [M:4/4] G2 | c8 | [M:3/4] c4 G2 | c6 |]"
+  expect saved_music("|: G | c4 | [M:4/4] c3 :|") == "G2 | c8 | [M:4/4] c6 G2 | c8 | [M:4/4] c6 |]"
+}
+
+test "so is a tune's first bar, or its pickup" {
+  expect saved_music("C E G |: G | c4 | c3 :|") == "C2 E2 G2 G2 | c8 | c6 G2 | c8 | c6 |]"
+  expect saved_music("G |: A | c4 | c2 G :|") == "G2 A2 | c8 | c4 G2 A2 | c8 | c4 G2 |]"
+}
+
+test "a true pickup stays one" {
+  expect saved_music("G |: c4 :|") == "G2 | c8 | c8 |]"
+  expect saved_music("G | c3 |]") == "G2 | c6 |]"
+}
