@@ -1,7 +1,9 @@
 # Notes
 
 ## Open questions
-None. SPEC.md doesn't say which subset of ABC is meant. Where it's silent, the library follows ABC 2.1.
+- **May a final bar line split a bar?** Only repeat signs and double bar lines were named. The library lets `|]` split one too, since otherwise saving `C E G |] G | c4 |]` in 4/4 would move its downbeats.
+
+SPEC.md doesn't say which subset of ABC is meant. Where it's silent, the library follows ABC 2.1.
 
 ## Rules that must always hold
 1. **Exact time.** Lengths and times are exact fractions, so the animal never drifts from the music.
@@ -15,10 +17,12 @@ None. SPEC.md doesn't say which subset of ABC is meant. Where it's silent, the l
 9. **Kept fields.** A song that's read and then saved keeps its number, title, fields and tempo.
 10. **As if written out.** A song with repeats or a chorus has exactly the pitches, syllables and times that it would have if written out in full, and keeps them when it's saved.
 11. **Verse numbers.** A verse number is never sung or left over, and never takes a note.
+12. **Downbeats.** Saving never moves a downbeat in a song whose bars add up, wherever the text shows where they fall.
 
 ## Other rules
 Reading:
-- Times come from the notes' lengths alone. A bar that's too long or too short is accepted, and a short first bar in any meter is a pickup.
+- Times come from the notes' lengths alone. A bar that's too long or too short is accepted.
+- An `M:` field always starts a new bar, even inside a split one, and even if it only gives the same meter again.
 - Lyrics go with all the music since the last lyrics, so an introduction with no words needs an empty `w:` under it.
 - A line's spare syllables don't run on into the next line's notes. A spare `_` or `*` isn't a leftover.
 - `[|]` is ABC's invisible bar line, so it isn't a final one. A bar line after the end is accepted, and doesn't start the tune again.

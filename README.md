@@ -82,6 +82,11 @@ Each note is read in the key, meter and unit in force where it's written. A tie 
 
 These are refused, at the sign at fault: a `|:` inside a repeat or never closed, an ending without its partner or with another number, a repeat that would go back to a second ending, and a sign inside a tuplet or a broken rhythm.
 
+### Pickups
+A short first bar, in the tune or after a change of meter, is a pickup. **A bar that's split by repeat signs, or by double or final bar lines, is one bar, as it's played.** So in 4/4, `C E G |: G | c4 | c3 :|` has no pickup, `G |: A | c4 | c2 G :|` has one of two beats, and `G |: c4 :|` one of one beat. A plain `|` always ends a bar, unless it's beside one of those signs.
+
+The library takes the pickup that makes the bars add up, as far as the meter's first plain bar line. **If several would, it takes the one that puts a downbeat latest,** counting the end of the meter as one if its last bar is full. So `G || c3 |]` is one full bar. To make the G a pickup, write `G | c3 |]`.
+
 ### Verse numbers
 **A verse number is never sung or left over, and takes no note.** It's one or two digits and a full stop at the start of a `w:` line, after any spaces, with no digit straight after the stop. It's dropped with any spaces and `~` signs that follow it, so a line with only a number is an empty line.
 
@@ -134,6 +139,7 @@ The rules are:
 **Tested:**
 - Songs are made up at random by a composer that shares no code with the library (singalong.tests). They have changes of key, meter and unit, ties, tuplets, repeats, endings, choruses, verse numbers, a tempo, printed words that look like music, and up to 32 verses, and must be read with every pitch, time, syllable and leftover that it meant. A mistake that's put in one, or a note after its end, must be refused at its line and column.
 - That a song with repeats sounds as if it were written out is only tested. Besides the composer's, tunes with ties, accidentals and fields on each side of each sign are compared with the same tunes in full (src/repeats.tests).
+- Made-up songs whose bars add up, with pickups, split bars, repeats and changes of meter, are saved with their downbeats where the text shows them.
 - Made-up songs with information fields of every letter, in any order and place, keep them when they're read and when they're saved.
 - Generated tunes pass the round trip's check, and texts that are wrong in one way fail it. A second, plain reader finds full bars and the right pitches and times in what's written, through changes of key and meter (src/round_trip.tests).
 - Damaged text never causes a crash, and the calls work from C, up to a song of 200,000 notes (test/hosts.sh). Songs of many shapes and sizes are read and timed within 7,000 bytes for each of theirs, and `hop` reports a lack of memory for writing beyond 256 MB.

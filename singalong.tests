@@ -1068,6 +1068,23 @@ test "a true pickup stays one" {
   expect saved_music("G | c3 |]") == "G2 | c6 |]"
 }
 
+test "so does one that would fill a bar with what follows, if a later bar rules that out" {
+  expect saved_music("G |: c3 || G | c4 :|") == "G2 | c6 G2 | c8 | c6 G2 | c8 |]"
+  expect saved_music("G || c3 || G || c4 || c3 |]") == "G2 | c6 G2 | c8 | c6 |]"
+  expect saved_music("G || c3 || G || Z2 | c3 |]") == "G2 | c6 G2 | z8 | z8 | c6 |]"
+}
+
+test "if the bars add up in several ways, the last downbeat is as late as it can be" {
+  expect saved_music("G || c3 |]") == "G2 c6 |]"
+  expect saved_music("G |: c2 :|") == "G2 | c4 c4 |]"
+  expect saved_music("G || c3 || c2 | [M:2/4] c2") == "G2 c6 | c4 | [M:2/4] c4 |]"
+}
+
+test "a wrong bar doesn't move the bar lines before it" {
+  expect saved_music("G |: c5 | c3 :|").starts_with("G2 | c8- | c2 c6 |")
+  expect saved_music("C E G || G || c5 | c4 |]").starts_with("C2 E2 G2 G2 | c8- |")
+}
+
 // The composer's bars seldom add up. A drummer's always do, and it knows where each downbeat is.
 type Drummer {
   text: Text = "",
@@ -1183,15 +1200,16 @@ test "saving moves no downbeat that the text shows" (strains: Passages) {
     sections[sections.size - 1].push(beat)
   }
 
-  music = "4/4] {saved_music(drummer.text).trim_suffix("]")}"
+  music = "{sections[0][0].meter}/4] {saved_music(drummer.text).trim_suffix("]")}"
   saved = music.split_text(" [M:").list()
   expect (drummer.text, saved.size) == (drummer.text, sections.size)
   for at, beats in sections {
     // The drummer's own layout is always possible, and usually no other is.
     possible = List.filled_by(beats[0].meter, place => laid_out(beats, place))
     expect possible[beats[0].place] is not none
-    if not possible.has("{saved[at]}") {
-      expect (drummer.text, "{saved[at]}") == (drummer.text, possible[beats[0].place] else "")
-    }
+
+    actual: Text? = "{saved[at]}"
+    right = possible[possible.find(actual) else beats[0].place]
+    expect (drummer.text, actual) == (drummer.text, right)
   }
 }

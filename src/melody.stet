@@ -16,8 +16,8 @@ pub type Melody {
   unit: Length? = none,
   // The last note, unless it was a rest.
   previous: Tie? = none,
-  // The first note in the current meter, until its bar has been measured.
-  first_bar_start: Size? = 0,
+  // This is none once the current meter's pickup has been measured.
+  opening: Opening? = Opening { start: 0 },
   tuplet: OpenTuplet? = none,
   pending: Pending = Pending {},
 }
@@ -26,6 +26,9 @@ pub type Melody {
   claim has_sound_ties(@tune.notes)
   claim @previous?.pitch == @tune.notes.last()?.pitch
   claim not @pending.has_tie or @previous is not none
+  claim if @opening is some(opening) {
+    opening.start == 0 or @tune.notes.get(opening.start)?.new_meter is not none
+  }
 
 pub spec fn Melody.notes(self) -> [Note] { @tune.notes }
 
@@ -43,12 +46,19 @@ pub fn Melody.setting(self) -> Setting {
   Setting { key: @accidentals.key, meter: @meter, unit: @unit }
 }
 
+// A meter's notes from `start` in the tune, up to its first plain bar line or else its end.
+// `bar_lines` has the number of them that come before each bar line.
+type Opening { start: Size, bar_lines: Set<Int> = Set() }
+
+// A repeat sign, or a double or final bar line, may be inside a bar. So may a plain one beside it.
+type Boundary = plain | may_split_bar
+
 type OpenTuplet { scale: Length, notes_left: Positive }
 
 // What has been read since the last note, and applies to the next.
 type Pending {
   has_tie: Bool = false,
-  has_bar_line: Bool = false,
+  bar_line: Boundary? = none,
   broken_rhythm: Length? = none,
   key: KeySignature? = none,
   meter: Meter? = none,
@@ -142,9 +152,13 @@ pub fn Melody.add(edit self, symbol: Symbol) fails ReadReason {
       :regular(signature) = @meter else fail :rest_without_meter
       @add_rest(scaled(signature.bar_length(), Fraction(bars, 1)))
     }
-    :bar_line(_) => {
+    :bar_line(sign) => {
       @accidentals = Accidentals(@accidentals.key)
-      @pending.has_bar_line = true
+      @pending.bar_line = if sign is :ordinary {
+        @pending.bar_line else :plain
+      } else {
+        :may_split_bar
+      }
     }
     :tie => {
       if @previous is none { fail :bad_tie }
@@ -186,15 +200,26 @@ fn Melody.jump_to(edit self, setting: Setting) {
   if setting.key != @accidentals.key { @pending.key = setting.key }
   if setting.meter != @meter { @pending.meter = setting.meter }
   (@accidentals, @meter, @unit) = (Accidentals(setting.key), setting.meter, setting.unit)
-  @pending.has_bar_line = true
+  @pending.bar_line = :may_split_bar
+}
+
+spec fn without_pickup(note: Note) -> Note {
+  some(:regular(signature)) = note.new_meter else return note
+  Note { ..note, new_meter: Meter.regular(rhythm.TimeSignature { ..signature, pickup: zero }) }
 }
 
 pub fn Melody.finish(take self) -> Tune fails ReadReason {
-  claim if succeeds { result.notes == (old self).notes() }
+  // Only a pickup may change.
+  claim if succeeds {
+    result.notes.size == (old self).notes().size and every at, note in (old self).notes() {
+      without_pickup(result.notes[at]) == without_pickup(note)
+    }
+  }
 
   if @pending.has_tie { fail :bad_tie }
   if @pending.broken_rhythm is not none { fail :bad_broken_rhythm }
   if @tuplet is not none { fail :bad_tuplet }
+  @measure_pickup()
   @tune
 }
 
@@ -230,9 +255,11 @@ fn Melody.push(edit self, sound: Tie?, written: Length) fails ReadReason {
   }
 
   if pending.meter is not none {
-    @first_bar_start = @tune.notes.size
-  } else if pending.has_bar_line and not @tune.notes.is_empty() {
-    if @first_bar_start.take() is some(start) { measure_pickup(edit @tune, start) }
+    @measure_pickup()
+    @opening = Opening { start: @tune.notes.size }
+  } else if pending.bar_line is some(boundary) and not @tune.notes.is_empty() {
+    if edit @opening is some(opening) { opening.bar_lines.add(@tune.notes.size - opening.start) }
+    if boundary is :plain { @measure_pickup() }
   }
 
   if pending.has_tie {
@@ -250,16 +277,39 @@ fn Melody.push(edit self, sound: Tie?, written: Length) fails ReadReason {
   @previous = sound
 }
 
-// The notes from `start` on are a meter's first bar. If they don't fill it, they're a pickup.
-fn measure_pickup(edit tune: Tune, start: Size) fails ReadReason {
-  first = tune.notes.get(start) else panic("a bar is only measured once it has a note")
-  :regular(signature) = (first.new_meter else tune.meter) else return
-  var pickup = zero
-  for note in tune.notes[start..] { pickup = pickup.plus(note.length) else fail :too_large }
-  if not pickup.is_less_than(signature.bar_length()) { return }
+// Ends the meter's opening, and gives the meter its pickup.
+fn Melody.measure_pickup(edit self) fails ReadReason {
+  Opening { start, bar_lines } = @opening.take() else return
+  if bar_lines.is_empty() { return }
 
+  first = @tune.notes.get(start) else panic("a bar line is only counted after a note")
+  :regular(signature) = (first.new_meter else @tune.meter) else return
+  pickup = pickup_of(@tune.notes[start..], bar_lines, signature.bar_length())
   meter = Meter.regular(rhythm.TimeSignature { ..signature, pickup })
-  if start == 0 { tune.meter = meter } else { tune.notes[start].new_meter = meter }
+  if start == 0 { @tune.meter = meter } else { @tune.notes[start].new_meter = meter }
+}
+
+// A bar line, or the end of these notes, could be at a downbeat if it's within the first bar, or
+// just one bar after another that could. Returns the pickup that the last such place would need.
+fn pickup_of(notes: [Note], bar_lines: Set<Int>, bar_length: Length) -> Fraction fails ReadReason {
+  var time = zero, pickup = zero, pickups_by_downbeat = Map.of_pairs([(zero, zero)])
+  for at, note in notes {
+    time = time.plus(note.length) else fail :too_large
+    has_bar_line = bar_lines.has(at + 1)
+    if not has_bar_line and at + 1 < notes.size { continue }
+
+    if time.is_less_than(bar_length) {
+      // With nothing after it, a short bar is just the meter's last.
+      pickup = if has_bar_line { time } else { zero }
+    } else {
+      bar_start = time.minus(bar_length) else fail :too_large
+      pickup = pickups_by_downbeat.get(bar_start) else continue
+    }
+
+    pickups_by_downbeat[time] = pickup
+  }
+
+  pickup
 }
 
 fn Melody.break_rhythm(edit self, before: Length, after: Length) fails ReadReason {

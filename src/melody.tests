@@ -60,6 +60,11 @@ test "a short first bar is a pickup, in each meter" {
   expect tune_of("[M:C][K:C] C8 | [M:3/4] G | A6").notes[1].new_meter == waltz(Fraction(1, 8))
 }
 
+test "a pickup that's split is one pickup, unless it's all that its meter has" {
+  expect tune_of("[M:3/4][K:C] G2 || G2 | A6").meter == waltz(Fraction(1, 2))
+  expect tune_of("[M:3/4][K:C] G2 || G2 |{each("]", " [M:C] A8")}").meter == waltz(zero)
+}
+
 test "a tune has one tempo" {
   expect tune_of("[K:C][Q:1/4=90] C").tempo?.beats_per_minute == 90
   expect tune_of(`[K:C] C [Q:"Gently"] D`).tempo is none

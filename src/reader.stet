@@ -10,7 +10,7 @@ import ./repeats { Repeats }
 import ./symbols { Symbol }
 import ./tune {
   Field, Note, Syllable, Tune, are_within_max_verses, has_sound_ties, information_letters,
-  is_same_music, max_verses, sung_words, times_kept,
+  max_verses, sung_words, times_kept,
 }
 import ./verses { Sheet }
 
@@ -275,9 +275,8 @@ fn Reader.finish(take self) -> Tune fails ReadReason {
   if @is_in_header { fail :missing_key }
 
   var song = (take @melody).finish()
-  spec melody = song.notes
   @sheet.set_to(edit song)
-  proof lyrics_change_no_pitch(song.notes, melody)
+  proof tones_agree(song.notes, (old @melody).notes())
   song.notes = join_ties(song.notes)
   song.number = @number else 1
 
@@ -295,12 +294,15 @@ spec fn tone_pitches(notes: [Note]) -> [Pitch?] {
   notes.flat_map(note => if note.is_tied { [] } else { [note.pitch] })
 }
 
-proof fn lyrics_change_no_pitch(notes: [Note], others: [Note]) {
-  require is_same_music(notes, others)
+proof fn tones_agree(notes: [Note], others: [Note]) {
+  require notes.size == others.size and every at, note in notes {
+    note.pitch == others[at].pitch and note.is_tied == others[at].is_tied
+  }
+
   claim tone_pitches(notes) == tone_pitches(others)
 
   if not notes.is_empty() {
-    lyrics_change_no_pitch(notes[..notes.size - 1], others[..others.size - 1])
+    tones_agree(notes[..notes.size - 1], others[..others.size - 1])
   }
 }
 

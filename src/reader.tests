@@ -74,6 +74,7 @@ test "a length that can't be exact is refused wherever it's worked out" {
   music = each(
     "[L:1/4000000007] C/4000000009",
     "C/4000000007 C/4000000009 | C",
+    "C/4000000007 || C/4000000009",
     "C/4000000007-C/4000000009",
     "C/400000000000000001>>>C",
     "(4000000007:1:1C/4000000009",

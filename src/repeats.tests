@@ -7,7 +7,7 @@ test "a repeat gives the same tune as writing it out" {
   (short, full) = each(
     ("G|:C D:|E", "G|C D|C D|E"),
     ("C D:|E F:|]", "C D|C D|E F|E F"),
-    ("|:C::D:|:E:||:F:|", "C|C|D|D|E|E|F|F"),
+    ("|:C::D:|:E:||:F:|", "C C|D D|E E|F F"),
     ("C||D:|E[|F:|G|]A:|", "C|D|D|E|F|F|G|A|A"),
     ("C| |D[|]E:|", "C|D|E|C|D|E"),
     ("C|:D||E|]F:|", "C|D|E|F|D|E|F"),
@@ -15,15 +15,15 @@ test "a repeat gives the same tune as writing it out" {
     ("C\nx:|\nX::\nG:|", "Cz|Cz|z2|z2|G|G"),
     ("^F|:F ^F:|F", "^F|F ^F|F ^F|F"),
     ("|:(3CDE F>G:|", "(3CDE F>G|(3CDE F>G"),
-    ("|:[Q:1/4=90]C:|", "[Q:1/4=90]C|C"),
+    ("|:[Q:1/4=90]C:|", "[Q:1/4=90]C C"),
     // Each note is read in the key, meter and unit in force where it's written.
     ("F [K:G]F:|F", "F [K:G]F|[K:C]F [K:G]F|F"),
-    ("C|:\nK:G\nF:|F", "C|[K:G]F|F|F"),
+    ("C|:\nK:G\nF:|F", "C [K:G]F|F F"),
     ("|:C [L:1/8]C:|C", "C C/|C C/|C/"),
     ("|:Z|[M:6/8](5::1C:|Z", "Z|[M:6/8](5::1C|[M:2/4]Z|[M:6/8](5::1C|Z"),
     // A tie joins notes that are played in turn.
     ("|:C D C-:|C", "C D C-|C D C-|C"),
-    ("^F-|:F-|F G:|", "^F-|F-|F G|F-|F G"),
+    ("^F-|:F-|F G:|", "^F-F-|F G|F-|F G"),
     ("|:F G ^F-:|F", "F G ^F-|F G ^F-|F"),
     ("|:C D:|-D", "C D|C D-|D"),
   )
@@ -32,17 +32,17 @@ test "a repeat gives the same tune as writing it out" {
 
 test "so do its endings" {
   (short, full) = each(
-    ("|:C|1D:|2E", "C|D|C|E"),
-    ("C[1D:|[2E||F:|", "C|D|C|E|F|F"),
-    ("C|[1D:|]\nN:\n| [2E|:F:|", "N:\nC|D|C|E|F|F"),
+    ("|:C|1D:|2E", "C D|C E"),
+    ("C[1D:|[2E||F:|", "C D|C E|F F"),
+    ("C|[1D:|]\nN:\n| [2E|:F:|", "N:\nC D|C E|F F"),
     ("C|1D||E:|2F", "C|D|E|C|F"),
     ("C||1D:|2E", "C|D|E"),
-    ("C|1:|2", "C|C"),
+    ("C|1:|2", "C C"),
     ("^F[1F ^F:|2F", "^F|F ^F|^F|F"),
     ("F|1[K:G][L:1/8]F:|2F", "F|[K:G]F/|[K:C]F|[K:G]F/"),
     ("^F-|1F G:|2F A", "^F-|F G|^F-|F A"),
     ("C|1D C-:|2C", "C|D C-|C|C"),
-    ("C|1-C:|2C", "C-|C|C|C"),
+    ("C|1-C:|2C", "C-C|C C"),
   )
   expect read_tune(header + short) == read_tune(header + full)
 }
