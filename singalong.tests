@@ -1213,3 +1213,13 @@ test "saving moves no downbeat that the text shows" (strains: Passages) {
     expect (drummer.text, actual) == (drummer.text, right)
   }
 }
+
+test "a repeat doesn't go back to a double bar line that's straight before its first ending" {
+  music = each("C D ||1 E F :|2 G A |]", "C D ||\n[1 E F :|\n[2 G A |]")
+  expect pitches_in(hear([music])) == [60, 62, 64, 65, 60, 62, 67, 69]
+}
+
+test "nor to one that's straight before its closing sign" {
+  expect pitches_in(hear(["C D | E F || :|"])) == [60, 62, 64, 65, 60, 62, 64, 65]
+  expect pitches_in(hear([each("C D || E F || :|", "C D || E F :|")])) == [60, 62, 64, 65, 64, 65]
+}
