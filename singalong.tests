@@ -358,6 +358,7 @@ fn Composer.write_repeat(edit self, has_ending: Bool, verses: Int) {
   start = @sounds.size
   @write_phrase(:first_time, verses)
   @needs_plain_bar_lines = false
+  if one_in(3) { @write_sign(sim.one_of([" || ", " [| "])) }
   body = copy @sounds[start..]
   if has_ending {
     @write_sign(sim.one_of([" |1 ", " [1 ", " |[1 "]))

@@ -95,6 +95,31 @@ test "any tune sounds as it would if it were written out, or is refused as that 
   expect (short, outcome("{short} F")) == (short, outcome("{full}{placed_after(short, []).1} F"))
 }
 
+// None of these is a note or a rest.
+const silent_figures: List<Text> = ["||", "[|", "|", "-", "[K:G]", "[L:1/8]", `"Am"`, "\n"]
+
+type SilentChoice = Int where 0 <= it < silent_figures.size
+type Gap = List<SilentChoice> where it.size <= 4
+
+test "a repeat plays its notes twice, whatever marks come between them and its end" (
+  phrase: Phrase,
+  gap: Gap,
+) {
+  (intro, full_intro) = each(
+    ("", ""),
+    ("G |:", "G |"),
+    ("G ||", "G |"),
+    ("G |]", "G |"),
+    ("G :|", "G | G |"),
+    ("G |1 A :|2 B ||", "G | A | G | B |"),
+  )
+  body = "{placed_after("", phrase).0} F {gap.map(choice => silent_figures[choice]).join(" ")} "
+  (end, first, second) = each((":|", "", ""), (":: :|", "", ""), ("[1 F2 :|2 F3", "F2", "F3"))
+  full = "{full_intro} {body} | {first} {placed_after("", []).1} {body} | {second} F"
+  short = "{intro} {body} {end} F"
+  expect (short, outcome(short)) == (short, outcome(full))
+}
+
 // Returns the column at which a line of music is refused, and why.
 fn refusal(music: Str) -> (Int, ReadReason)? {
   _ = read_tune(header + music) catch error { return (error.column, error.reason) }
