@@ -46,7 +46,7 @@ Repeats and choruses:
 - `||:`, `||1` and `:||` are read as one of the known signs beside a bar line. `[|:`, `|:|`, `|:1`, `:|1` and a `|2` with no colon before it are refused.
 - `||` and `[|` are double bar lines. `| |` and `[|]` aren't.
 - A double or final bar line after `|:`, or inside a first ending, doesn't change where the repeat goes back to.
-- A second ending lasts until a `|:`, or a double or final bar line. Plain bar lines, fields and lyrics may come before its `[2`, but no note or rest.
+- A second ending lasts until a `|:`, or a double or final bar line. A double one that counts as plain doesn't end it, so `C |1 D :|2 E || :|` is refused. Plain bar lines, fields and lyrics may come before its `[2`, but no note or rest.
 - A repeat that would go back into a tuplet or a broken rhythm is refused at the double bar line there.
 - A tied note keeps its pitch each time that the tie is played, so in `^F-|:F G:|` the F is sharp only the first time. A tie that can't lead back is refused at the sign that goes back.
 - A repeat that's still open when the tune ends can't be closed after that, since it would play notes after the end.

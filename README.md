@@ -76,7 +76,7 @@ A tune has at most 32 verses, and any number of notes. One that the game builds 
 **A tune is over at a blank line, if the last note, rest or bar line before it is `|]` or `:|]`.** A note or a rest after that is refused, as is a sign that would repeat one, while lyrics, fields and comments are still read. A blank line has only spaces and tabs, and isn't in a block of text. **A tune without `|]` doesn't get this protection:** prose under it that looks like music, as `Baa, baa` does, is played, and so is a second tune with no `X:`.
 
 ### Repeats
-Music from `|:` to `:|` is played twice. With no `|:`, a repeat goes back to the latest `:|`, double or final bar line, or else to the start. A first ending runs to the `:|` and is skipped the second time, and the second ending follows straight away. All these signs are bar lines.
+Music from `|:` to `:|` is played twice. With no `|:`, a repeat goes back to the latest `:|`, double or final bar line, or else to the start. A double bar line counts as a plain one if there's no note or rest between it and the first ending or the closing sign, so `C D ||1 E F :|2 G A |]` plays `C D` twice. A first ending runs to the `:|` and is skipped the second time, and the second ending follows straight away. All these signs are bar lines.
 
 Each note is read in the key, meter and unit in force where it's written. A tie joins notes that are played in turn, so one before a first ending leads into both endings.
 

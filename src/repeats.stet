@@ -8,6 +8,8 @@ import ./symbols { BarLine, Symbol }
 
 pub type Repeats {
   section: Section,
+  // What the section would be if the double bar lines since the last note or rest were plain ones.
+  interrupted: Section? = none,
   // The first repeat sign since the last note or rest.
   recent_sign: Position? = none,
   // A first ending that has been closed, until its second ending starts.
@@ -55,16 +57,22 @@ pub fn Repeats.add(edit self, symbol: Symbol, at: Position, edit melody: Melody)
     :note(_, _) | :rest(_) | :rest_for_bars(_) => {
       @check_no_ending_is_due()
       @recent_sign = none
+      @interrupted = none
     }
     else => {}
   }
 
-  @section.keep(symbol, melody)
+  @keep(symbol, melody)
   none
 }
 
 pub fn Repeats.add_field(edit self, letter: u8, value: Str, melody: Melody) {
-  @section.keep(:field(letter, value), melody)
+  @keep(:field(letter, value), melody)
+}
+
+fn Repeats.keep(edit self, symbol: Symbol, melody: Melody) {
+  @section.keep(symbol, melody)
+  if edit @interrupted is some(section) { section.keep(symbol, melody) }
 }
 
 pub fn Repeats.check_closed(self) fails ReadError {
@@ -83,14 +91,19 @@ fn Repeats.add_bar_line(edit self, sign: BarLine, at: Position, edit melody: Mel
     if melody.is_mid_rhythm() { fail fault(at, :repeat_in_rhythm) }
     if sign is not :second_ending { @check_no_ending_is_due() }
     @recent_sign = @recent_sign else at
+
+    // Going back to a double bar line with no note or rest after it would repeat nothing.
+    if @interrupted.take() is some(section) { @section = section }
   }
 
   match sign {
     :double | :final if not @section.is_in_repeat() => {
-      @section = Section(:double_bar_line(at), melody)
+      @keep(:bar_line(sign), melody)
+      ended = replace(edit @section, Section(:double_bar_line(at), melody))
+      @interrupted = if sign is :double { @interrupted.take() else ended } else { none }
       if melody.is_mid_rhythm() { @section.start = :mid_rhythm(at) }
     }
-    :ordinary | :double | :final => @section.keep(:bar_line(sign), melody)
+    :ordinary | :double | :final => @keep(:bar_line(sign), melody)
     :repeat_start => {
       if @section.is_in_repeat() { fail fault(at, :nested_repeat) }
       @section = Section(:opened(at), melody)

@@ -12,6 +12,7 @@ test "a repeat gives the same tune as writing it out" {
     ("C| |D[|]E:|", "C|D|E|C|D|E"),
     ("C|:D||E|]F:|", "C|D|E|F|D|E|F"),
     ("C|: :|D:| :|", "C|D|D"),
+    ("C D|] || :|E F|| |] :|G A||:B2:| || :|", "C D|E F|G A|B2|B2"),
     ("C\nx:|\nX::\nG:|", "Cz|Cz|z2|z2|G|G"),
     ("^F|:F ^F:|F", "^F|F ^F|F ^F|F"),
     ("|:(3CDE F>G:|", "(3CDE F>G|(3CDE F>G"),
@@ -36,7 +37,8 @@ test "so do its endings" {
     ("C[1D:|[2E||F:|", "C D|C E|F F"),
     ("C|[1D:|]\nN:\n| [2E|:F:|", "N:\nC D|C E|F F"),
     ("C|1D||E:|2F", "C|D|E|C|F"),
-    ("C||1D:|2E", "C|D|E"),
+    ("C||1D:|2E", "C D|C E"),
+    ("C|][1D:|2E", "C|D|E"),
     ("C|1:|2", "C C"),
     ("^F[1F ^F:|2F", "^F|F ^F|^F|F"),
     ("F|1[K:G][L:1/8]F:|2F", "F|[K:G]F/|[K:C]F|[K:G]F/"),
@@ -155,6 +157,8 @@ test refusal {
   "C|1D|:E:|2F"      => some((5, :nested_repeat))
   "C|1D:|2E::F:|"    => some((9, :repeat_of_second_ending))
   "C|1D:|2E|1F:|2G"  => some((12, :repeat_of_second_ending))
+  "C|1D:|2E|| :|"    => some((12, :repeat_of_second_ending))
+  "(3C||DE|| :|"     => some((4, :repeat_in_rhythm))
   "(3C|1DE:|2F"      => some((4, :repeat_in_rhythm))
   "C|1D:|(3[2EFG"    => some((9, :repeat_in_rhythm))
   "C[1>D:|2E"        => some((2, :repeat_in_rhythm))
