@@ -1224,3 +1224,17 @@ test "nor to one that's straight before its closing sign" {
   expect pitches_in(hear(["C D | E F || :|"])) == [60, 62, 64, 65, 60, 62, 64, 65]
   expect pitches_in(hear([each("C D || E F || :|", "C D || E F :|")])) == [60, 62, 64, 65, 64, 65]
 }
+
+test "a hyphen straight after | joins its syllables and takes no note" {
+  heard = hear([
+    "C D | E F | G2 |]",
+    "w:The bun|-ny hops_",
+    "w:The bun-|-ny hops_",
+    "w:The bun|--ny hops",
+    "w:The bun | -ny hops",
+  ])
+  (on_time, held) = ("The 0, bun 1/4, ny 1/2, hops 3/4", "The 0, bun 1/4, ny 3/4, hops 1")
+  expect hops(heard) == [on_time, on_time, held, held]
+  expect heard.verses.all(verse => verse.cues[1].syllable.joins_next)
+  expect heard.verses.all(verse => verse.cues[3].end == Fraction(3, 2))
+}
