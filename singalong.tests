@@ -79,17 +79,8 @@ const spellings: List<(Text, Text)> = [
 // These begin as a verse number does, so they're only written where one can't be.
 const numeric_spellings: List<(Text, Text)> = [("3.~", "3. "), ("12.a", "12.a"), ("1.", "1.")]
 
-// What may follow a syllable, whether that joins it to the next, and how many more notes it holds.
-const endings: List<(Text, Bool, Int)> = [
-  (" ", false, 0),
-  ("\t", false, 0),
-  ("-", true, 0),
-  ("- ", true, 0),
-  ("__", false, 2),
-  ("--", true, 1),
-  (" - ", true, 1),
-  ("_-", true, 1),
-]
+// Any run of these may follow a syllable.
+const lyric_signs = "   \t---__*|"
 
 // A note or a rest each time that it's played, so a tie has two. `written` is its first time's
 // index.
@@ -466,13 +457,12 @@ fn Composer.write_lyrics(edit self) -> Singer {
   is_after_number = one_in(2) and @write_verse_number()
   for at in 0..Sim.below(bars.sum(bar => bar.size) + 4) {
     if one_in(12) { @text += sim.one_of([" % so\n+:", "\\\nw:"]) }
-    if one_in(8) {
-      @text += "| "
-      if not bars.is_empty() { _ = bars.remove(0) }
-      continue
-    }
+    for step in @write_word(may_be_numeric: is_after_number or at > 0) {
+      word = step else {
+        if not bars.is_empty() { _ = bars.remove(0) }
+        continue
+      }
 
-    for word in @write_word(may_be_numeric: is_after_number or at > 0) {
       while bars.size > 0 and bars[0].is_empty() { _ = bars.remove(0) }
       if bars.size > 0 {
         part.words[bars[0].remove(0)] = word
@@ -496,10 +486,11 @@ fn Composer.write_verse_number(edit self) -> Bool {
   not after.is_empty()
 }
 
-// Returns what the word puts under each note. No two syllables are alike, so none can be mistaken.
-fn Composer.write_word(edit self, may_be_numeric: Bool) -> List<Word> {
-  if one_in(4) {
-    (written, word) = sim.one_of([("* ", Word.skip), ("_ ", Word.hold)])
+// Returns what the word puts under each note, with none where it skips to the next bar. No two
+// syllables are alike, so none can be mistaken.
+fn Composer.write_word(edit self, may_be_numeric: Bool) -> List<Word?> {
+  if one_in(3) {
+    (written, word) = sim.one_of([("* ", some(Word.skip)), ("_ ", some(Word.hold)), ("| ", none)])
     @text += written
     return [word]
   }
@@ -507,9 +498,26 @@ fn Composer.write_word(edit self, may_be_numeric: Bool) -> List<Word> {
   @syllable_count += 1
   (spelled, meant) =
     sim.one_of(if may_be_numeric and one_in(4) { numeric_spellings } else { spellings })
-  (ending, joins_next, holds) = sim.one_of(endings)
-  @text += "{spelled}{@syllable_count}{ending}"
-  [Word.syllable("{meant}{@syllable_count}", joins_next)] + List.filled(holds, Word.hold)
+  @text += "{spelled}{@syllable_count}"
+  var steps = List<Word?>(), joins_next = false
+  for _ in 0..1 + Sim.below(1 + Sim.below(5)) {
+    sign = sim.one_of(lyric_signs.bytes)
+    match sign {
+      '|' => steps.push(none)
+      '*' => steps.push(Word.skip)
+      '_' => steps.push(Word.hold)
+      '-' => {
+        joins_next = true
+        if @text.bytes.last() is some(' ' | '\t' | '-') { steps.push(Word.hold) }
+      }
+      else => {}
+    }
+
+    @text.push_char(Char(sign))
+  }
+
+  steps.insert(0, Word.syllable("{meant}{@syllable_count}", joins_next))
+  steps
 }
 
 // Each cue's text, whether it joins the next, and its pitch, start and end.
