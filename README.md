@@ -69,7 +69,7 @@ A tune has at most 32 verses, and any number of notes. One that the game builds 
 | Notes | `C c c' C,`, accidentals `^ ^^ _ __ =`, lengths `C2 C/ C3/2`, and rests `z x Z2` |
 | Rhythm | Ties `C-C`, broken rhythm `C>D`, tuplets `(3` and `(3:2:2`, and single, double and final bar lines |
 | Repeats | `\|:` and `:\|`, `::`, `:\|:`, `:\|\|:` and `:\|]`, and the endings `[1` or `\|1` and `[2` or `:\|2` |
-| Lyrics | A `w:` line for each verse, under the music. `-` parts syllables, `_` holds one, `*` skips a note, `\|` skips to the next bar, `~` is a space, and a backslash escapes any of those. `+:` continues a line. A verse number, as in `w:1.~This old man`, isn't sung |
+| Lyrics | A `w:` line for each verse, under the music. `-` parts syllables, `_` holds one, `*` skips a note, `\|` skips to the next bar, `~` is a space, and a backslash escapes any of those. `+:` continues a line. A hyphen after a space or another hyphen takes a note, but one straight after `\|` doesn't. A verse number, as in `w:1.~This old man`, isn't sung |
 | Skipped | Comments, chord names, slurs, decorations, part labels, printing directives and `%%begintext` blocks. **These aren't written back** |
 | Refused | Other repeats, such as `::\|`, `[3` and `!D.C.!`, chords, grace notes, voices, changes of tempo, transposing clefs and directives, included files, a 33rd verse, music after the end, and an `X:` that starts a second tune |
 

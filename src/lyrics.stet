@@ -57,7 +57,8 @@ pub fn with_verse_number_if_needed(words: Str, verse: Size) -> Text {
 }
 
 pub fn parse_lyrics(line: Str) -> List<Step> {
-  var steps = List<Step>(), last_syllable: Size? = none, follows_lyric = false, rest = line
+  // The line begins as if it came after a space.
+  var steps = List<Step>(), last_syllable: Size? = none, previous: u8 = ' ', rest = line
   while rest.get(0) is some(first) {
     size = max(find_unescaped(rest, syllable_ends, lyric_marks), 1)
     match first {
@@ -71,7 +72,7 @@ pub fn parse_lyrics(line: Str) -> List<Step> {
         }
 
         // A hyphen after a space or another hyphen takes a note of its own.
-        if not follows_lyric { steps.push(:sing(:hold)) }
+        if previous.is_space() or previous == '-' { steps.push(:sing(:hold)) }
       }
       else => {
         last_syllable = steps.size
@@ -79,7 +80,7 @@ pub fn parse_lyrics(line: Str) -> List<Step> {
       }
     }
 
-    follows_lyric = not first.is_space() and first is not '-' | '|'
+    previous = first
     rest = rest[size..]
   }
 

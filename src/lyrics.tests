@@ -24,6 +24,7 @@ test pair {
   "CDEF", "star__ how"          => "star,_,_,how"
   "CDEF", "syll-a--ble"         => "syll+,a+,_,ble"
   "CDEF", "a - gain"            => "a+,_,gain"
+  "C|D", "|-gain"               => "*,gain"
   "CD", "-gain"                 => "_,gain"
   "CDEF", "a_-gain"             => "a+,_,gain"
   "CDEF", "* of~the\tday"       => "*,of the,day"
