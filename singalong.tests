@@ -1246,3 +1246,10 @@ test "a hyphen straight after | joins its syllables and takes no note" {
   expect heard.verses.all(verse => verse.cues[1].syllable.joins_next)
   expect heard.verses.all(verse => verse.cues[3].end == Fraction(3, 2))
 }
+
+test "punctuation straight after a hold belongs to the syllable that's held" {
+  heard = hear(["C D | E F |]", "w:star_, how I", `w:"Hop_!" we go`, "w:star_ , how"])
+  expect hops(heard)
+    == ["star, 0, how 1/2, I 3/4", `"Hop!" 0, we 1/2, go 3/4`, "star 0, , 1/2, how 3/4"]
+  expect heard.verses.all(verse => verse.cues[0].end == Fraction(1, 2))
+}
