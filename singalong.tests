@@ -74,6 +74,7 @@ const spellings: List<(Text, Text)> = [
   (`e\-i`, "e-i"),
   (`\%\*\|`, "%*|"),
   (`caf\'e`, `caf\'e`),
+  (`"...`, `"...`),
 ]
 
 // These begin as a verse number does, so they're only written where one can't be.
@@ -499,8 +500,14 @@ fn Composer.write_word(edit self, may_be_numeric: Bool) -> List<Word?> {
   (spelled, meant) =
     sim.one_of(if may_be_numeric and one_in(4) { numeric_spellings } else { spellings })
   @text += "{spelled}{@syllable_count}"
-  var steps = List<Word?>(), joins_next = false
+  var steps = List<Word?>(), text = "{meant}{@syllable_count}", joins_next = false
   for _ in 0..1 + Sim.below(1 + Sim.below(5)) {
+    if @text.ends_with("_") and one_in(2) {
+      marks = List.filled_by(1 + Sim.below(3), _ => "{Char(sim.one_of(`,.;:!?")`.bytes))}").join("")
+      @text += marks
+      text += marks
+    }
+
     sign = sim.one_of(lyric_signs.bytes)
     match sign {
       '|' => steps.push(none)
@@ -516,7 +523,7 @@ fn Composer.write_word(edit self, may_be_numeric: Bool) -> List<Word?> {
     @text.push_char(Char(sign))
   }
 
-  steps.insert(0, Word.syllable("{meant}{@syllable_count}", joins_next))
+  steps.insert(0, Word.syllable(text, joins_next))
   steps
 }
 

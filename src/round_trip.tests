@@ -126,6 +126,16 @@ test "so is one that looks like a verse number, sung or left over, in the first 
   }
 }
 
+test "so is one of punctuation alone, whatever comes before it" {
+  syllable = Syllable { text: each(",", `?")`), joins_next: each(false, true) }
+  var song = read_tune("K:C\nC D E F\nw:a b c d")
+  for edit note in song.notes {
+    note.lyrics[0] = each(Lyric.wordless, Lyric.hold, Lyric.syllable(syllable))
+  }
+
+  expect timeline_of(read_tune(write_checked(song, 1))) == timeline_of(song)
+}
+
 test "it keeps titles and fields, whatever signs they have" (choices: List<Small>) {
   text = text_from(choices)
   song = Tune { title: text.trim(), information: [Field { letter: 'C', text: text.trim() }] }
