@@ -87,6 +87,9 @@ A short first bar, in the tune or after a change of meter, is a pickup. **A bar 
 
 The library takes the pickup that makes the bars add up, as far as the meter's first plain bar line. **If several would, it takes the one that puts a downbeat latest,** counting the end of the meter as one if its last bar is full. So `G || c3 |]` is one full bar. To make the G a pickup, write `G | c3 |]`.
 
+### Punctuation after a hold
+A syllable that comes straight after `_`, and has only the marks `, . ; : ! ? " )`, takes no note. It's added to the line's latest syllable, so `star_, how` sings "star," and then "how". After a space, or with no earlier syllable in its line, it's a syllable like any other.
+
 ### Verse numbers
 **A verse number is never sung or left over, and takes no note.** It's one or two digits and a full stop at the start of a `w:` line, after any spaces, with no digit straight after the stop. It's dropped with any spaces and `~` signs that follow it, so a line with only a number is an empty line.
 

@@ -7,6 +7,9 @@ pub type Step = sing(Lyric) | skip_to_next_bar
 
 const syllable_ends = ascii_set(" \t\u{c}-_*|")
 
+// Straight after a hold, these are the end of the syllable that's held.
+const punctuation = ascii_set(`,.;:!?")`)
+
 // These would end a syllable or its line, and have no escape.
 const unwritable = ascii_set("\t\n\u{c}\r")
 
@@ -75,8 +78,16 @@ pub fn parse_lyrics(line: Str) -> List<Step> {
         if previous.is_space() or previous == '-' { steps.push(:sing(:hold)) }
       }
       else => {
-        last_syllable = steps.size
-        steps.push(:sing(:syllable(Syllable { text: unescape(rest[..size], lyric_marks, '~') })))
+        written = rest[..size]
+        if previous == '_'
+            and written.bytes.all(byte => punctuation.has(byte))
+            and last_syllable is some(at)
+            and edit steps[at] is :sing(:syllable(syllable)) {
+          syllable.text += written
+        } else {
+          last_syllable = steps.size
+          steps.push(:sing(:syllable(Syllable { text: unescape(written, lyric_marks, '~') })))
+        }
       }
     }
 

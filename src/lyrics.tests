@@ -35,6 +35,12 @@ test pair {
   "G|CD", "| one"               => "*,one"
   "|CD|", "| one two |"         => "one,two"
   "CD", "one two _ three-fold"  => "one,two,(three+),(fold)"
+  "CDEF", "a * _;_)"            => "a;),*,_,_"
+  "CDE", "_! a"                 => "_,!,a"
+  "CD", "_!_?"                  => "_,!?"
+  "CDE", "a_' b"                => "a,_,',(b)"
+  "CDE", "a_!~"                 => "a,_,! "
+  "CD", `a\_ !`                 => "a_,!"
   "CD", "one | two"             => "one,*,(two)"
   "", "one"                     => "(one)"
 }
