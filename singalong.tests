@@ -1260,3 +1260,14 @@ test "punctuation straight after a hold belongs to the syllable that's held" {
     == ["star, 0, how 1/2, I 3/4", `"Hop!" 0, we 1/2, go 3/4`, "star 0, , 1/2, how 3/4"]
   expect heard.verses.all(verse => verse.cues[0].end == Fraction(1, 2))
 }
+
+test "a jump in quotes is refused, as one between exclamation marks is" {
+  jump = each(`"^D.C. al Fine"`, `"_Da Capo"`, "!D.C.!")
+  expect refusal(hop_header + `C D "^Fine"|| E F ` + "{jump}|]")
+    == ReadError { line: 6, column: 19, reason: :unsupported_repeat }
+}
+
+test "other quoted words are skipped, and a jump's name may be sung" {
+  expect hops(hear([`C D "^Fine"|| "D"E F |]`, "w:Wash-ing-ton D.C."]))
+    == ["Wash 0, ing 1/4, ton 1/2, D.C. 3/4"]
+}
