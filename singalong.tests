@@ -1271,3 +1271,29 @@ test "other quoted words are skipped, and a jump's name may be sung" {
   expect hops(hear([`C D "^Fine"|| "D"E F |]`, "w:Wash-ing-ton D.C."]))
     == ["Wash 0, ing 1/4, ton 1/2, D.C. 3/4"]
 }
+
+// Returns the name of a jump, in any mix of capitals, among other words.
+fn words_with_jump() -> Text {
+  name = sim.one_of(["d.c.", "d.s.", "da capo", "dal segno"])
+  letters = name.bytes.map(byte => "{Char(if one_in(2) { byte.upper_ascii() } else { byte })}")
+  "{words_like_music()}{letters.join("")}{words_like_music()}"
+}
+
+// **As if written out.**
+test "no song is played straight through a jump that's named in its music" (figures: Figures) {
+  var composer = Composer {}
+  composer.write_header()
+  composer.write_music(figures)
+  composer.close_tie()
+
+  // Anywhere else, the same words are only words.
+  words = words_with_jump()
+  composer.text += "[r:{words}][Q:\"{words}\"] % \"{words}\"\nN:\"{words}\"\nw:\"{words}\"\n"
+  expect_tones(timeline_of(read_tune(composer.text)), composer)
+
+  line = composer.text.count("\n") + 1
+  composer.text += "\"é\" \"{words}\""
+  composer.write_music(5)
+  expect (composer.text, refusal(composer.text))
+    == (composer.text, ReadError { line, column: 5, reason: :unsupported_repeat })
+}
