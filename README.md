@@ -70,8 +70,8 @@ A tune has at most 32 verses, and any number of notes. One that the game builds 
 | Rhythm | Ties `C-C`, broken rhythm `C>D`, tuplets `(3` and `(3:2:2`, and single, double and final bar lines |
 | Repeats | `\|:` and `:\|`, `::`, `:\|:`, `:\|\|:` and `:\|]`, and the endings `[1` or `\|1` and `[2` or `:\|2` |
 | Lyrics | A `w:` line for each verse, under the music. `-` parts syllables, `_` holds one, `*` skips a note, `\|` skips to the next bar, `~` is a space, and a backslash escapes any of those. `+:` continues a line. A hyphen after a space or another hyphen takes a note, but one straight after `\|` doesn't. A verse number, as in `w:1.~This old man`, isn't sung |
-| Skipped | Comments, chord names, slurs, decorations, part labels, printing directives and `%%begintext` blocks. **These aren't written back** |
-| Refused | Other repeats, such as `::\|`, `[3` and `!D.C.!`, chords, grace notes, voices, changes of tempo, transposing clefs and directives, included files, a 33rd verse, music after the end, and an `X:` that starts a second tune |
+| Skipped | Comments, chord names and other quoted words, slurs, decorations, part labels, printing directives and `%%begintext` blocks. **These aren't written back** |
+| Refused | Other repeats, such as `::\|`, `[3`, `!D.C.!` and `"^D.C."`, chords, grace notes, voices, changes of tempo, transposing clefs and directives, included files, a 33rd verse, music after the end, and an `X:` that starts a second tune |
 
 **A tune is over at a blank line, if the last note, rest or bar line before it is `|]` or `:|]`.** A note or a rest after that is refused, as is a sign that would repeat one, while lyrics, fields and comments are still read. A blank line has only spaces and tabs, and isn't in a block of text. **A tune without `|]` doesn't get this protection:** prose under it that looks like music, as `Baa, baa` does, is played, and so is a second tune with no `X:`.
 
@@ -81,6 +81,8 @@ Music from `|:` to `:|` is played twice. With no `|:`, a repeat goes back to the
 Each note is read in the key, meter and unit in force where it's written. A tie joins notes that are played in turn, so one before a first ending leads into both endings.
 
 These are refused, at the sign at fault: a `|:` inside a repeat or never closed, an ending without its partner or with another number, a repeat that would go back to a second ending, and a sign inside a tuplet or a broken rhythm.
+
+Jumps aren't played, so they have to be written out. Quoted words in the music are refused, at their opening quote, if they contain "D.C.", "D.S.", "da capo" or "dal segno", in capitals or not. **A jump that's spelled in another way, such as `"DC al Fine"`, is skipped** like any other quoted words, and the song is played straight through.
 
 ### Pickups
 A short first bar, in the tune or after a change of meter, is a pickup. **A bar that's split by repeat signs, or by double or final bar lines, is one bar, as it's played.** So in 4/4, `C E G |: G | c4 | c3 :|` has no pickup, `G |: A | c4 | c2 G :|` has one of two beats, and `G |: c4 :|` one of one beat. A plain `|` always ends a bar, unless it's beside one of those signs.

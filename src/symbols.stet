@@ -45,6 +45,9 @@ const short_ornaments = ascii_set(" \t`y\\$).~HLMOPSTuv")
 // skipped.
 const decoration_ends = ascii_set("! \t|[]:")
 
+// Quoted words that have one of these, in capitals or not, ask for a jump.
+const jump_names: List<Text> = ["d.c.", "d.s.", "da capo", "dal segno"]
+
 // Reads one symbol, or returns none at the end of the line.
 pub fn next_symbol(edit line: Scanner) -> Symbol? fails ReadReason {
   first = try line.peek_byte()
@@ -208,7 +211,11 @@ fn finish_broken_rhythm(edit line: Scanner, arrow: Str) -> Symbol {
 }
 
 fn finish_annotation(edit line: Scanner) -> Symbol fails ReadReason {
+  start = line.offset()
   if not skip_quoted(edit line) { fail :unclosed }
+
+  words = line.text_since(start).lower_ascii()
+  if jump_names.any(name => words.contains(name)) { fail :unsupported_repeat }
   :ornament
 }
 

@@ -51,6 +51,10 @@ test "letters in chord names and decorations aren't notes" {
   expect symbols(`"Gm7" (!fermata!C .D) \`) == symbols("CD")
 }
 
+test "quoted words that only come close to a jump's name are skipped" {
+  expect symbols(each(`"DC al Fine"`, `"D.C"`, `"D. S."`, `"dacapo"`, `"D."".C."`, `"Fine"`)) == []
+}
+
 test "other forms of repeat are refused" {
   sign = each(
     ":",
@@ -76,7 +80,7 @@ test "so are other endings" {
 test "what can't be followed is refused" {
   expect symbols("[CEG]") fails :unsupported_chord
   expect symbols(`{g}A`) fails :unsupported_grace_notes
-  expect symbols(each(`"Gm`, `"Gm\"`, "!trill", "! CDE !", "[K:G")) fails :unclosed
+  expect symbols(each(`"Gm`, `"Gm\"`, `"D.C.`, "!trill", "! CDE !", "[K:G")) fails :unclosed
   expect symbols(each("C0", "C/0", "(0", "Z0")) fails :zero
   expect symbols(each("C99999999999999999999", "C" + "/".repeat(63))) fails :too_large
   expect symbols(each("^", "^z", "^_C")) fails :missing_letter
