@@ -18,6 +18,7 @@ SPEC.md doesn't say which subset of ABC is meant. Where it's silent, the library
 10. **As if written out.** A song with repeats or a chorus has exactly the pitches, syllables and times that it would have if written out in full, and keeps them when it's saved.
 11. **Verse numbers.** A verse number is never sung or left over, and never takes a note.
 12. **Downbeats.** Saving never moves a downbeat in a song whose bars add up, wherever the text shows where they fall.
+13. **Saved files.** A file that the game has already saved reads as it did before.
 
 ## Other rules
 Reading:

@@ -1,4 +1,5 @@
 # Reviews
+The bugs below are fixed, and the points for the owner are settled. README.md and NOTES.md say what holds today.
 
 ## 2027-01-09, at 1038f1f
 One bug was found, in the bar lines that are saved. No wrong pitch, time or syllable was found, and no crash.
