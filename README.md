@@ -134,7 +134,7 @@ The rules are:
 - **Pairing words with notes.** A line's syllables are paired with its notes in order, and none is left over until the last note has been passed. If the line has no `|`, each note in turn gets the next syllable, `_` or `*`. That a syllable then reaches the tune at the right time is only tested. That includes where a `|` skips to, which line of a pair a note sings, and the order from line to line.
 - **Verse numbers.** A line's words are exactly what follows its verse number and the spaces and `~` signs after that, or the whole line if it has no number. Joining a line that's continued, and numbering a saved line that needs it, are only tested.
 - **The end.** Once a tune is over, no line of music adds a note or a rest to it, even by a repeat sign. Finding where it's over, keeping it over through other lines, and giving a refusal for the extra music are only tested.
-- **Full bars.** When a tune is divided into bars, each is exactly as long as the tune's meter or pickup says. Only the last bar and one before a change of meter may be shorter, and none is longer. Every note keeps its whole length and its place in the order. It isn't proved that the bar lines fall where the song had them, since a wrong pickup would move them and still meet this rule.
+- **Correct bars.** When a tune is divided into bars, each is exactly as long as the tune's meter or pickup says. Only the last bar and one before a change of meter may be shorter, and none is longer. Every note keeps its whole length and its place in the order. It isn't proved that the bar lines fall where the song had them, since a wrong pickup would move them and still meet this rule.
 - **Spelling.** The letter, octave and accidental that are chosen for a note mean its pitch, in any key and after any other accidentals. Starting again at each bar line is only tested.
 - **At most 32 verses.** A tune that's read has no more, and no note has lyrics for more. Writing a tune with more is refused for that reason.
 - **No crash.** No song can overflow a number or put an index out of range. Eight things are checked at run time instead: a count of a line's characters, which memory limits, and seven assertions about the library's own lists. That each call finishes, and how much memory it takes, are only tested.

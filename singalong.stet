@@ -33,8 +33,8 @@ export fn write_tune(song: Tune, max_bars: Natural) -> Text fails TuneError {
   // tune is written, and not refused, is only tested.
   claim if succeeds { timeline_of(read_tune(result.bytes)) == timeline_of(song) }
 
-  // **Kept fields.** Nor unless it has the same number, title, fields and tempo, apart from any
-  // spaces around a text.
+  // **Round trip.** No text is returned unless it reads back with the same number, title, fields
+  // and tempo, apart from any spaces around a text.
   claim if succeeds {
     saved = read_tune(result.bytes)
     saved.number == song.number

@@ -1202,7 +1202,7 @@ fn laid_out(beats: [Beat], first_place: Int) -> Text? {
   text + " |"
 }
 
-// **Downbeats.**
+// **Correct bars.**
 test "saving moves no downbeat that the text shows" (strains: Passages) {
   var drummer = Drummer {}
   drummer.next.place = Sim.below(4)

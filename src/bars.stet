@@ -86,7 +86,7 @@ spec fn are_in_order(pieces: [Piece], count: Int) -> Bool {
 }
 
 pub fn bars_of(song: Tune, max_bars: Natural) -> List<Bar> fails TuneError {
-  // **Full bars.**
+  // **Correct bars.**
   claim if succeeds { are_full_bars(song, result) }
 
   // **Exact time.** No bar is filled by moving, stretching or dropping a note.
@@ -244,8 +244,8 @@ fn Layout.advance(edit self, length: Length) -> (Length, Fraction) fails TuneRea
 type Cut { inside: Length, beyond: Fraction, room_left: Fraction }
 
 fn cut_at_bar_line(length: Length, room: Length) -> Cut? {
-  // **Full bars.** A cut keeps a note's whole length. It never overfills a bar, and sends nothing
-  // on until the bar is exactly full.
+  // **Correct bars.** A cut keeps a note's whole length. It never overfills a bar, and sends
+  // nothing on until the bar is exactly full.
   claim if result is some(cut) {
     is_sum(length, cut.beyond, cut.inside)
       and is_sum(room, cut.room_left, cut.inside)
