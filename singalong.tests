@@ -1,565 +1,12 @@
-// Tests reading on songs that the library didn't write. A composer makes each one up at random, and
-// keeps its own account of what the text means. It follows NOTES.md, and shares no code with src/.
+// Tests the library on whole songs, some made up at random and some written by hand.
 
 import sim
 import ./src/pitch { Pitch }
 import ./src/read_error { ReadReason }
 import ./src/timeline { TimedVerse }
 import ./src/tune { Field, Verse }
-
-// Every length that the composer writes is a whole number of ticks.
-const ticks_per_whole_note = 16_384 * 27 * 5 * 7
-
-// A key's name, and the letters that it makes sharp and flat.
-const keys: List<(Text, Text, Text)> = [
-  ("C", "", ""),
-  ("G", "F", ""),
-  ("F#m", "FCG", ""),
-  ("E dorian", "FC", ""),
-  ("C#", "ABCDEFG", ""),
-  ("F clef=treble", "", "B"),
-  ("Cmin", "", "BEA"),
-  ("EbMix", "", "BEAD"),
-  ("Abm", "", "ABCDEFG"),
-]
-
-// A meter's name, and its beats and their unit.
-const meters: List<(Text, Int, Int)> = [
-  ("none", 0, 1),
-  ("2/4", 2, 4),
-  ("3/4", 3, 4),
-  ("C", 4, 4),
-  ("C|", 2, 2),
-  ("5/8", 5, 8),
-  ("6/8", 6, 8),
-  ("9/8", 9, 8),
-  ("12/8", 12, 8),
-]
-
-// These are each written as some text, and multiply a length by a ratio.
-type Scale = (Text, Int, Int)
-
-const lengths: List<Scale> = [
-  ("", 1, 1),
-  ("2", 2, 1),
-  ("3", 3, 1),
-  ("12", 12, 1),
-  ("/", 1, 2),
-  ("//", 1, 4),
-  ("/4", 1, 4),
-  ("3/2", 3, 2),
-  ("3/", 3, 2),
-  ("2/3", 2, 3),
-]
-
-const arrows: List<Scale> = [
-  (">", 3, 2),
-  (">>", 7, 4),
-  (">>>", 15, 8),
-  ("<", 1, 2),
-  ("<<", 1, 4),
-  ("<<<", 1, 8),
-]
-
-const ornaments: List<Text> = [" ", `"Am7"`, "!fermata!", "~", ".", "( ", ")", "[P:B]", "[r:a C]"]
-
-// Pieces of text that would mean something if they were taken for music.
-const lookalikes: List<Text> = ["baa", "^F-", "z2", "(3", "|", ":", "[", " ", "é", `\"`, `\\`, `\%`]
-
-// How a syllable is written, and what that means.
-const spellings: List<(Text, Text)> = [
-  ("la", "la"),
-  ("é", "é"),
-  ("of~the", "of the"),
-  (`e\-i`, "e-i"),
-  (`\%\*\|`, "%*|"),
-  (`caf\'e`, `caf\'e`),
-  (`"...`, `"...`),
-]
-
-// These begin as a verse number does, so they're only written where one can't be.
-const numeric_spellings: List<(Text, Text)> = [("3.~", "3. "), ("12.a", "12.a"), ("1.", "1.")]
-
-// Any run of these may follow a syllable.
-const lyric_signs = "   \t---__*|"
-
-// A note or a rest each time that it's played, so a tie has two. `written` is its first time's
-// index.
-type Sound { pitch: Int?, start: Int, end: Int, is_tied_from_last: Bool, role: Role, written: Int }
-
-type Role = once | first_time | second_time | first_ending
-
-// What's under a note in one verse.
-type Word = skip | hold | syllable(Text, Bool)
-
-// Words are by the index of a sound's first time, and each leftover has its line.
-type Singer {
-  words: Map<Int, Word> = Map(),
-  second_words: Map<Int, Word> = Map(),
-  leftovers: List<(Text, Bool, Int)> = [],
-}
-
-type Composer {
-  text: Text = "",
-  sounds: List<Sound> = [],
-  key: (Text, Text, Text) = ("", "", ""),
-  meter: (Text, Int, Int) = ("none", 0, 1),
-  unit: Int = 0,
-  // A beat's length in ticks, and how many there are in a minute.
-  tempo: (Int, Int)? = none,
-  // The accidentals in this bar.
-  marked: Map<u8, Int> = Map(),
-  // The letter, octave and alteration of a note whose tie is still open.
-  tie: (u8, Int, Int)? = none,
-  // The bars since the last lyrics, each with the indexes of its notes and rests.
-  bars: List<List<Int>> = [[]],
-  // Where a "|]" ends in the text, if no note, rest or bar line has followed it.
-  final_bar_line: Size? = none,
-  role: Role = :once,
-  // Whether a repeat with no "|:" has begun, which a double bar line would cut short.
-  needs_plain_bar_lines: Bool = false,
-  singers: List<Singer> = [],
-  // What a verse sings if it has no lines of its own.
-  choruses: Singer = Singer {},
-  syllable_count: Int = 0,
-}
-
-fn one_in(count: Positive) -> Bool { Sim.below(count) == count - 1 }
-
-fn Composer.now(self) -> Int { @sounds.last()?.end else 0 }
-
-fn Composer.write_header(edit self) {
-  if one_in(4) { @text += lines_to_print() }
-  if not one_in(4) { @text += "{@new_meter()}\n" }
-  if one_in(2) {
-    @text += "{@new_unit()}\n"
-  } else {
-    is_short = @meter.0 is "2/4" | "5/8"
-    @unit = ticks_per_whole_note / if is_short { 16 } else { 8 }
-  }
-
-  if one_in(2) { @text += "{@new_tempo()}\n" }
-  @text += "{@new_key()}\n"
-}
-
-fn words_like_music() -> Text {
-  List.filled_by(Sim.below(6), _ => sim.one_of(lookalikes)).join("")
-}
-
-fn quoted_words() -> Text { "\"{words_like_music()}\"" }
-
-// Returns whole lines, in each of the ways that ABC has for text that isn't sung.
-fn lines_to_print() -> Text {
-  if one_in(2) {
-    return "{sim.one_of(["%", "%%text ", "%%center ", "W:", "N: "])}{words_like_music()}\n"
-  }
-
-  starts = ["", "%%", "w:", "K:", "X:", "%%transpose "]
-  lines = List.filled_by(Sim.below(4), _ => "{sim.one_of(starts)}{words_like_music()}\n")
-  "%%begintext{sim.one_of(["", " center", "% rhyme"])}\n{lines.join("")}%%endtext\n"
-}
-
-fn Composer.new_tempo(edit self) -> Text {
-  (eighths, rate) = (1 + Sim.below(8), 1 + Sim.below(300))
-  @tempo = (eighths * ticks_per_whole_note / 8, rate)
-  speed = "{eighths}/8={rate}"
-  sim.one_of(["Q:{speed}", "Q:{quoted_words()} {speed}", "Q:{speed} {quoted_words()}"])
-}
-
-fn Composer.new_key(edit self) -> Text {
-  @key = sim.one_of(keys)
-  @marked.clear()
-  "K:{@key.0}"
-}
-
-fn Composer.new_meter(edit self) -> Text {
-  @meter = sim.one_of(meters)
-  "M:{@meter.0}"
-}
-
-fn Composer.new_unit(edit self) -> Text {
-  parts = sim.one_of([2, 4, 8, 16])
-  @unit = ticks_per_whole_note / parts
-  "L:1/{parts}"
-}
-
-fn Composer.write_music(edit self, figures: Int) {
-  if one_in(4) { @write_bar_line() }
-  @write_sound(1, 1)
-  for _ in 0..figures {
-    match Sim.below(17) {
-      0..=6 => @write_sound(1, 1)
-      7..=9 => @write_bar_line()
-      10 => @write_broken_rhythm(1, 1)
-      11 => @write_tuplet()
-      12 => @write_change()
-      13 => @text += sim.one_of(["\n", " % ^C |\n", "\\\n", "\n\n"])
-      14 => @text += sim.one_of(ornaments)
-      15 => @write_remark()
-      else => @write_rest_for_bars()
-    }
-  }
-}
-
-// Writes words that are only for people to read, and so change no note.
-fn Composer.write_remark(edit self) {
-  @text += match Sim.below(6) {
-    0 => "[Q:{quoted_words()}]"
-    1 => "[r:{words_like_music()}]"
-    2 | 3 => "\n{lines_to_print()}"
-    else => quoted_words()
-  }
-}
-
-fn Composer.write_bar_line(edit self) {
-  if @needs_plain_bar_lines { return @write_sign(sim.one_of([" | ", " [|]\t"])) }
-  @write_sign(sim.one_of(["|", " | ", "||", "|]", "[|"]))
-}
-
-fn Composer.write_sign(edit self, sign: Str) {
-  @carry_on()
-  @text += sign
-  if @text.ends_with("|]") { @final_bar_line = @text.size }
-  if @bars.size == 1 or not @bars[@bars.size - 1].is_empty() { @bars.push([]) }
-  @marked.clear()
-}
-
-// If a blank line has ended the tune, this takes that back by making its "|]" a double bar line.
-fn Composer.carry_on(edit self) {
-  end = @final_bar_line.take() else return
-  lines = @text[end..].split('\n').list()
-  var is_in_block = false, has_ended = false
-  for at in 1..lines.size - 1 {
-    if lines[at].starts_with("%%begintext") { is_in_block = true }
-    if lines[at] == "%%endtext" { is_in_block = false }
-    if lines[at].is_blank() and not is_in_block { has_ended = true }
-  }
-
-  if has_ended { @text = "{@text[..end - 1]}|{@text[end..]}" }
-}
-
-fn Composer.write_change(edit self) {
-  field = match Sim.below(4) {
-    0 => @new_meter()
-    1 => @new_unit()
-    else => @new_key()
-  }
-
-  @text += if one_in(3) { "\n{field}\n" } else { "[{field}]" }
-}
-
-fn Composer.write_rest_for_bars(edit self) {
-  if @meter.1 == 0 or @tie is not none { return }
-  (written, bars) = sim.one_of([("Z", 1), ("Z3", 3), ("X2", 2)])
-  @text += written
-  @add(none, bars * ticks_per_whole_note * @meter.1 / @meter.2)
-}
-
-fn Composer.write_broken_rhythm(edit self, above: Int, below: Int) {
-  (written, share, parts) = sim.one_of(arrows)
-  @write_sound(above * share, below * parts)
-  @text += written
-  @write_sound(above * (2 * parts - share), below * parts)
-}
-
-fn Composer.write_tuplet(edit self) {
-  notes = 2 + Sim.below(8)
-  is_compound = @meter.0 is "6/8" | "9/8" | "12/8"
-  usual = if notes is 2 | 4 | 8 or (notes is 5 | 7 | 9 and is_compound) { 3 } else { 2 }
-  (ending, in_time_of, count) =
-    sim.one_of([("", usual, notes), (":4", 4, notes), ("::2", usual, 2), (":5:3", 5, 3)])
-  @text += "({notes}{ending}"
-
-  is_broken = one_in(4)
-  if is_broken { @write_broken_rhythm(in_time_of, notes) }
-  for _ in (if is_broken { 2 } else { 0 })..count {
-    @write_sound(in_time_of, notes)
-    if one_in(8) { @write_bar_line() }
-  }
-}
-
-// Writes a note or a rest, which the rhythm around it makes longer or shorter by some ratio.
-fn Composer.write_sound(edit self, above: Int, below: Int) {
-  (written, units, parts) = sim.one_of(lengths)
-  ticks = @unit * units * above / (parts * below)
-  if @tie is none and one_in(8) {
-    @text += "{sim.one_of(["z", "x"])}{written}"
-    return @add(none, ticks)
-  }
-
-  (letter, octave, alteration) = if @tie is some(tied) { @repeat(tied) } else { @choose_note() }
-  name = Char(if octave > 0 { letter.lower_ascii() } else { letter })
-  @text += "{name}{"'".repeat(max(octave - 1, 0))}{",".repeat(max(-octave, 0))}{written}"
-  natural = "C D EF G A B".find(letter) else panic("not a letter")
-  @add(60 + 12 * octave + natural + alteration, ticks)
-
-  @tie = if one_in(4) { (letter, octave, alteration) } else { none }
-  if @tie is not none { @text += "-" }
-}
-
-// Most notes are an F or a B, so that accidentals often meet in a bar.
-fn Composer.choose_note(edit self) -> (u8, Int, Int) {
-  letter = sim.one_of("FFFFBBBACDEG".bytes)
-  if one_in(3) { @write_accidental(letter, Sim.below(5) - 2) }
-  in_key = if @key.1.has(letter) { 1 } else if @key.2.has(letter) { -1 } else { 0 }
-  (letter, sim.one_of([0, 0, 0, 1, 1, -1, -3, 3]), @marked.get(letter) else in_key)
-}
-
-// The second note of a tie has the first one's pitch, whether or not it's marked again.
-fn Composer.repeat(edit self, tied: (u8, Int, Int)) -> (u8, Int, Int) {
-  if one_in(4) { @write_accidental(tied.0, tied.2) }
-  tied
-}
-
-fn Composer.write_accidental(edit self, letter: u8, alteration: Int) {
-  @text += ["__", "_", "=", "^", "^^"][alteration + 2]
-  @marked[letter] = alteration
-}
-
-fn Composer.add(edit self, pitch: Int?, ticks: Int) {
-  @carry_on()
-  start = @now()
-  @bars[@bars.size - 1].push(@sounds.size)
-  @sounds.push(Sound {
-    pitch,
-    start,
-    end: start + ticks,
-    is_tied_from_last: @tie is not none,
-    role: @role,
-    written: @sounds.size,
-  })
-}
-
-fn Composer.close_tie(edit self) {
-  while @tie is not none { @write_sound(1, 1) }
-}
-
-// Writes some music, which may have words under it or share those of the music that follows.
-fn Composer.write_phrase(edit self, role: Role, verses: Int) {
-  @role = role
-  for _ in 0..1 + Sim.below(2) {
-    @write_music(Sim.below(6))
-    if one_in(3) { @write_verses(1 + Sim.below(verses)) }
-  }
-
-  @close_tie()
-}
-
-// Writes a repeat that has been opened, up to its closing sign, and plays it again.
-fn Composer.write_repeat(edit self, has_ending: Bool, verses: Int) {
-  start = @sounds.size
-  @write_phrase(:first_time, verses)
-  @needs_plain_bar_lines = false
-  if one_in(3) { @write_sign(sim.one_of([" || ", " [| "])) }
-  body = copy @sounds[start..]
-  if has_ending {
-    @write_sign(sim.one_of([" |1 ", " [1 ", " |[1 "]))
-    @write_phrase(:first_ending, verses)
-  }
-
-  delay = @now() - body[0].start
-  for sound in body {
-    @sounds.push(Sound {
-      ..sound,
-      start: sound.start + delay,
-      end: sound.end + delay,
-      role: :second_time,
-    })
-  }
-}
-
-// Writes repeats with and without their opening signs and endings, and music between them.
-fn Composer.write_repeats(edit self, count: Int, verses: Int) {
-  var is_open = false
-  for at in 0..count {
-    if not is_open {
-      @needs_plain_bar_lines = one_in(2)
-      if not @needs_plain_bar_lines { @write_sign(" |: ") }
-    }
-
-    has_endings = one_in(2)
-    @write_repeat(has_endings, verses)
-    is_open = not has_endings and at < count - 1 and one_in(2)
-    if is_open {
-      @write_sign(sim.one_of([" :: ", " :|: ", " :||: "]))
-      continue
-    }
-
-    @write_sign(
-      sim.one_of(
-        if has_endings { [" :|2 ", " :|[2 ", " :|\n[2 "] } else { [" :| ", " :|| ", " :|] "] }
-      )
-    )
-    if has_endings or one_in(2) {
-      @write_phrase(:once, verses)
-      @write_sign(sim.one_of([" || ", " [| "]))
-    }
-  }
-}
-
-fn Composer.write_verses(edit self, count: Int) {
-  @text += "\n"
-  is_in_twos =
-    @bars.any(bar => bar.any(at => @sounds[at].pitch is not none and @sounds[at].role != :once))
-  for verse in 0..count {
-    if verse == @singers.size { @singers.push(@choruses) }
-    var part = @write_lyrics()
-    if is_in_twos and (verse < count - 1 or one_in(2)) {
-      line = @text.count("\n") + 1
-      partner = @write_lyrics()
-      @add_second_time(edit part, partner, line)
-    } else {
-      part.second_words = part.words
-    }
-
-    if count == 1 {
-      @choruses.learn(part)
-      for edit singer in @singers { singer.learn(part) }
-    } else {
-      @singers[verse].learn(part)
-    }
-  }
-
-  @bars = [[]]
-}
-
-fn Composer.add_second_time(self, edit part: Singer, partner: Singer, line: Int) {
-  for at, word in partner.words {
-    first = part.words.get(at) else Word.skip
-    match (first, word) {
-      _ if @sounds[at].role == :first_time => part.second_words[at] = word
-      (:syllable(_, _), :syllable(text, joins_next)) =>
-        part.leftovers.push((text, joins_next, line))
-      (:skip, _) | (:hold, :syllable(_, _)) => part.words[at] = word
-      else => {}
-    }
-  }
-
-  part.leftovers.extend(partner.leftovers)
-}
-
-fn Singer.word_on(self, sound: Sound) -> Word {
-  if sound.role == :second_time { return @second_words.get(sound.written) else :skip }
-  @words.get(sound.written) else :skip
-}
-
-fn Singer.learn(edit self, part: Singer) {
-  for at, word in part.second_words { @second_words[at] = word }
-  for at, word in part.words { @words[at] = word }
-  @leftovers.extend(part.leftovers)
-}
-
-// Writes a line, which may have too many words or too few, and returns what it means.
-fn Composer.write_lyrics(edit self) -> Singer {
-  line = @text.count("\n") + 1
-  var part = Singer {}
-  var bars = @bars.map(bar => bar.filter(at => @sounds[at].pitch is not none))
-  @text += "w:"
-  is_after_number = one_in(2) and @write_verse_number()
-  for at in 0..Sim.below(bars.sum(bar => bar.size) + 4) {
-    if one_in(12) { @text += sim.one_of([" % so\n+:", "\\\nw:"]) }
-    for step in @write_word(may_be_numeric: is_after_number or at > 0) {
-      word = step else {
-        if not bars.is_empty() { _ = bars.remove(0) }
-        continue
-      }
-
-      while bars.size > 0 and bars[0].is_empty() { _ = bars.remove(0) }
-      if bars.size > 0 {
-        part.words[bars[0].remove(0)] = word
-      } else if word is :syllable(text, joins_next) {
-        part.leftovers.push((text, joins_next, line))
-      }
-    }
-  }
-
-  @text += "\n"
-  if one_in(6) { @text += sim.one_of(["% w:no\n", "\n", "N:a note\n"]) }
-  if one_in(6) { @text += lines_to_print() }
-  part
-}
-
-// Returns whether a digit may come next.
-fn Composer.write_verse_number(edit self) -> Bool {
-  before = sim.one_of(["", "", " ", "\t", "\n+:", "\\\nw:"])
-  after = sim.one_of(["", "~", " ", " ~\t~", "\n+:~"])
-  @text += "{before}{Sim.below(100).zero_pad(1 + Sim.below(2))}.{after}"
-  not after.is_empty()
-}
-
-// Returns what the word puts under each note, with none where it skips to the next bar. No two
-// syllables are alike, so none can be mistaken.
-fn Composer.write_word(edit self, may_be_numeric: Bool) -> List<Word?> {
-  if one_in(3) {
-    (written, word) = sim.one_of([("* ", some(Word.skip)), ("_ ", some(Word.hold)), ("| ", none)])
-    @text += written
-    return [word]
-  }
-
-  @syllable_count += 1
-  (spelled, meant) =
-    sim.one_of(if may_be_numeric and one_in(4) { numeric_spellings } else { spellings })
-  @text += "{spelled}{@syllable_count}"
-  var steps = List<Word?>(), text = "{meant}{@syllable_count}", joins_next = false
-  for _ in 0..1 + Sim.below(1 + Sim.below(5)) {
-    if @text.ends_with("_") and one_in(2) {
-      marks = List.filled_by(1 + Sim.below(3), _ => "{Char(sim.one_of(`,.;:!?")`.bytes))}").join("")
-      @text += marks
-      text += marks
-    }
-
-    sign = sim.one_of(lyric_signs.bytes)
-    match sign {
-      '|' => steps.push(none)
-      '*' => steps.push(Word.skip)
-      '_' => steps.push(Word.hold)
-      '-' => {
-        joins_next = true
-        if @text.bytes.last() is some(' ' | '\t' | '-') { steps.push(Word.hold) }
-      }
-      else => {}
-    }
-
-    @text.push_char(Char(sign))
-  }
-
-  steps.insert(0, Word.syllable(text, joins_next))
-  steps
-}
-
-// Each cue's text, whether it joins the next, and its pitch, start and end.
-fn Composer.cues(self, singer: Singer) -> List<(Text, Bool, Int, Int, Int)> {
-  var cues = List<(Text, Bool, Int, Int, Int)>()
-  for at, sound in @sounds {
-    :syllable(text, joins_next) = singer.word_on(sound) else continue
-    var end = sound.end
-    for later in at + 1..@sounds.size {
-      if @sounds[later].pitch is none { continue }
-      word = singer.word_on(@sounds[later])
-      if word is :syllable(_, _) or (word is :skip and not @sounds[later].is_tied_from_last) {
-        break
-      }
-
-      end = @sounds[later].end
-    }
-
-    cues.push((text, joins_next, sound.pitch else panic("a rest isn't sung"), sound.start, end))
-  }
-
-  cues
-}
-
-// Each tone's pitch, start and end.
-fn Composer.tones(self) -> List<(Int, Int, Int)> {
-  var tones = List<(Int, Int, Int)>()
-  for sound in @sounds {
-    pitch = sound.pitch else continue
-    if not sound.is_tied_from_last { tones.push((pitch, sound.start, sound.end)) }
-    tones[tones.size - 1].2 = sound.end
-  }
-
-  tones
-}
+import ./tests/composer { Composer, one_in, ornaments, ticks_per_whole_note, words_with_jump }
+import ./tests/drummer { Beat, Drummer, laid_out }
 
 fn ticks_in(time: Fraction) -> Int {
   expect ticks_per_whole_note % time.denominator == 0
@@ -726,34 +173,6 @@ test "any song may have words after its end, but no note or rest" (figures: Figu
     == (composer.text, "line {line}, column {column}: the tune has already ended")
 }
 
-// How a part of a field is written, and what that means.
-const field_parts: List<(Text, Text)> = [
-  ("Baa, baa", "Baa, baa"),
-  ("É", "É"),
-  ("|", "|"),
-  (":", ":"),
-  ("~ _", "~ _"),
-  (`\%`, "%"),
-  (`\\`, `\`),
-  (`\'e`, `\'e`),
-]
-
-// Writes a field in brackets or on some lines, any of which may be empty, and returns its meaning.
-fn Composer.write_field(edit self, letter: u8, may_be_inline: Bool) -> Field {
-  lines = List.filled_by(1 + Sim.below(3), _ => {
-    List.filled_by(Sim.below(4), _ => sim.one_of(field_parts))
-  })
-
-  written = lines.map(parts => parts.map(part => part.0).join(""))
-  @text += if may_be_inline and lines.size == 1 {
-    "[{Char(letter)}: {written[0]}]"
-  } else {
-    "\n{Char(letter)}: {written.join(" % more\n+:")}\n"
-  }
-
-  Field { letter, text: lines.map(parts => parts.map(part => part.1).join("")).join(" ").trim() }
-}
-
 type FieldCount = Int where 0 <= it <= 40
 
 test "a song keeps its number, title, fields and tempo when it's read and saved" (
@@ -764,14 +183,16 @@ test "a song keeps its number, title, fields and tempo when it's read and saved"
   letters = "ABCDFGHNORSTWZ".bytes
   var composer = Composer { text: "X:{number}\n" }, fields = List<Field>()
   for _ in 0..in_header {
-    fields.push(composer.write_field(sim.one_of(letters), false))
+    letter = sim.one_of(letters)
+    fields.push(Field { letter, text: composer.write_field(letter, may_be_inline: false) })
   }
 
   if one_in(2) { composer.text += "{composer.new_tempo()}\n" }
   composer.text += "{composer.new_meter()}\n{composer.new_key()}\n"
   for _ in 0..in_music {
     composer.text += sim.one_of(["", "C", "D|", "E\nw:la\n"])
-    fields.push(composer.write_field(sim.one_of(letters), one_in(2)))
+    letter = sim.one_of(letters)
+    fields.push(Field { letter, text: composer.write_field(letter, may_be_inline: one_in(2)) })
   }
 
   first_title = fields.find_where(field => field.letter == 'T')
@@ -1101,107 +522,6 @@ test "a wrong bar doesn't move the bar lines before it" {
   expect saved_music("C E G || G || c5 | c4 |]").starts_with("C2 E2 G2 G2 | c8- |")
 }
 
-// The composer's bars seldom add up. A drummer's always do, and it knows where each downbeat is.
-type Drummer {
-  text: Text = "",
-  played: List<Beat> = [],
-  next: Beat = Beat { meter: 4, starts_meter: true },
-}
-
-type Beat {
-  // How many beats a bar has, and how many of this bar's have gone by.
-  meter: Int,
-  place: Int = 0,
-  starts_meter: Bool = false,
-  line_before: Line = :absent,
-  saved: Text = "",
-}
-
-// A plain bar line is always at a downbeat, and any other may be inside a bar.
-type Line = absent | plain | other
-
-// How a beat is written, and how that's saved.
-const beat_figures: List<(Text, Text)> = [
-  ("c", "c2"),
-  ("z", "z2"),
-  ("d/>e/", "d3/2 e/2"),
-  ("(3c/d/e/", "(3c d e"),
-]
-
-fn Drummer.write_sign(edit self, signs: [Str]) {
-  @text += " {sim.one_of(signs)} "
-  @next.line_before = :other
-}
-
-fn Drummer.write_beat(edit self, may_change_meter: Bool) {
-  is_change = may_change_meter and one_in(8)
-  if one_in(3) {
-    @write_sign(["||", "[|", "|]", "| ||"])
-  } else if @next.place == 0 or (is_change and one_in(2)) {
-    @text += sim.one_of([" | ", " [|] ", " |\n| "])
-    if @next.line_before is :absent { @next.line_before = :plain }
-  }
-
-  if is_change {
-    @start_meter(2 + Sim.below(4))
-    @text += "[M:{@next.meter}/4]"
-  }
-
-  (written, saved) = sim.one_of(beat_figures)
-  @text += written
-  @play(Beat { ..@next, saved })
-}
-
-fn Drummer.start_meter(edit self, meter: Int) {
-  @next = Beat { ..@next, meter, place: Sim.below(meter), starts_meter: true }
-}
-
-fn Drummer.play(edit self, take beat: Beat) {
-  @next = Beat { meter: beat.meter, place: (beat.place + 1) % beat.meter }
-  @played.push(beat)
-}
-
-fn Drummer.write_beats(edit self, count: Int) {
-  for _ in 0..count { @write_beat(may_change_meter: true) }
-}
-
-fn Drummer.write_repeat(edit self) {
-  @write_sign(["|:", "||:", "|\n|:"])
-  start = @played.size
-  @write_beats(1 + Sim.below(6))
-  body = copy @played[start..]
-  has_endings = one_in(2)
-  if has_endings {
-    @write_sign(["|1", "[1", "|[1"])
-    @write_beats(Sim.below(4))
-  }
-
-  // Unless the jump changes the meter, it has to land on the next beat of a bar.
-  meter = @next.meter
-  while meter == body[0].meter and @next.place != body[0].place {
-    @write_beat(may_change_meter: false)
-  }
-
-  again = if has_endings { body } else { copy @played[start..] }
-  @play(Beat { ..again[0], starts_meter: meter != again[0].meter, line_before: :other })
-  for beat in again[1..] { @play(beat) }
-  if @next.meter != meter { @start_meter(meter) }
-  @write_sign(if has_endings { [":|2", ":|[2"] } else { [":|", "| :|"] })
-}
-
-// Returns how one meter's beats are saved if the first has this place in its bar, or none if the
-// bar lines that were written rule that out.
-fn laid_out(beats: [Beat], first_place: Int) -> Text? {
-  var text = "{beats[0].meter}/4] {beats[0].saved}"
-  for at in 1..beats.size {
-    is_downbeat = (first_place + at) % beats[at].meter == 0
-    if beats[at].line_before == if is_downbeat { Line.absent } else { Line.plain } { return none }
-    text += "{if is_downbeat { " |" } else { "" }} {beats[at].saved}"
-  }
-
-  text + " |"
-}
-
 // **Correct bars.**
 test "saving moves no downbeat that the text shows" (strains: Passages) {
   var drummer = Drummer {}
@@ -1270,13 +590,6 @@ test "a jump in quotes is refused, as one between exclamation marks is" {
 test "other quoted words are skipped, and a jump's name may be sung" {
   expect hops(hear([`C D "^Fine"|| "D"E F |]`, "w:Wash-ing-ton D.C."]))
     == ["Wash 0, ing 1/4, ton 1/2, D.C. 3/4"]
-}
-
-// Returns the name of a jump, in any mix of capitals, among other words.
-fn words_with_jump() -> Text {
-  name = sim.one_of(["d.c.", "d.s.", "da capo", "dal segno"])
-  letters = name.bytes.map(byte => "{Char(if one_in(2) { byte.upper_ascii() } else { byte })}")
-  "{words_like_music()}{letters.join("")}{words_like_music()}"
 }
 
 // **As if written out.**
