@@ -5,7 +5,9 @@ import ./src/pitch { Pitch }
 import ./src/read_error { ReadReason }
 import ./src/timeline { TimedVerse }
 import ./src/tune { Field, Verse }
-import ./tests/composer { Composer, one_in, ornaments, ticks_per_whole_note, words_with_jump }
+import ./tests/composer as made_up {
+  Composer, Cue, Tone, one_in, ornaments, ticks_per_whole_note, words_with_jump,
+}
 import ./tests/drummer { Beat, Drummer, laid_out }
 
 fn ticks_in(time: Fraction) -> Int {
@@ -14,11 +16,24 @@ fn ticks_in(time: Fraction) -> Int {
 }
 
 fn expect_tones(heard: Timeline, composer: Composer) {
-  tones = heard.tones.map(tone => (Int(tone.pitch), ticks_in(tone.start), ticks_in(tone.end)))
+  tones = heard.tones.map(tone => Tone {
+    pitch: tone.pitch,
+    start: ticks_in(tone.start),
+    end: ticks_in(tone.end),
+  })
 
   // The text is here so that a failure shows it.
   expect (composer.text, tones) == (composer.text, composer.tones())
   expect ticks_in(heard.length) == composer.now()
+}
+
+fn expect_tempo(song: Tune, composer: Composer) {
+  tempo = song.tempo.map(found => made_up.Tempo {
+    beat: ticks_in(found.beat),
+    beats_per_minute: found.beats_per_minute,
+  })
+
+  expect tempo == composer.tempo
 }
 
 type Figures = Int where 0 <= it <= 120
@@ -32,26 +47,24 @@ test "a melody has the pitches and times that its composer meant" (figures: Figu
   song = read_tune(composer.text)
   for version in [song, read_tune(write_tune(song, 100_000))] {
     expect_tones(timeline_of(version), composer)
-    expect version.tempo.map(tempo => (ticks_in(tempo.beat), Int(tempo.beats_per_minute)))
-      == composer.tempo
+    expect_tempo(version, composer)
   }
 }
 
 fn expect_verses(heard: Timeline, composer: Composer) {
   expect heard.verses.size == composer.singers.size
   for verse, singer in composer.singers {
-    cues = heard.verses[verse].cues.map(
-      cue => (
-        cue.syllable.text,
-        cue.syllable.joins_next,
-        Int(cue.pitch),
-        ticks_in(cue.start),
-        ticks_in(cue.end),
-      )
-    )
+    cues = heard.verses[verse].cues.map(cue => Cue {
+      text: cue.syllable.text,
+      joins_next: cue.syllable.joins_next,
+      pitch: cue.pitch,
+      start: ticks_in(cue.start),
+      end: ticks_in(cue.end),
+    })
+
     expect (composer.text, cues) == (composer.text, composer.cues(singer))
     expect heard.verses[verse].leftovers.map(extra => (extra.text, extra.joins_next))
-      == singer.leftovers.map(extra => (extra.0, extra.1))
+      == singer.leftovers.map(extra => (extra.text, extra.joins_next))
   }
 }
 
@@ -86,7 +99,7 @@ fn expect_song(composer: Composer) {
   }
 
   expect song.verses.map(verse => verse.leftovers.map(extra => extra.line))
-    == composer.singers.map(singer => singer.leftovers.map(extra => extra.2))
+    == composer.singers.map(singer => singer.leftovers.map(extra => extra.line))
 }
 
 test "any passage may have 32 verses, and none may have 33" (passages: Passages) {
@@ -201,8 +214,7 @@ test "a song keeps its number, title, fields and tempo when it's read and saved"
   for version in [song, read_tune(write_tune(song, 100))] {
     expect (version.number, version.title, version.information) == (number, title, fields)
     expect version.key == song.key
-    expect version.tempo.map(tempo => (ticks_in(tempo.beat), Int(tempo.beats_per_minute)))
-      == composer.tempo
+    expect_tempo(version, composer)
   }
 }
 

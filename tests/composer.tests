@@ -6,30 +6,33 @@ import sim
 // Every length that the composer writes is a whole number of ticks.
 pub const ticks_per_whole_note = 16_384 * 27 * 5 * 7
 
-// A key's name, and the letters that it makes sharp and flat.
-const keys: List<(Text, Text, Text)> = [
-  ("C", "", ""),
-  ("G", "F", ""),
-  ("F#m", "FCG", ""),
-  ("E dorian", "FC", ""),
-  ("C#", "ABCDEFG", ""),
-  ("F clef=treble", "", "B"),
-  ("Cmin", "", "BEA"),
-  ("EbMix", "", "BEAD"),
-  ("Abm", "", "ABCDEFG"),
+// `sharps` and `flats` are the letters that the key makes sharp and flat.
+pub data Key { name: Text, sharps: Text = "", flats: Text = "" }
+
+const keys: List<Key> = [
+  Key { name: "C" },
+  Key { name: "G", sharps: "F" },
+  Key { name: "F#m", sharps: "FCG" },
+  Key { name: "E dorian", sharps: "FC" },
+  Key { name: "C#", sharps: "ABCDEFG" },
+  Key { name: "F clef=treble", flats: "B" },
+  Key { name: "Cmin", flats: "BEA" },
+  Key { name: "EbMix", flats: "BEAD" },
+  Key { name: "Abm", flats: "ABCDEFG" },
 ]
 
-// A meter's name, and its beats and their unit.
-const meters: List<(Text, Int, Int)> = [
-  ("none", 0, 1),
-  ("2/4", 2, 4),
-  ("3/4", 3, 4),
-  ("C", 4, 4),
-  ("C|", 2, 2),
-  ("5/8", 5, 8),
-  ("6/8", 6, 8),
-  ("9/8", 9, 8),
-  ("12/8", 12, 8),
+pub data Meter { name: Text, beats: Int, beat_unit: Int }
+
+const meters: List<Meter> = [
+  Meter { name: "none", beats: 0, beat_unit: 1 },
+  Meter { name: "2/4", beats: 2, beat_unit: 4 },
+  Meter { name: "3/4", beats: 3, beat_unit: 4 },
+  Meter { name: "C", beats: 4, beat_unit: 4 },
+  Meter { name: "C|", beats: 2, beat_unit: 2 },
+  Meter { name: "5/8", beats: 5, beat_unit: 8 },
+  Meter { name: "6/8", beats: 6, beat_unit: 8 },
+  Meter { name: "9/8", beats: 9, beat_unit: 8 },
+  Meter { name: "12/8", beats: 12, beat_unit: 8 },
 ]
 
 // These are each written as some text, and multiply a length by a ratio.
@@ -72,8 +75,10 @@ pub const ornaments: List<Text> = [
 // Pieces of text that would mean something if they were taken for music.
 const lookalikes: List<Text> = ["baa", "^F-", "z2", "(3", "|", ":", "[", " ", "é", `\"`, `\\`, `\%`]
 
-// How a syllable is written, and what that means.
-const spellings: List<(Text, Text)> = [
+// How some text is written, and what that means.
+type Spelling = (Text, Text)
+
+const syllables: List<Spelling> = [
   ("la", "la"),
   ("é", "é"),
   ("of~the", "of the"),
@@ -84,10 +89,9 @@ const spellings: List<(Text, Text)> = [
 ]
 
 // These begin as a verse number does, so they're only written where one can't be.
-const numeric_spellings: List<(Text, Text)> = [("3.~", "3. "), ("12.a", "12.a"), ("1.", "1.")]
+const numeric_syllables: List<Spelling> = [("3.~", "3. "), ("12.a", "12.a"), ("1.", "1.")]
 
-// How a part of a field is written, and what that means.
-const field_parts: List<(Text, Text)> = [
+const field_parts: List<Spelling> = [
   ("Baa, baa", "Baa, baa"),
   ("É", "É"),
   ("|", "|"),
@@ -117,25 +121,36 @@ pub type Role = once | first_time | second_time | first_ending
 // What's under a note in one verse.
 pub type Word = skip | hold | syllable(Text, Bool)
 
-// Words are by the index of a sound's first time, and each leftover has its line.
+pub data Leftover { text: Text, joins_next: Bool, line: Int }
+
+// Words are by the index of a sound's first time.
 pub data Singer {
   words: Map<Int, Word> = Map(),
   second_words: Map<Int, Word> = Map(),
-  leftovers: List<(Text, Bool, Int)> = [],
+  leftovers: List<Leftover> = [],
 }
+
+// `alteration` is in semitones, whether it comes from the key or from an accidental.
+pub data Note { letter: u8, octave: Int, alteration: Int }
+
+// `beat` is a length in ticks.
+pub data Tempo { beat: Int, beats_per_minute: Int }
+
+// What the game should play and show. Times are in ticks.
+pub data Tone { pitch: Int, start: Int, end: Int }
+pub data Cue { text: Text, joins_next: Bool, pitch: Int, start: Int, end: Int }
 
 pub data Composer {
   text: Text = "",
   sounds: List<Sound> = [],
-  key: (Text, Text, Text) = ("", "", ""),
-  meter: (Text, Int, Int) = ("none", 0, 1),
+  key: Key = Key { name: "C" },
+  meter: Meter = Meter { name: "none", beats: 0, beat_unit: 1 },
   unit: Int = 0,
-  // A beat's length in ticks, and how many there are in a minute.
-  tempo: (Int, Int)? = none,
+  tempo: Tempo? = none,
   // The accidentals in this bar.
   marked: Map<u8, Int> = Map(),
-  // The letter, octave and alteration of a note whose tie is still open.
-  tie: (u8, Int, Int)? = none,
+  // A note whose tie is still open.
+  tie: Note? = none,
   // The bars since the last lyrics, each with the indexes of its notes and rests.
   bars: List<List<Int>> = [[]],
   // Where a "|]" ends in the text, if no note, rest or bar line has followed it.
@@ -159,7 +174,7 @@ pub fn Composer.write_header(edit self) {
   if one_in(2) {
     @text += "{@new_unit()}\n"
   } else {
-    is_short = @meter.0 is "2/4" | "5/8"
+    is_short = @meter.name is "2/4" | "5/8"
     @unit = ticks_per_whole_note / if is_short { 16 } else { 8 }
   }
 
@@ -197,19 +212,19 @@ pub fn Composer.write_field(edit self, letter: u8, may_be_inline: Bool) -> Text 
     List.filled_by(Sim.below(4), _ => sim.one_of(field_parts))
   })
 
-  written = lines.map(parts => parts.map(part => part.0).join(""))
+  written = lines.map(parts => parts.map(((spelled, _)) => spelled).join(""))
   @text += if may_be_inline and lines.size == 1 {
     "[{Char(letter)}: {written[0]}]"
   } else {
     "\n{Char(letter)}: {written.join(" % more\n+:")}\n"
   }
 
-  lines.map(parts => parts.map(part => part.1).join("")).join(" ").trim()
+  lines.map(parts => parts.map(((_, meant)) => meant).join("")).join(" ").trim()
 }
 
 pub fn Composer.new_tempo(edit self) -> Text {
   (eighths, rate) = (1 + Sim.below(8), 1 + Sim.below(300))
-  @tempo = (eighths * ticks_per_whole_note / 8, rate)
+  @tempo = Tempo { beat: eighths * ticks_per_whole_note / 8, beats_per_minute: rate }
   speed = "{eighths}/8={rate}"
   sim.one_of(["Q:{speed}", "Q:{quoted_words()} {speed}", "Q:{speed} {quoted_words()}"])
 }
@@ -217,12 +232,12 @@ pub fn Composer.new_tempo(edit self) -> Text {
 pub fn Composer.new_key(edit self) -> Text {
   @key = sim.one_of(keys)
   @marked.clear()
-  "K:{@key.0}"
+  "K:{@key.name}"
 }
 
 pub fn Composer.new_meter(edit self) -> Text {
   @meter = sim.one_of(meters)
-  "M:{@meter.0}"
+  "M:{@meter.name}"
 }
 
 fn Composer.new_unit(edit self) -> Text {
@@ -297,10 +312,10 @@ pub fn Composer.write_change(edit self) {
 }
 
 fn Composer.write_rest_for_bars(edit self) {
-  if @meter.1 == 0 or @tie is not none { return }
+  if @meter.beats == 0 or @tie is not none { return }
   (written, bars) = sim.one_of([("Z", 1), ("Z3", 3), ("X2", 2)])
   @text += written
-  @add(none, bars * ticks_per_whole_note * @meter.1 / @meter.2)
+  @add(none, bars * ticks_per_whole_note * @meter.beats / @meter.beat_unit)
 }
 
 fn Composer.write_broken_rhythm(edit self, above: Int, below: Int) {
@@ -312,7 +327,7 @@ fn Composer.write_broken_rhythm(edit self, above: Int, below: Int) {
 
 fn Composer.write_tuplet(edit self) {
   notes = 2 + Sim.below(8)
-  is_compound = @meter.0 is "6/8" | "9/8" | "12/8"
+  is_compound = @meter.name is "6/8" | "9/8" | "12/8"
   usual = if notes is 2 | 4 | 8 or (notes is 5 | 7 | 9 and is_compound) { 3 } else { 2 }
   (ending, in_time_of, count) =
     sim.one_of([("", usual, notes), (":4", 4, notes), ("::2", usual, 2), (":5:3", 5, 3)])
@@ -335,27 +350,29 @@ fn Composer.write_sound(edit self, above: Int, below: Int) {
     return @add(none, ticks)
   }
 
-  (letter, octave, alteration) = if @tie is some(tied) { @repeat(tied) } else { @choose_note() }
+  note = if @tie is some(tied) { @finish_tie(tied) } else { @choose_note() }
+  Note { letter, octave, alteration } = note
   name = Char(if octave > 0 { letter.lower_ascii() } else { letter })
   @text += "{name}{"'".repeat(max(octave - 1, 0))}{",".repeat(max(-octave, 0))}{written}"
   natural = "C D EF G A B".find(letter) else panic("not a letter")
   @add(60 + 12 * octave + natural + alteration, ticks)
 
-  @tie = if one_in(4) { (letter, octave, alteration) } else { none }
+  @tie = if one_in(4) { note } else { none }
   if @tie is not none { @text += "-" }
 }
 
 // Most notes are an F or a B, so that accidentals often meet in a bar.
-fn Composer.choose_note(edit self) -> (u8, Int, Int) {
+fn Composer.choose_note(edit self) -> Note {
   letter = sim.one_of("FFFFBBBACDEG".bytes)
   if one_in(3) { @write_accidental(letter, Sim.below(5) - 2) }
-  in_key = if @key.1.has(letter) { 1 } else if @key.2.has(letter) { -1 } else { 0 }
-  (letter, sim.one_of([0, 0, 0, 1, 1, -1, -3, 3]), @marked.get(letter) else in_key)
+  in_key = if @key.sharps.has(letter) { 1 } else if @key.flats.has(letter) { -1 } else { 0 }
+  octave = sim.one_of([0, 0, 0, 1, 1, -1, -3, 3])
+  Note { letter, octave, alteration: @marked.get(letter) else in_key }
 }
 
 // The second note of a tie has the first one's pitch, whether or not it's marked again.
-fn Composer.repeat(edit self, tied: (u8, Int, Int)) -> (u8, Int, Int) {
-  if one_in(4) { @write_accidental(tied.0, tied.2) }
+fn Composer.finish_tie(edit self, tied: Note) -> Note {
+  if one_in(4) { @write_accidental(tied.letter, tied.alteration) }
   tied
 }
 
@@ -477,7 +494,7 @@ fn Composer.add_second_time(self, edit part: Singer, partner: Singer, line: Int)
     match (first, word) {
       _ if @sounds[at].role == :first_time => part.second_words[at] = word
       (:syllable(_, _), :syllable(text, joins_next)) =>
-        part.leftovers.push((text, joins_next, line))
+        part.leftovers.push(Leftover { text, joins_next, line })
       (:skip, _) | (:hold, :syllable(_, _)) => part.words[at] = word
       else => {}
     }
@@ -516,7 +533,7 @@ fn Composer.write_lyrics(edit self) -> Singer {
       if bars.size > 0 {
         part.words[bars[0].remove(0)] = word
       } else if word is :syllable(text, joins_next) {
-        part.leftovers.push((text, joins_next, line))
+        part.leftovers.push(Leftover { text, joins_next, line })
       }
     }
   }
@@ -546,7 +563,7 @@ fn Composer.write_word(edit self, may_be_numeric: Bool) -> List<Word?> {
 
   @syllable_count += 1
   (spelled, meant) =
-    sim.one_of(if may_be_numeric and one_in(4) { numeric_spellings } else { spellings })
+    sim.one_of(if may_be_numeric and one_in(4) { numeric_syllables } else { syllables })
   @text += "{spelled}{@syllable_count}"
   var steps = List<Word?>(), text = "{meant}{@syllable_count}", joins_next = false
   for _ in 0..1 + Sim.below(1 + Sim.below(5)) {
@@ -575,9 +592,8 @@ fn Composer.write_word(edit self, may_be_numeric: Bool) -> List<Word?> {
   steps
 }
 
-// Each cue's text, whether it joins the next, and its pitch, start and end.
-pub fn Composer.cues(self, singer: Singer) -> List<(Text, Bool, Int, Int, Int)> {
-  var cues = List<(Text, Bool, Int, Int, Int)>()
+pub fn Composer.cues(self, singer: Singer) -> List<Cue> {
+  var cues = List<Cue>()
   for at, sound in @sounds {
     :syllable(text, joins_next) = singer.word_on(sound) else continue
     var end = sound.end
@@ -591,19 +607,22 @@ pub fn Composer.cues(self, singer: Singer) -> List<(Text, Bool, Int, Int, Int)> 
       end = @sounds[later].end
     }
 
-    cues.push((text, joins_next, sound.pitch else panic("a rest isn't sung"), sound.start, end))
+    pitch = sound.pitch else panic("a rest isn't sung")
+    cues.push(Cue { text, joins_next, pitch, start: sound.start, end })
   }
 
   cues
 }
 
-// Each tone's pitch, start and end.
-pub fn Composer.tones(self) -> List<(Int, Int, Int)> {
-  var tones = List<(Int, Int, Int)>()
+pub fn Composer.tones(self) -> List<Tone> {
+  var tones = List<Tone>()
   for sound in @sounds {
     pitch = sound.pitch else continue
-    if not sound.is_tied_from_last { tones.push((pitch, sound.start, sound.end)) }
-    tones[tones.size - 1].2 = sound.end
+    if not sound.is_tied_from_last {
+      tones.push(Tone { pitch, start: sound.start, end: sound.end })
+    }
+
+    tones[tones.size - 1].end = sound.end
   }
 
   tones
