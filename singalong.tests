@@ -1,14 +1,16 @@
 // Tests the library on whole songs, some made up at random and some written by hand.
 
 import sim
-import ./src/pitch { Pitch }
 import ./src/read_error { ReadReason }
-import ./src/timeline { TimedVerse }
 import ./src/tune { Field, Verse }
 import ./tests/composer as made_up {
   Composer, Cue, Tone, one_in, ornaments, ticks_per_whole_note, words_with_jump,
 }
 import ./tests/drummer { Beat, Drummer, laid_out }
+import ./tests/songs {
+  before_and_after_saving, hear, hop_header, hops, message_for, pitches_in, read_error_of,
+  saved_and_read, saved_music, time_text,
+}
 
 fn ticks_in(time: Fraction) -> Int {
   expect ticks_per_whole_note % time.denominator == 0
@@ -45,7 +47,7 @@ test "a melody has the pitches and times that its composer meant" (figures: Figu
   composer.close_tie()
 
   song = read_tune(composer.text)
-  for version in [song, read_tune(write_tune(song, 100_000))] {
+  for version in before_and_after_saving(song, 100_000) {
     expect_tones(timeline_of(version), composer)
     expect_tempo(version, composer)
   }
@@ -93,7 +95,8 @@ test "so does one that's sung through repeats and endings" (repeats: Passages, v
 
 fn expect_song(composer: Composer) {
   song = read_tune(composer.text)
-  for heard in [timeline_of(song), timeline_of(read_tune(write_tune(song, 100_000)))] {
+  for version in before_and_after_saving(song, 100_000) {
+    heard = timeline_of(version)
     expect_tones(heard, composer)
     expect_verses(heard, composer)
   }
@@ -114,7 +117,7 @@ test "any passage may have 32 verses, and none may have 33" (passages: Passages)
   composer.close_tie()
   composer.write_verses(32)
   song = read_tune(composer.text)
-  for version in [song, read_tune(write_tune(song, 100_000))] {
+  for version in before_and_after_saving(song, 100_000) {
     expect_verses(timeline_of(version), composer)
   }
 
@@ -134,11 +137,6 @@ const mistakes: List<(Text, ReadReason)> = [
   ("♪", :unexpected_character),
 ]
 
-fn refusal(text: Str) -> ReadError? {
-  _ = read_tune(text) catch error { return error }
-  none
-}
-
 test "a mistake anywhere in a song is refused, with its place and its reason" (figures: Figures) {
   var composer = Composer {}
   composer.write_header()
@@ -152,7 +150,7 @@ test "a mistake anywhere in a song is refused, with its place and its reason" (f
   (mistake, reason) = sim.one_of(mistakes)
   composer.text += mistake
   composer.write_music(5)
-  expect (composer.text, refusal(composer.text))
+  expect (composer.text, read_error_of(composer.text))
     == (composer.text, ReadError { line, column, reason })
 }
 
@@ -211,29 +209,19 @@ test "a song keeps its number, title, fields and tempo when it's read and saved"
   first_title = fields.find_where(field => field.letter == 'T')
   title = if first_title is some(at) { fields.remove(at).text } else { "" }
   song = read_tune(composer.text)
-  for version in [song, read_tune(write_tune(song, 100))] {
+  for version in before_and_after_saving(song, 100) {
     expect (version.number, version.title, version.information) == (number, title, fields)
     expect version.key == song.key
     expect_tempo(version, composer)
   }
 }
 
-// The five lines that the songs below begin with.
-const hop_header = "X:1\nT:Hop\nM:2/4\nL:1/4\nK:C\n"
-
-fn message_for(text: Str) -> Text? { refusal(text).map(error => read_error_message(error)) }
-
-fn starts_of(verse: TimedVerse) -> List<(Text, Fraction)> {
-  verse.cues.map(cue => (cue.syllable.text, cue.start))
-}
-
 test "a tune may have 32 verses, however many lines each takes" {
   verse = each("w:up we\n", "w:up\n+:we\n", "w:up\\\nw:we\n")
   song = read_tune("{hop_header}C D|]\n{verse.repeat(32)}")
   heard = timeline_of(song)
-  expect heard.verses.map(timed => starts_of(timed))
-    == List.filled(32, [("up", Fraction(0, 1)), ("we", Fraction(1, 4))])
-  expect timeline_of(read_tune(write_tune(song, 1))) == heard
+  expect hops(heard) == List.filled(32, "up 0, we 1/4")
+  expect timeline_of(saved_and_read(song, 1)) == heard
 }
 
 test "a 33rd verse is refused, even if it's empty" {
@@ -294,7 +282,7 @@ test "a comment after a final bar line doesn't end the tune" {
 
 test "saving a song keeps its title and its printed words" {
   song = read_tune("{hop_header}C D|]\nw:up we\nW:Down we go\nN:Slowly\nW:Home we go")
-  saved = read_tune(write_tune(song, 1))
+  saved = saved_and_read(song, 1)
   expect saved.title == "Hop"
     and saved.information == [
       Field { letter: 'W', text: "Down we go" },
@@ -305,27 +293,7 @@ test "saving a song keeps its title and its printed words" {
 
 test "saving keeps a field that's continued from or onto an empty line" {
   song = read_tune(each("T:\n+:Hop", "H:\n+:An old song", "N:Slowly\n+:") + "\nK:C")
-  expect read_tune(write_tune(song, 0)) == song
-}
-
-// Returns the timeline of a song with these lines after its header, which saving has to keep.
-fn hear(lines: [Str]) -> Timeline {
-  song = read_tune(hop_header + lines.join("\n"))
-  heard = timeline_of(song)
-  expect timeline_of(read_tune(write_tune(song, 100))) == heard
-  heard
-}
-
-fn time_text(time: Fraction) -> Text {
-  if time.denominator == 1 { "{time.numerator}" } else { "{time.numerator}/{time.denominator}" }
-}
-
-// Each verse's syllables with their starts, and then its leftovers in brackets.
-fn hops(heard: Timeline) -> List<Text> {
-  heard.verses.map(verse => {
-    sung = verse.cues.map(cue => "{cue.syllable.text} {time_text(cue.start)}")
-    (sung + verse.leftovers.map(extra => "({extra.text})")).join(", ")
-  })
+  expect saved_and_read(song, 0) == song
 }
 
 test "every verse sings a chorus, unless verse 2 has an empty line there" {
@@ -339,10 +307,8 @@ test "words that the game leaves in verse 1 alone stay there when it saves" {
   var song = read_tune("{hop_header}C8|\nw:up\nw:down\nE8|]\nw:go now")
   song.notes[1].lyrics.truncate(1)
   song.verses[1].leftovers.clear()
-  expect hops(timeline_of(read_tune(write_tune(song, 8)))) == ["up 0, go 2, (now)", "down 0"]
+  expect hops(timeline_of(saved_and_read(song, 8))) == ["up 0, go 2, (now)", "down 0"]
 }
-
-fn pitches_in(heard: Timeline) -> List<Pitch> { heard.tones.map(tone => tone.pitch) }
 
 test "a repeat is read in the key where it's written, and goes back to the latest sign" {
   expect pitches_in(hear(["|:F [K:G]F:|F2|]"])) == [65, 66, 65, 66, 66]
@@ -358,7 +324,7 @@ test "a repeat that can't be followed is refused at the sign at fault" {
     ("C D|1E F:|2G A:|", 15, ReadReason.repeat_of_second_ending),
     ("|:C D-:|D F|]", 7, ReadReason.bad_tie),
   )
-  expect refusal(hop_header + music) == ReadError { line: 6, column, reason }
+  expect read_error_of(hop_header + music) == ReadError { line: 6, column, reason }
 }
 
 test "a repeat may end with a final bar line" {
@@ -479,18 +445,10 @@ test "a number later in a line is sung, and titles and fields keep theirs" {
   expect hops(hear(lines)) == ["Count 0, to 1/4, 3. 1/2, Go 3/4"]
 
   song = read_tune(hop_header.replace("Hop", "1. Hop") + lines.join("\n"))
-  for version in [song, read_tune(write_tune(song, 2))] {
+  for version in before_and_after_saving(song, 2) {
     expect version.title == "1. Hop"
       and version.information == [Field { letter: 'W', text: "2. Count to four" }]
   }
-}
-
-// Returns what a line of music in 4/4 is saved as, without its line breaks.
-fn saved_music(music: Str) -> Text {
-  song = read_tune(hop_header.replace("2/4", "4/4") + music)
-  text = write_tune(song, 1000)
-  expect timeline_of(read_tune(text)) == timeline_of(song)
-  text.lines()[5..].join(" ")
 }
 
 test "a meter's first bar is one bar, even if a repeat sign or a double bar line splits it" {
@@ -595,7 +553,7 @@ test "punctuation straight after a hold belongs to the syllable that's held" {
 
 test "a jump in quotes is refused, as one between exclamation marks is" {
   jump = each(`"^D.C. al Fine"`, `"_Da Capo"`, "!D.C.!")
-  expect refusal(hop_header + `C D "^Fine"|| E F ` + "{jump}|]")
+  expect read_error_of(hop_header + `C D "^Fine"|| E F ` + "{jump}|]")
     == ReadError { line: 6, column: 19, reason: :unsupported_repeat }
 }
 
@@ -619,6 +577,6 @@ test "no song is played straight through a jump that's named in its music" (figu
   line = composer.text.count("\n") + 1
   composer.text += "\"é\" \"{words}\""
   composer.write_music(5)
-  expect (composer.text, refusal(composer.text))
+  expect (composer.text, read_error_of(composer.text))
     == (composer.text, ReadError { line, column: 5, reason: :unsupported_repeat })
 }

@@ -32,12 +32,13 @@ test "a bar goes on over a line break of any kind" {
   expect song.notes.map(note => note.pitch) == [66, 66, 65]
 }
 
-fn refusal(text: [u8]) -> (Int, Int, ReadReason)? {
+// Returns the line and the column at which a text is refused, and why.
+fn where_and_why_refused(text: [u8]) -> (Int, Int, ReadReason)? {
   _ = read_tune(text) catch error { return (error.line, error.column, error.reason) }
   none
 }
 
-test refusal {
+test where_and_why_refused {
   ""                                    => some((1, 1, :missing_key))
   "X:1\nCDE"                            => some((2, 1, :missing_key))
   "X:one"                               => some((1, 1, :bad_number))
@@ -67,7 +68,7 @@ test refusal {
 }
 
 test "text in another encoding is refused at its line" {
-  expect refusal(concat(["K:C\nT:Caf", [0xe9]])) == (2, 1, :not_utf8)
+  expect where_and_why_refused(concat(["K:C\nT:Caf", [0xe9]])) == (2, 1, :not_utf8)
 }
 
 test "a length that can't be exact is refused wherever it's worked out" {
@@ -100,7 +101,7 @@ test "a block of text between lines of music isn't played" {
 
 test "a song that asks to be transposed isn't read at the wrong pitch" {
   request = each("[I:MIDI=transpose 2]", "%%MIDI rtranspose 2", "I:octave=-1")
-  expect refusal("K:C\n{request}\nC") == (2, 1, :unsupported_field)
+  expect where_and_why_refused("K:C\n{request}\nC") == (2, 1, :unsupported_field)
 }
 
 // Returns the directive as a line, in one of the ways that a song may have it.

@@ -123,12 +123,12 @@ test "a repeat plays its notes twice, whatever marks come between them and its e
 }
 
 // Returns the column at which a line of music is refused, and why.
-fn refusal(music: Str) -> (Int, ReadReason)? {
+fn sign_at_fault(music: Str) -> (Int, ReadReason)? {
   _ = read_tune(header + music) catch error { return (error.column, error.reason) }
   none
 }
 
-test refusal {
+test sign_at_fault {
   "|:C|:D:|"         => some((4, :nested_repeat))
   "C::D||:E:|"       => some((6, :nested_repeat))
   "\"é\"C|:D|]"      => some((5, :unclosed))

@@ -1,4 +1,5 @@
 import scan
+import /tests/songs { saved_and_read }
 import ./pitch { KeySignature, Pitch }
 import ./rhythm { Meter, TimeSignature }
 import ./tune { Leftover, Lyric, Note, Syllable, Verse }
@@ -85,7 +86,7 @@ test "writing and then reading keeps every pitch, syllable and time" (
   verses: VerseDrafts,
 ) {
   song = tune_from(key, meter, drafts, verses.map(extras => verse_from(extras)))
-  reread = read_tune(write_checked(song, 100_000))
+  reread = saved_and_read(song, 100_000)
   expect timeline_of(reread) == timeline_of(song)
 }
 
@@ -96,7 +97,7 @@ test "a syllable of any characters is kept, unless it's empty or has a tab or a 
   song.notes[0].lyrics[0] = :syllable(syllable)
   song.verses[0].leftovers[0].syllable = syllable
   is_bad = syllable.text.is_empty() or syllable.text.bytes.any(byte => "\t\n\r\u{c}".has(byte))
-  expect refusal(song) == if is_bad { some(TuneReason.bad_syllable) } else { none }
+  expect why_not_saved(song) == if is_bad { some(TuneReason.bad_syllable) } else { none }
 }
 
 test "so is one in which backslashes, tildes and accents meet" {
@@ -105,7 +106,7 @@ test "so is one in which backslashes, tildes and accents meet" {
   var song = read_tune("K:C\nC D\nw:a b")
   song.notes[0].lyrics[0] = :syllable(Syllable { text })
   song.title = text.trim()
-  expect read_tune(write_checked(song, 1)) == song
+  expect saved_and_read(song, 1) == song
 }
 
 test "so is one that looks like a verse number, sung or left over, in the first verse or the last" {
@@ -122,7 +123,7 @@ test "so is one that looks like a verse number, sung or left over, in the first 
       }
     }
 
-    expect timeline_of(read_tune(write_checked(song, 1))) == timeline_of(song)
+    expect timeline_of(saved_and_read(song, 1)) == timeline_of(song)
   }
 }
 
@@ -133,13 +134,13 @@ test "so is one of punctuation alone, whatever comes before it" {
     note.lyrics[0] = each(Lyric.wordless, Lyric.hold, Lyric.syllable(syllable))
   }
 
-  expect timeline_of(read_tune(write_checked(song, 1))) == timeline_of(song)
+  expect timeline_of(saved_and_read(song, 1)) == timeline_of(song)
 }
 
 test "it keeps titles and fields, whatever signs they have" (choices: List<Small>) {
   text = text_from(choices)
   song = Tune { title: text.trim(), information: [Field { letter: 'C', text: text.trim() }] }
-  expect read_tune(write_checked(song, 0)) == song
+  expect saved_and_read(song, 0) == song
 }
 
 test "no number, title, field or tempo that the game sets fails the check" (
@@ -152,7 +153,7 @@ test "no number, title, field or tempo that the game sets fails the check" (
   title = "{edge}{text}{text_from(choices)}{edge}"
   song = Tune { number, title, information: [Field { letter: 'C', text: title }], tempo }
   is_bad = text.has('\n') or text.has('\r')
-  expect refusal(song) == if is_bad { some(TuneReason.bad_field) } else { none }
+  expect why_not_saved(song) == if is_bad { some(TuneReason.bad_field) } else { none }
 }
 
 const sample = """
@@ -237,7 +238,7 @@ const fragments: List<Text> =
       .map(fragment => "{fragment}")
     + ["\n", "\nw:", "\nT:", "\n+:", " ", "_", "*", "~", "\\", "%", "é", "\u{c}", "1.", "\nw:2."]
 
-fn refusal(song: Tune) -> TuneReason? {
+fn why_not_saved(song: Tune) -> TuneReason? {
   _ = write_checked(song, 1000) catch error { return error.reason }
   none
 }
@@ -245,7 +246,7 @@ fn refusal(song: Tune) -> TuneReason? {
 test "any text is refused, or can be written unless it's too large" (choices: List<u8>) {
   body = choices.map(choice => fragments[Int(choice) % fragments.size]).join("")
   song = read_tune("M:2/4\nK:C\n{body}") catch _ { return }
-  expect refusal(song) is none | some(:too_large | :too_many_bars)
+  expect why_not_saved(song) is none | some(:too_large | :too_many_bars)
 }
 
 // The library's reader could share a mistake with its writer. This second reader shares no code
