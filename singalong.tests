@@ -85,7 +85,10 @@ test "each verse has the words that its composer meant" (passages: Passages, ver
   expect_song(composer)
 }
 
-test "so does one that's sung through repeats and endings" (repeats: Passages, verses: Verses) {
+test "each verse has the words that its composer meant, through repeats and endings" (
+  repeats: Passages,
+  verses: Verses,
+) {
   var composer = Composer {}
   composer.write_header()
   composer.write_repeats(repeats, verses)
@@ -332,7 +335,7 @@ test "a repeat may end with a final bar line" {
     == "line 8, column 1: the tune has already ended"
 }
 
-test "one line of words is sung both times" {
+test "one line of words under a repeat is sung both times" {
   heard = hear([each("|:C D|E C:|G2|]", "C D|E C:|G2|]"), "w:are you sleep-ing John"])
   expect pitches_in(heard) == [60, 62, 64, 60, 60, 62, 64, 60, 67]
     and heard.length == Fraction(5, 2)
@@ -412,7 +415,7 @@ test "a verse number takes no note" {
     == ["Bun 0, ny 1/4, hops 1/2", "Frog 1/4, hops 1/2"]
 }
 
-test "other digits at the start of a line are sung" {
+test "digits at the start of a line are sung if they aren't a verse number" {
   heard = hear([
     "C D|E F|]",
     "w:1, 2, 3, go",
@@ -459,23 +462,23 @@ test "a meter's first bar is one bar, even if a repeat sign or a double bar line
     == "G2 | c8 | [M:2/4] d2 B2 | [M:4/4] c6 G2 | c8 | c6 |]"
 }
 
-test "so it is if the meter changes on a jump, or is only given again" {
+test "a split bar is one bar if its meter changes on a jump, or is only given again" {
   expect saved_music("|: G | c4 |1 [M:3/4] d3 | c2 :|2 c2 || G | c3 |]")
     == "G2 | c8 | [M:3/4] d6 | c4 | [M:4/4] G2 | c8 | [M:3/4] c4 G2 | c6 |]"
   expect saved_music("|: G | c4 | [M:4/4] c3 :|") == "G2 | c8 | [M:4/4] c6 G2 | c8 | [M:4/4] c6 |]"
 }
 
-test "so is a tune's first bar, or its pickup" {
+test "a tune's first bar or pickup is one bar, even if a repeat sign splits it" {
   expect saved_music("C E G |: G | c4 | c3 :|") == "C2 E2 G2 G2 | c8 | c6 G2 | c8 | c6 |]"
   expect saved_music("G |: A | c4 | c2 G :|") == "G2 A2 | c8 | c4 G2 A2 | c8 | c4 G2 |]"
 }
 
-test "a true pickup stays one" {
+test "a true pickup is saved as a pickup" {
   expect saved_music("G |: c4 :|") == "G2 | c8 | c8 |]"
   expect saved_music("G | c3 |]") == "G2 | c6 |]"
 }
 
-test "so does one that would fill a bar with what follows, if a later bar rules that out" {
+test "a pickup doesn't fill a bar with what follows, if a later bar rules that out" {
   expect saved_music("G |: c3 || G | c4 :|") == "G2 | c6 G2 | c8 | c6 G2 | c8 |]"
   expect saved_music("G || c3 || G || c4 || c3 |]") == "G2 | c6 G2 | c8 | c6 |]"
   expect saved_music("G || c3 || G || Z2 | c3 |]") == "G2 | c6 G2 | z8 | z8 | c6 |]"
@@ -525,7 +528,7 @@ test "a repeat doesn't go back to a double bar line that's straight before its f
   expect pitches_in(hear([music])) == [60, 62, 64, 65, 60, 62, 67, 69]
 }
 
-test "nor to one that's straight before its closing sign" {
+test "a repeat doesn't go back to a double bar line that's straight before its closing sign" {
   expect pitches_in(hear(["C D | E F || :|"])) == [60, 62, 64, 65, 60, 62, 64, 65]
   expect pitches_in(hear([each("C D || E F || :|", "C D || E F :|")])) == [60, 62, 64, 65, 64, 65]
 }
@@ -557,7 +560,7 @@ test "a jump in quotes is refused, as one between exclamation marks is" {
     == ReadError { line: 6, column: 19, reason: :unsupported_repeat }
 }
 
-test "other quoted words are skipped, and a jump's name may be sung" {
+test "quoted words that name no jump are skipped, and a jump's name may be sung" {
   expect hops(hear([`C D "^Fine"|| "D"E F |]`, "w:Wash-ing-ton D.C."]))
     == ["Wash 0, ing 1/4, ton 1/2, D.C. 3/4"]
 }

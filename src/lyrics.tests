@@ -59,7 +59,7 @@ test without_verse_number {
   "1.\u{a0}a"            => "\u{a0}a"
 }
 
-test "other digits are words" {
+test "digits that aren't a verse number are words" {
   line = each("", ".", "1", "1,", "10 a", "1.5", "12.3.", "100.", "1 .", "~1.", "* 1.", "|1.", "١.")
   expect without_verse_number(line) == line
 }

@@ -89,7 +89,7 @@ test "a backslash before a quote doesn't end the quoted words" {
     == read_tune("K:C\nC D E\nw:one two three")
 }
 
-test "nor does it end a tempo's label" {
+test "a backslash before a quote doesn't end a tempo's label" {
   expect read_tune(`Q:"M\"a\ssig" 1/4=60` + "\nK:C").tempo?.beats_per_minute == 60
 }
 
@@ -128,7 +128,7 @@ test "a directive that would change the notes is refused, however it's written" 
   expect read_tune("K:C\nC\n{line}\nD") fails ReadError { line: 3, reason: :unsupported_field, .. }
 }
 
-test "any other directive is skipped, however it's written" {
+test "a directive that wouldn't change the notes is skipped, however it's written" {
   line = written_any_way(
     each("scale 0.8", "MIDI program 73", "propagate-accidentals pitch", "text MIDI transpose 2")
   )

@@ -31,7 +31,7 @@ test "a repeat gives the same tune as writing it out" {
   expect read_tune(header + short) == read_tune(header + full)
 }
 
-test "so do its endings" {
+test "a repeat with endings gives the same tune as writing it out" {
   (short, full) = each(
     ("|:C|1D:|2E", "C D|C E"),
     ("C[1D:|[2E||F:|", "C D|C E|F F"),

@@ -100,7 +100,7 @@ test "a syllable of any characters is kept, unless it's empty or has a tab or a 
   expect why_not_saved(song) == if is_bad { some(TuneReason.bad_syllable) } else { none }
 }
 
-test "so is one in which backslashes, tildes and accents meet" {
+test "a syllable in which backslashes, tildes and accents meet is kept" {
   parts = ["", "\\", "~", " ", "n", "x", "-", "u007e"]
   text = List.filled_by(4, _ => each(parts)).join("") + "a"
   var song = read_tune("K:C\nC D\nw:a b")
@@ -109,7 +109,7 @@ test "so is one in which backslashes, tildes and accents meet" {
   expect saved_and_read(song, 1) == song
 }
 
-test "so is one that looks like a verse number, sung or left over, in the first verse or the last" {
+test "a syllable like a verse number is kept, sung or left over, in the first verse or the last" {
   parts = ["", "1", "23", ".", " ", "~"]
   text = List.filled_by(3, _ => each(parts)).join("") + each(".", "a")
   syllable = Syllable { text, joins_next: each(false, true) }
@@ -127,7 +127,7 @@ test "so is one that looks like a verse number, sung or left over, in the first 
   }
 }
 
-test "so is one of punctuation alone, whatever comes before it" {
+test "a syllable of punctuation alone is kept, whatever comes before it" {
   syllable = Syllable { text: each(",", `?")`), joins_next: each(false, true) }
   var song = read_tune("K:C\nC D E F\nw:a b c d")
   for edit note in song.notes {
@@ -137,7 +137,7 @@ test "so is one of punctuation alone, whatever comes before it" {
   expect timeline_of(saved_and_read(song, 1)) == timeline_of(song)
 }
 
-test "it keeps titles and fields, whatever signs they have" (choices: List<Small>) {
+test "saving keeps titles and fields, whatever signs they have" (choices: List<Small>) {
   text = text_from(choices)
   song = Tune { title: text.trim(), information: [Field { letter: 'C', text: text.trim() }] }
   expect saved_and_read(song, 0) == song
@@ -414,7 +414,7 @@ test "a musician finds full bars, and the right pitches and times" (
 }
 
 // Generated lists are short, so this repeats one, and lets each key or meter last a while.
-test "so does one who plays a long tune" (
+test "a musician finds full bars, and the right pitches and times, in a long tune" (
   key: KeySignature,
   meter: MeterDraft?,
   phrase: List<NoteDraft>,

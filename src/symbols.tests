@@ -17,12 +17,12 @@ test "a note has an accidental, a letter, an octave and a length" {
   ]
 }
 
-test "rests have lengths too" {
+test "a rest has a length, or a number of bars" {
   expect symbols("z// x/3") == [:rest(Fraction(1, 4)), :rest(Fraction(1, 3))]
   expect symbols("Z Z4") == [:rest_for_bars(1), :rest_for_bars(4)]
 }
 
-test "marks between notes" {
+test "bar lines, ties, fields, arrows and tuplets are symbols of their own" {
   expect symbols("[| - [K: G] |]")
     == [:bar_line(:double), :tie, :field('K', "G"), :bar_line(:final)]
   expect symbols(">") == [:broken_rhythm(Fraction(3, 2), Fraction(1, 2))]
@@ -55,7 +55,7 @@ test "quoted words that only come close to a jump's name are skipped" {
   expect symbols(each(`"DC al Fine"`, `"D.C"`, `"D. S."`, `"dacapo"`, `"D."".C."`, `"Fine"`)) == []
 }
 
-test "other forms of repeat are refused" {
+test "a repeat sign or a jump that isn't supported is refused" {
   sign = each(
     ":",
     "::|",
@@ -73,7 +73,7 @@ test "other forms of repeat are refused" {
   expect symbols(sign) fails :unsupported_repeat
 }
 
-test "so are other endings" {
+test "an ending with another number, or with several, is refused" {
   expect symbols(each("[3", "|2", ":|1", "[0", "|12", "[01", "[1,2", ":|2-3")) fails :bad_ending
 }
 
