@@ -2,87 +2,15 @@
 
 import sim
 import ./src/read_error { ReadReason }
-import ./src/tune { Field, Verse }
-import ./tests/composer as made_up {
-  Composer, Cue, Tone, one_in, ornaments, ticks_per_whole_note, words_with_jump,
+import ./src/tune { Field }
+import ./tests/helpers/composed {
+  Figures, Passages, Verses, expect_song, expect_tempo, expect_tones, expect_verses,
 }
-import ./tests/drummer { Beat, Drummer, laid_out }
-import ./tests/songs {
+import ./tests/helpers/composer { Composer, one_in, ornaments, words_with_jump }
+import ./tests/helpers/drummer { Beat, Drummer, laid_out }
+import ./tests/helpers/songs {
   before_and_after_saving, hear, hop_header, hops, message_for, pitches_in, read_error_of,
   saved_and_read, saved_music, time_text,
-}
-
-fn ticks_in(time: Fraction) -> Int {
-  expect ticks_per_whole_note % time.denominator == 0
-  ticks_per_whole_note / time.denominator * time.numerator
-}
-
-fn expect_tones(heard: Timeline, composer: Composer) {
-  tones = heard.tones.map(tone => Tone {
-    pitch: tone.pitch,
-    start: ticks_in(tone.start),
-    end: ticks_in(tone.end),
-  })
-
-  // The text is here so that a failure shows it.
-  expect (composer.text, tones) == (composer.text, composer.tones())
-  expect ticks_in(heard.length) == composer.now()
-}
-
-fn expect_tempo(song: Tune, composer: Composer) {
-  tempo = song.tempo.map(found => made_up.Tempo {
-    beat: ticks_in(found.beat),
-    beats_per_minute: found.beats_per_minute,
-  })
-
-  expect tempo == composer.tempo
-}
-
-type Figures = Int where 0 <= it <= 120
-
-test "a melody has the pitches and times that its composer meant" (figures: Figures) {
-  var composer = Composer {}
-  composer.write_header()
-  composer.write_music(figures)
-  composer.close_tie()
-
-  song = read_tune(composer.text)
-  for version in before_and_after_saving(song, 100_000) {
-    expect_tones(timeline_of(version), composer)
-    expect_tempo(version, composer)
-  }
-}
-
-fn expect_verses(heard: Timeline, composer: Composer) {
-  expect heard.verses.size == composer.singers.size
-  for verse, singer in composer.singers {
-    cues = heard.verses[verse].cues.map(cue => Cue {
-      text: cue.syllable.text,
-      joins_next: cue.syllable.joins_next,
-      pitch: cue.pitch,
-      start: ticks_in(cue.start),
-      end: ticks_in(cue.end),
-    })
-
-    expect (composer.text, cues) == (composer.text, composer.cues(singer))
-    expect heard.verses[verse].leftovers.map(extra => (extra.text, extra.joins_next))
-      == singer.leftovers.map(extra => (extra.text, extra.joins_next))
-  }
-}
-
-type Passages = Int where 1 <= it <= 8
-type Verses = Int where 1 <= it <= 12
-
-test "each verse has the words that its composer meant" (passages: Passages, verses: Verses) {
-  var composer = Composer {}
-  composer.write_header()
-  for _ in 0..passages {
-    composer.write_music(Sim.below(20))
-    composer.write_verses(verses - Sim.below(verses))
-  }
-
-  composer.close_tie()
-  expect_song(composer)
 }
 
 test "each verse has the words that its composer meant, through repeats and endings" (
@@ -94,67 +22,6 @@ test "each verse has the words that its composer meant, through repeats and endi
   composer.write_repeats(repeats, verses)
   composer.write_verses(1 + Sim.below(verses))
   expect_song(composer)
-}
-
-fn expect_song(composer: Composer) {
-  song = read_tune(composer.text)
-  for version in before_and_after_saving(song, 100_000) {
-    heard = timeline_of(version)
-    expect_tones(heard, composer)
-    expect_verses(heard, composer)
-  }
-
-  expect song.verses.map(verse => verse.leftovers.map(extra => extra.line))
-    == composer.singers.map(singer => singer.leftovers.map(extra => extra.line))
-}
-
-test "any passage may have 32 verses, and none may have 33" (passages: Passages) {
-  var composer = Composer {}
-  composer.write_header()
-  for _ in 1..passages {
-    composer.write_music(Sim.below(5))
-    composer.write_verses(1 + Sim.below(32))
-  }
-
-  composer.write_music(Sim.below(5))
-  composer.close_tie()
-  composer.write_verses(32)
-  song = read_tune(composer.text)
-  for version in before_and_after_saving(song, 100_000) {
-    expect_verses(timeline_of(version), composer)
-  }
-
-  line = composer.text.count("\n") + 1
-  composer.text += sim.one_of(["w:", "w:la\n+:la", "  w:la\\\nw:la"])
-  expect (composer.text, message_for(composer.text))
-    == (composer.text, "line {line}, column 1: a tune can have at most 32 verses")
-}
-
-const mistakes: List<(Text, ReadReason)> = [
-  ("[CEG]", :unsupported_chord),
-  (":::", :unsupported_repeat),
-  ("=a''''", :pitch_out_of_range),
-  ("C0", :zero),
-  ("[K:H]", :bad_key),
-  ("[Q:1/4=90]", :unsupported_tempo_change),
-  ("♪", :unexpected_character),
-]
-
-test "a mistake anywhere in a song is refused, with its place and its reason" (figures: Figures) {
-  var composer = Composer {}
-  composer.write_header()
-  composer.write_music(figures)
-  composer.write_verses(Sim.below(3))
-  composer.write_music(Sim.below(10))
-  composer.text += `"é" `
-
-  lines = composer.text.lines()
-  (line, column) = (lines.size, lines[lines.size - 1].char_count() + 1)
-  (mistake, reason) = sim.one_of(mistakes)
-  composer.text += mistake
-  composer.write_music(5)
-  expect (composer.text, read_error_of(composer.text))
-    == (composer.text, ReadError { line, column, reason })
 }
 
 test "any song may have words after its end, but no note or rest" (figures: Figures) {
@@ -219,32 +86,6 @@ test "a song keeps its number, title, fields and tempo when it's read and saved"
   }
 }
 
-test "a tune may have 32 verses, however many lines each takes" {
-  verse = each("w:up we\n", "w:up\n+:we\n", "w:up\\\nw:we\n")
-  song = read_tune("{hop_header}C D|]\n{verse.repeat(32)}")
-  heard = timeline_of(song)
-  expect hops(heard) == List.filled(32, "up 0, we 1/4")
-  expect timeline_of(saved_and_read(song, 1)) == heard
-}
-
-test "a 33rd verse is refused, even if it's empty" {
-  body = each(
-    "C D|]\n{"w:up we\n".repeat(32)}w:",
-    "{"C".repeat(4000)}\n{"w:\n".repeat(3999)}w:{"_".repeat(4000)}",
-  )
-  expect message_for(hop_header + body) == "line 39, column 1: a tune can have at most 32 verses"
-}
-
-test "a tune that the game gives a 33rd verse is timed, but isn't written" {
-  var song = read_tune("{hop_header}C D|]\n{"w:up we\n".repeat(32)}")
-  song.verses.push(Verse {})
-  expect timeline_of(song).verses.size == 33
-
-  expect write_tune(song, 1) fails TuneError { reason: :too_many_verses, note: none }
-  expect tune_error_message(TuneError { reason: :too_many_verses })
-    == "a tune can have at most 32 verses"
-}
-
 test "prose or a second tune after the end is refused at its first note or rest" {
   finished = "{hop_header}C D|E F|]\nw:up we go now\n"
   expect message_for("{finished}\nBaa, baa") == "line 9, column 1: the tune has already ended"
@@ -297,20 +138,6 @@ test "saving a song keeps its title and its printed words" {
 test "saving keeps a field that's continued from or onto an empty line" {
   song = read_tune(each("T:\n+:Hop", "H:\n+:An old song", "N:Slowly\n+:") + "\nK:C")
   expect saved_and_read(song, 0) == song
-}
-
-test "every verse sings a chorus, unless verse 2 has an empty line there" {
-  lines: List<Str> = ["C D|", "w:up we", "w:down we", "E F|]", "w:go now please"]
-  first = "up 0, we 1/4, go 1/2, now 3/4, (please)"
-  expect hops(hear(lines)) == [first, "down 0, we 1/4, go 1/2, now 3/4, (please)"]
-  expect hops(hear(lines + ["w:"])) == [first, "down 0, we 1/4"]
-}
-
-test "words that the game leaves in verse 1 alone stay there when it saves" {
-  var song = read_tune("{hop_header}C8|\nw:up\nw:down\nE8|]\nw:go now")
-  song.notes[1].lyrics.truncate(1)
-  song.verses[1].leftovers.clear()
-  expect hops(timeline_of(saved_and_read(song, 8))) == ["up 0, go 2, (now)", "down 0"]
 }
 
 test "a repeat is read in the key where it's written, and goes back to the latest sign" {
@@ -367,91 +194,6 @@ test "several verses may each repeat their words, as README.md shows" {
   expect heard.verses.map(verse => verse.cues.map(cue => cue.syllable.text).join(" "))
     == ["Are you sleep ing, Are you sleep ing, John?", "Are you hop ping, Are you hop ping, Jill?"]
   expect heard.verses.all(verse => verse.leftovers.is_empty())
-}
-
-// Two notes, some lines of lyrics, and more music.
-fn with_lines(count: Size, music: Str) -> Text { "C D|\n{"w:up we\n".repeat(count)}{music}" }
-
-test "32 verses have 64 lines under a repeat, even one that's only closed after them" {
-  expect hops(hear([with_lines(each(63, 64), "E F:|")]))
-    == List.filled(32, "up 0, we 1/4, up 1, we 5/4")
-}
-
-test "a 33rd verse is refused at its first line, unless that depends on another mistake" {
-  too_many = "column 1: a tune can have at most 32 verses"
-  (count, music, message) = each(
-    (65, "E F:|", "line 71, {too_many}"),
-    (64, "E F|", "line 39, {too_many}"),
-    (65, "E F|", "line 39, {too_many}"),
-    (33, "|:E F:|", "line 39, {too_many}"),
-    (33, "[CE]", "line 39, {too_many}"),
-    (33, "[CE](3::2CD % :|\nw:| a", "line 39, {too_many}"),
-    (33, "^ _ = [1, ! ♪ (0 \"", "line 39, {too_many}"),
-    (33, "E-", "line 39, {too_many}"),
-    (33, "%%begintext", "line 39, {too_many}"),
-    (33, "[CE]\nF:|", "line 40, column 1: chords aren't supported"),
-    (33, ":|[CE]", "line 40, column 3: chords aren't supported"),
-    (33, "::E", "line 40, column 1: this isn't closed"),
-  )
-  expect message_for(hop_header + with_lines(count, music)) == message
-}
-
-test "a verse number isn't sung, with a tilde, a space or nothing after it" {
-  lines: List<Str> = [
-    "C D|E F|]",
-    "w:1.~This old man, he",
-    "w:2. That old dog, she",
-    "w: 12.Those old cats, they",
-  ]
-  expect hops(hear(lines)) == [
-    "This 0, old 1/4, man, 1/2, he 3/4",
-    "That 0, old 1/4, dog, 1/2, she 3/4",
-    "Those 0, old 1/4, cats, 1/2, they 3/4",
-  ]
-}
-
-test "a verse number takes no note" {
-  expect hops(hear(["C D|E2|]", "w:1.~Bun-ny hops", "w:2. * Frog hops"]))
-    == ["Bun 0, ny 1/4, hops 1/2", "Frog 1/4, hops 1/2"]
-}
-
-test "digits at the start of a line are sung if they aren't a verse number" {
-  heard = hear([
-    "C D|E F|]",
-    "w:1, 2, 3, go",
-    "w:10 green bot-tles",
-    "w:1.5 cups of milk",
-    "w:100. What a lot",
-  ])
-  expect hops(heard) == [
-    "1, 0, 2, 1/4, 3, 1/2, go 3/4",
-    "10 0, green 1/4, bot 1/2, tles 3/4",
-    "1.5 0, cups 1/4, of 1/2, milk 3/4",
-    "100. 0, What 1/4, a 1/2, lot 3/4",
-  ]
-}
-
-test "numbered lines go in twos under a repeat" {
-  expect hops(hear(["|:C D:|E2|]", "w:1.~a b end", "w:1.~c d", "w:2.~e f home"]))
-    == ["a 0, b 1/4, c 1/2, d 3/4, end 1", "e 0, f 1/4, e 1/2, f 3/4, home 1"]
-}
-
-test "verses go by their lines' order, and a line with only a number is empty" {
-  lines: List<Str> = ["C D|", "w:2.~up we", "w:1.~down we", "E F|]", "w:1.~go now"]
-  first = "up 0, we 1/4, go 1/2, now 3/4"
-  expect hops(hear(lines + ["w:2."])) == [first, "down 0, we 1/4"]
-  expect hops(hear(lines)) == [first, "down 0, we 1/4, go 1/2, now 3/4"]
-}
-
-test "a number later in a line is sung, and titles and fields keep theirs" {
-  lines: List<Str> = ["C D|E F|]", "w:1.~Count to", "+:3. Go", "W:2. Count to four"]
-  expect hops(hear(lines)) == ["Count 0, to 1/4, 3. 1/2, Go 3/4"]
-
-  song = read_tune(hop_header.replace("Hop", "1. Hop") + lines.join("\n"))
-  for version in before_and_after_saving(song, 2) {
-    expect version.title == "1. Hop"
-      and version.information == [Field { letter: 'W', text: "2. Count to four" }]
-  }
 }
 
 test "a meter's first bar is one bar, even if a repeat sign or a double bar line splits it" {
@@ -531,27 +273,6 @@ test "a repeat doesn't go back to a double bar line that's straight before its f
 test "a repeat doesn't go back to a double bar line that's straight before its closing sign" {
   expect pitches_in(hear(["C D | E F || :|"])) == [60, 62, 64, 65, 60, 62, 64, 65]
   expect pitches_in(hear([each("C D || E F || :|", "C D || E F :|")])) == [60, 62, 64, 65, 64, 65]
-}
-
-test "a hyphen straight after | joins its syllables and takes no note" {
-  heard = hear([
-    "C D | E F | G2 |]",
-    "w:The bun|-ny hops_",
-    "w:The bun-|-ny hops_",
-    "w:The bun|--ny hops",
-    "w:The bun | -ny hops",
-  ])
-  (on_time, held) = ("The 0, bun 1/4, ny 1/2, hops 3/4", "The 0, bun 1/4, ny 3/4, hops 1")
-  expect hops(heard) == [on_time, on_time, held, held]
-  expect heard.verses.all(verse => verse.cues[1].syllable.joins_next)
-  expect heard.verses.all(verse => verse.cues[3].end == Fraction(3, 2))
-}
-
-test "punctuation straight after a hold belongs to the syllable that's held" {
-  heard = hear(["C D | E F |]", "w:star_, how I", `w:"Hop_!" we go`, "w:star_ , how"])
-  expect hops(heard)
-    == ["star, 0, how 1/2, I 3/4", `"Hop!" 0, we 1/2, go 3/4`, "star 0, , 1/2, how 3/4"]
-  expect heard.verses.all(verse => verse.cues[0].end == Fraction(1, 2))
 }
 
 test "a jump in quotes is refused, as one between exclamation marks is" {

@@ -1,5 +1,5 @@
 import scan
-import /tests/songs { saved_and_read }
+import /tests/helpers/songs { saved_and_read }
 import ./pitch { KeySignature, Pitch }
 import ./rhythm { Meter, TimeSignature }
 import ./tune { Leftover, Lyric, Note, Syllable, Verse }
