@@ -142,7 +142,7 @@ The rules are:
 **Checked on every call: the round trip.** `singalong_write_tune` reads its text back, and fails unless it has the same tones, cues, leftovers and length, the same number, title and tempo, and the same information fields in the same order. Spaces at the ends of a title or a field don't count. It's proved that no text is returned without passing that check. It doesn't compare keys, meters or bar lines, so keeping those is only tested, as is finding the fields in the text that's first read.
 
 **Tested:**
-- Songs are made up at random by a composer that shares no code with the library (singalong.tests). They have changes of key, meter and unit, ties, tuplets, repeats, endings, choruses, verse numbers, a tempo, printed words that look like music, and up to 32 verses, and must be read with every pitch, time, syllable and leftover that it meant. A mistake that's put in one, or a note after its end, must be refused at its line and column.
+- Songs are made up at random by a composer that shares no code with the library (tests/helpers/composer.tests). They have changes of key, meter and unit, ties, tuplets, repeats, endings, choruses, verse numbers, a tempo, printed words that look like music, and up to 32 verses, and must be read with every pitch, time, syllable and leftover that it meant. A mistake that's put in one, or a note after its end, must be refused at its line and column.
 - That a song with repeats sounds as if it were written out is only tested. Besides the composer's, tunes with ties, accidentals and fields on each side of each sign are compared with the same tunes in full (src/repeats.tests).
 - Made-up songs whose bars add up, with pickups, split bars, repeats and changes of meter, are saved with their downbeats where the text shows them.
 - Made-up songs with information fields of every letter, in any order and place, keep them when they're read and when they're saved.
