@@ -20,15 +20,29 @@ for name in bunny frog; do
   diff "test/$name.hops" "dist/$name.hops"
 done
 
-# Runs the command that follows a message. It has to print just that, and exit with 1.
-expect_refusal() {
-  message=$1
-  shift
+# Runs the command that follows an exit code and a message. It has to exit with that code, and print
+# just that message, on standard error.
+expect_failure() {
+  code=$1
+  message=$2
+  shift 2
   status=0
-  "$@" 2> dist/errors || status=$?
+  "$@" > dist/output 2> dist/errors || status=$?
   echo "$message" | diff - dist/errors
-  test "$status" = 1
+  diff /dev/null dist/output
+  test "$status" = "$code"
 }
+
+expect_refusal() { expect_failure 1 "$@"; }
+
+printf 'X:1\nT:Hop\nM:2/4\nL:1/4\nK:C\nC D | E F |]\nw:up we go now\n' > dist/song.abc
+expect_refusal "note 4 would be outside MIDI's range" dist/hop dist/song.abc 63
+expect_refusal "note 1 would be outside MIDI's range" dist/hop dist/song.abc -61
+
+usage="usage: hop SONG.abc [SEMITONES]"
+expect_failure 2 "$usage" dist/hop dist/song.abc 128
+expect_failure 2 "$usage" dist/hop dist/song.abc 1x
+expect_failure 2 "$usage" dist/hop
 
 printf 'K:C\nC ::| D\n' > dist/repeat.abc
 expect_refusal "line 2, column 3: this kind of repeat isn't supported, so write it out" \

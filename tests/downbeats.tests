@@ -25,6 +25,14 @@ test "a tune's first bar or pickup is one bar, even if a repeat sign splits it" 
   expect saved_music("G |: A | c4 | c2 G :|") == "G2 A2 | c8 | c4 G2 A2 | c8 | c4 G2 |]"
 }
 
+test "a final bar line may split a bar" {
+  expect saved_music("C E G |] G | c4 |]") == "C2 E2 G2 G2 | c8 |]"
+}
+
+test "a meter starts a new bar, even inside a split one" {
+  expect saved_music("C E || [M:4/4] G A | c4 |]") == "C2 E2 | [M:4/4] G2 A2 | c8 |]"
+}
+
 test "a true pickup is saved as a pickup" {
   expect saved_music("G |: c4 :|") == "G2 | c8 | c8 |]"
   expect saved_music("G | c3 |]") == "G2 | c6 |]"

@@ -1,12 +1,12 @@
 // Saving keeps a song's number, title, fields and tempo. src/round_trip.tests tries its music.
 
 import sim
-import /singalong { read_tune }
+import /singalong { read_tune, write_tune }
 import /src/fraction { Natural }
 import /src/tune { Field }
 import ./helpers/composed { expect_tempo }
 import ./helpers/composer { Composer, one_in }
-import ./helpers/songs { before_and_after_saving, hop_header, saved_and_read }
+import ./helpers/songs { before_and_after_saving, hear, hop_header, hops, saved_and_read }
 
 test "saving a song keeps its title and its printed words" {
   song = read_tune("{hop_header}C D|]\nw:up we\nW:Down we go\nN:Slowly\nW:Home we go")
@@ -22,6 +22,17 @@ test "saving a song keeps its title and its printed words" {
 test "saving keeps a field that's continued from or onto an empty line" {
   song = read_tune(each("T:\n+:Hop", "H:\n+:An old song", "N:Slowly\n+:") + "\nK:C")
   expect saved_and_read(song, 0) == song
+}
+
+test "saving drops a tempo's words, chord names, slurs, remarks, decorations and comments" {
+  lines: List<Str> = [
+    `Q:"Gently" 1/4=60`,
+    `"Am"(C D) [r:breathe] | !fermata!E2 |] % slowly`,
+    "w:up we go",
+  ]
+  expect write_tune(read_tune(hop_header + lines.join("\n")), 2)
+    == "X:1\nT:Hop\nM:2/4\nL:1/8\nQ:1/4=60\nK:C\nC2 D2 | E4 |]\nw:up we go\n"
+  expect hops(hear(lines)) == ["up 0, we 1/4, go 1/2"]
 }
 
 type FieldCount = Int where 0 <= it <= 40
