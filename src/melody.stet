@@ -122,7 +122,7 @@ pub fn Melody.add(edit self, symbol: Symbol) fails ReadReason {
   }
 
   // **Ties.** A tie waits for the next note, past any bar line or field, and joins just those two.
-  spec is_timed = symbol is :note(_, _) | :rest(_) | :rest_for_bars(_)
+  spec is_timed = symbol.is_note_or_rest()
   claim if succeeds {
     @pending.has_tie == (symbol is :tie or (old @pending.has_tie and not is_timed))
   }

@@ -232,12 +232,12 @@ fn Reader.add_symbol(edit self, symbol: Symbol, at: Position) fails ReadReason |
   }
 
   if symbol is :field(letter, value) { return @add_field(letter, value) }
-  match (@progress, symbol) {
-    (:over, :note(_, _) | :rest(_) | :rest_for_bars(_)) => fail :music_after_end
-    (:over, _) => {}
-    (_, :bar_line(:final | :final_repeat_end)) => @progress = :at_final_bar_line
-    (_, :note(_, _) | :rest(_) | :rest_for_bars(_) | :bar_line(_)) => @progress = :unfinished
-    else => {}
+  if @progress is :over {
+    if symbol.is_note_or_rest() { fail :music_after_end }
+  } else if symbol is :bar_line(:final | :final_repeat_end) {
+    @progress = :at_final_bar_line
+  } else if symbol.is_note_or_rest() or symbol is :bar_line(_) {
+    @progress = :unfinished
   }
 
   closed = @repeats.add(symbol, at, edit @melody)

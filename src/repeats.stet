@@ -54,7 +54,7 @@ pub fn Repeats.add(edit self, symbol: Symbol, at: Position, edit melody: Melody)
       if @recent_sign is some(sign) { fail fault(sign, :repeat_in_rhythm) }
       if @section.first_note == melody.note_count() { @section.start = @section.start.in_rhythm() }
     }
-    :note(_, _) | :rest(_) | :rest_for_bars(_) => {
+    _ if symbol.is_note_or_rest() => {
       @check_no_ending_is_due()
       @recent_sign = none
       @interrupted = none

@@ -17,6 +17,8 @@ pub type Symbol =
   | field(u8, Text)
   | ornament  // This is anything that changes no pitch or time, even a space.
 
+pub fn Symbol.is_note_or_rest(self) -> Bool { self is :note(_, _) | :rest(_) | :rest_for_bars(_) }
+
 pub type BarLine =
   | ordinary                      // This is "|", or the invisible "[|]".
   | double                        // "||" or "[|"

@@ -37,7 +37,7 @@ type LyricLine { number: Int, text: Text }
 pub fn Sheet.new() -> Sheet { Sheet { passages: [Passage {}] } }
 
 pub fn Sheet.add_music(edit self, symbol: Symbol) {
-  if symbol is not :note(_, _) | :rest(_) | :rest_for_bars(_) | :bar_line(_) { return }
+  if not symbol.is_note_or_rest() and symbol is not :bar_line(_) { return }
   if not @passage().lines.is_empty() {
     @passages.push(Passage {})
     @is_at_bar_line = false
