@@ -20,6 +20,8 @@ test "a repeat gives the same tune as writing it out" {
     // Each note is read in the key, meter and unit in force where it's written.
     ("F [K:G]F:|F", "F [K:G]F|[K:C]F [K:G]F|F"),
     ("C|:\nK:G\nF:|F", "C [K:G]F|F F"),
+    ("F||[K:G](3FFF[K:C]F:|", "F|[K:G](3FFF[K:C]F|[K:G](3FFF[K:C]F"),
+    ("F||[K:G]|| :|F", "F|[K:C]F|[K:G]F"),
     ("|:C [L:1/8]C:|C", "C C/|C C/|C/"),
     ("|:Z|[M:6/8](5::1C:|Z", "Z|[M:6/8](5::1C|[M:2/4]Z|[M:6/8](5::1C|Z"),
     // A tie joins notes that are played in turn.
@@ -141,6 +143,9 @@ test sign_at_fault {
   "(3C||DE:|"        => some((4, :repeat_in_rhythm))
   "C>||D:|"          => some((3, :repeat_in_rhythm))
   "C||>D:|"          => some((2, :repeat_in_rhythm))
+  "(3C|]DE:|"        => some((4, :repeat_in_rhythm))
+  "C|]>D:|"          => some((2, :repeat_in_rhythm))
+  "C||(3D>EF:|"      => none
   "(3C||DE|:F||>G:|" => none
   "|:C D-:|D"        => some((7, :bad_tie))
   "|:C C-:|"         => some((9, :bad_tie))

@@ -31,6 +31,9 @@ pub type BarLine =
   | second_ending                 // "[2"
   | repeat_end_and_second_ending  // ":|2"
 
+// An ending's number counts as one too.
+pub fn BarLine.is_repeat_sign(self) -> Bool { self is not :ordinary | :double | :final }
+
 pub fn BarLine.closes_repeat(self) -> Bool {
   self is :repeat_end | :repeat_end_and_start | :final_repeat_end | :repeat_end_and_second_ending
 }
