@@ -1,7 +1,8 @@
 // Builds a tune's notes from its symbols, in the order that they're played.
 
 import ./fields
-import ./fraction { Fraction, Length, Positive, zero }
+import ./fraction { Fraction, Length, Positive }
+import ./pickup { PickupFinder, without_pickup }
 import ./pitch { Accidentals, KeySignature, Letter, Pitch, Spelling, Tie }
 import ./read_error { ReadReason }
 import ./rhythm { Meter }
@@ -16,8 +17,7 @@ pub type Melody {
   unit: Length? = none,
   // The last note, unless it was a rest.
   previous: Tie? = none,
-  // This is none once the current meter's pickup has been measured.
-  opening: Opening? = Opening { start: 0 },
+  pickups: PickupFinder,
   tuplet: OpenTuplet? = none,
   pending: Pending = Pending {},
 }
@@ -26,9 +26,7 @@ pub type Melody {
   claim has_sound_ties(@tune.notes)
   claim @previous?.pitch == @tune.notes.last()?.pitch
   claim not @pending.has_tie or @previous is not none
-  claim if @opening is some(opening) {
-    opening.start == 0 or @tune.notes.get(opening.start)?.new_meter is not none
-  }
+  claim @pickups.is_on_a_meter_of(@tune.notes)
 
 pub spec fn Melody.notes(self) -> [Note] { @tune.notes }
 
@@ -46,26 +44,18 @@ pub fn Melody.setting(self) -> Setting {
   Setting { key: @accidentals.key, meter: @meter, unit: @unit }
 }
 
-// A meter's notes from `start` in the tune, up to its first plain bar line or else its end.
-// `bar_lines` has the number of them that come before each bar line.
-type Opening { start: Size, bar_lines: Set<Int> = Set() }
-
-// A repeat sign, or a double or final bar line, may be inside a bar. So may a plain one beside it.
-type Boundary = plain | may_split_bar
-
 type OpenTuplet { scale: Length, notes_left: Positive }
 
 // What has been read since the last note, and applies to the next.
 type Pending {
   has_tie: Bool = false,
-  bar_line: Boundary? = none,
   broken_rhythm: Length? = none,
   key: KeySignature? = none,
   meter: Meter? = none,
 }
 
 pub fn Melody.new() -> Melody {
-  Melody { accidentals: Accidentals(KeySignature { sharps: 0 }) }
+  Melody { accidentals: Accidentals(KeySignature { sharps: 0 }), pickups: PickupFinder() }
 }
 
 spec fn pitches_of(notes: [Note]) -> [Pitch?] { notes.map(note => note.pitch) }
@@ -154,11 +144,7 @@ pub fn Melody.add(edit self, symbol: Symbol) fails ReadReason {
     }
     :bar_line(sign) => {
       @accidentals = Accidentals(@accidentals.key)
-      @pending.bar_line = if sign is :ordinary {
-        @pending.bar_line else :plain
-      } else {
-        :may_split_bar
-      }
+      @pickups.add_bar_line(sign)
     }
     :tie => {
       if @previous is none { fail :bad_tie }
@@ -200,12 +186,7 @@ fn Melody.jump_to(edit self, setting: Setting) {
   if setting.key != @accidentals.key { @pending.key = setting.key }
   if setting.meter != @meter { @pending.meter = setting.meter }
   (@accidentals, @meter, @unit) = (Accidentals(setting.key), setting.meter, setting.unit)
-  @pending.bar_line = :may_split_bar
-}
-
-spec fn without_pickup(note: Note) -> Note {
-  some(:regular(signature)) = note.new_meter else return note
-  Note { ..note, new_meter: Meter.regular(rhythm.TimeSignature { ..signature, pickup: zero }) }
+  @pickups.add_bar_line(:repeat_end)
 }
 
 pub fn Melody.finish(take self) -> Tune fails ReadReason {
@@ -219,7 +200,7 @@ pub fn Melody.finish(take self) -> Tune fails ReadReason {
   if @pending.has_tie { fail :bad_tie }
   if @pending.broken_rhythm is not none { fail :bad_broken_rhythm }
   if @tuplet is not none { fail :bad_tuplet }
-  @measure_pickup()
+  @pickups.settle(edit @tune)
   @tune
 }
 
@@ -246,22 +227,10 @@ fn Melody.add_rest(edit self, length: Length) fails ReadReason {
 fn Melody.push(edit self, sound: Tie?, written: Length) fails ReadReason {
   proved require not @pending.has_tie or sound?.pitch == @previous?.pitch
 
+  length = @length_in_rhythm(written)
+  if @tuplet is some(open) { @tuplet = open.after_note() }
   pending = replace(edit @pending, Pending {})
-  var length = written
-  if pending.broken_rhythm is some(scale) { length = scaled(length, scale) }
-  if @tuplet is some(open) {
-    length = scaled(length, open.scale)
-    @tuplet = Positive.of(open.notes_left - 1).map(notes_left => OpenTuplet { ..open, notes_left })
-  }
-
-  if pending.meter is not none {
-    @measure_pickup()
-    @opening = Opening { start: @tune.notes.size }
-  } else if pending.bar_line is some(boundary) and not @tune.notes.is_empty() {
-    if edit @opening is some(opening) { opening.bar_lines.add(@tune.notes.size - opening.start) }
-    if boundary is :plain { @measure_pickup() }
-  }
-
+  @pickups.reach_note(edit @tune, starts_meter: pending.meter is not none)
   if pending.has_tie {
     edit last = @tune.notes.last() else panic("a tie is only accepted after a note")
     last.is_tied = true
@@ -277,39 +246,17 @@ fn Melody.push(edit self, sound: Tie?, written: Length) fails ReadReason {
   @previous = sound
 }
 
-// Ends the meter's opening, and gives the meter its pickup.
-fn Melody.measure_pickup(edit self) fails ReadReason {
-  Opening { start, bar_lines } = @opening.take() else return
-  if bar_lines.is_empty() { return }
-
-  first = @tune.notes.get(start) else panic("a bar line is only counted after a note")
-  :regular(signature) = (first.new_meter else @tune.meter) else return
-  pickup = pickup_of(@tune.notes[start..], bar_lines, signature.bar_length())
-  meter = Meter.regular(rhythm.TimeSignature { ..signature, pickup })
-  if start == 0 { @tune.meter = meter } else { @tune.notes[start].new_meter = meter }
+// Returns how long the next note or rest lasts, in any broken rhythm and tuplet that it's in.
+fn Melody.length_in_rhythm(self, written: Length) -> Length fails ReadReason {
+  var length = written
+  if @pending.broken_rhythm is some(scale) { length = scaled(length, scale) }
+  if @tuplet is some(open) { length = scaled(length, open.scale) }
+  length
 }
 
-// A bar line, or the end of these notes, could be at a downbeat if it's within the first bar, or
-// just one bar after another that could. Returns the pickup that the last such place would need.
-fn pickup_of(notes: [Note], bar_lines: Set<Int>, bar_length: Length) -> Fraction fails ReadReason {
-  var time = zero, pickup = zero, pickups_by_downbeat = Map.of_pairs([(zero, zero)])
-  for at, note in notes {
-    time = time.plus(note.length) else fail :too_large
-    has_bar_line = bar_lines.has(at + 1)
-    if not has_bar_line and at + 1 < notes.size { continue }
-
-    if time.is_less_than(bar_length) {
-      // With nothing after it, a short bar is just the meter's last.
-      pickup = if has_bar_line { time } else { zero }
-    } else {
-      bar_start = time.minus(bar_length) else fail :too_large
-      pickup = pickups_by_downbeat.get(bar_start) else continue
-    }
-
-    pickups_by_downbeat[time] = pickup
-  }
-
-  pickup
+// Returns none after the tuplet's last note.
+fn OpenTuplet.after_note(self) -> OpenTuplet? {
+  OpenTuplet { scale: @scale, notes_left: try Positive.of(@notes_left - 1) }
 }
 
 fn Melody.break_rhythm(edit self, before: Length, after: Length) fails ReadReason {

@@ -1,7 +1,6 @@
 import scan
-import ./rhythm { TimeSignature }
 
-fn tune_of(music: Str) -> Tune {
+pub fn tune_of(music: Str) -> Tune {
   var melody = Melody(), line = scan.new(music)
   while symbols.next_symbol(edit line) is some(symbol) { melody.add(symbol) }
   melody.finish()
@@ -49,20 +48,6 @@ test "an unfinished rhythm is refused" {
   expect lengths(each(">C", "C>", "C><D", "C>>>>D")) fails :bad_broken_rhythm
   expect lengths(each("(3CD", "(3C(3DEF", "(11::1C")) fails :bad_tuplet
   expect lengths("Z") fails :rest_without_meter
-}
-
-fn waltz(pickup: Fraction) -> Meter { :regular(TimeSignature { beats: 3, beat_unit: 4, pickup }) }
-
-test "a short first bar is a pickup, in each meter" {
-  expect tune_of("[M:3/4][K:C] | G>G | A2 | c2").meter == waltz(Fraction(1, 4))
-  expect tune_of("[M:3/4][K:C] G6 | A2 | c2").meter == waltz(zero)
-  expect tune_of("[M:3/4][K:C] G2 |]").meter == waltz(zero)
-  expect tune_of("[M:C][K:C] C8 | [M:3/4] G | A6").notes[1].new_meter == waltz(Fraction(1, 8))
-}
-
-test "a pickup that's split is one pickup, unless it's all that its meter has" {
-  expect tune_of("[M:3/4][K:C] G2 || G2 | A6").meter == waltz(Fraction(1, 2))
-  expect tune_of("[M:3/4][K:C] G2 || G2 |{each("]", " [M:C] A8")}").meter == waltz(zero)
 }
 
 test "a tune has one tempo" {
