@@ -1,5 +1,6 @@
 // Why a song's text was refused, and where.
 
+import scan { Position }
 import ./tune { max_verses }
 
 // ABC that the library doesn't follow is refused if skipping it would change a pitch or a time.
@@ -37,6 +38,15 @@ pub table ReadReason       | message: Str {
 
 // Lines and columns count from 1, and a column is a character.
 pub data ReadError { line: Int, column: Int, reason: ReadReason }
+
+pub fn fault(at: Position, reason: ReadReason) -> ReadError {
+  ReadError { line: at.line, column: at.column, reason }
+}
+
+// A mistake that's about a whole line is at its first column.
+pub fn line_fault(line: Int, reason: ReadReason) -> ReadError {
+  fault(Position { line, column: 1 }, reason)
+}
 
 ReadError is Shown {
   fn text(self) -> Text { "line {@line}, column {@column}: {@reason.message}" }

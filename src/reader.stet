@@ -5,7 +5,7 @@ import ./escapes { field_marks, unescape, without_comment }
 import ./fraction { Natural }
 import ./melody { Melody }
 import ./pitch { Pitch }
-import ./read_error { ReadError, ReadReason }
+import ./read_error { ReadError, ReadReason, fault, line_fault }
 import ./repeats { Repeats }
 import ./symbols { Symbol }
 import ./tune {
@@ -40,9 +40,7 @@ pub fn read_tune(bytes: [u8]) -> Tune fails ReadError {
   reader.sheet.check_verse_count()
   reader.block.check_closed()
   end = reader.end_of_music
-  reader.finish() catch reason {
-    fail ReadError { line: end.line, column: end.column, reason }
-  }
+  reader.finish() catch reason { fail fault(end, reason) }
 }
 
 // Whether this is a line of music that has a closing sign, whatever mistakes it has too.
@@ -83,7 +81,7 @@ fn TextBlock.follow(edit self, directive: Str, number: Int) fails ReadError {
 
 // A block with no end would hide the music after it.
 fn TextBlock.check_closed(self) fails ReadError {
-  if @start is some(line) { fail ReadError { line, column: 1, reason: :unclosed } }
+  if @start is some(line) { fail line_fault(line, :unclosed) }
 }
 
 // Most directives are about printing, and can be skipped. Skipping these would give wrong notes.
@@ -124,22 +122,18 @@ fn Reader.new() -> Reader {
 }
 
 fn Reader.add_line(edit self, raw: [u8], number: Int) fails ReadError {
-  text = raw.utf8() else fail ReadError { line: number, column: 1, reason: :not_utf8 }
+  text = raw.utf8() else fail line_fault(number, :not_utf8)
   directive = without_comment(text.trim_start().strip_prefix("%%") else "")
   @block.follow(directive, number)
   if @block.start is not none { return }
-  if changes_pitches(directive) {
-    fail ReadError { line: number, column: 1, reason: :unsupported_field }
-  }
+  if changes_pitches(directive) { fail line_fault(number, :unsupported_field) }
 
   if text.trim_chars(ascii_set(" \t")).is_empty() { @add_blank_line() }
   line = without_comment(text).trim_end()
   if line.is_empty() { return }
 
   if symbols.split_field(line.trim_start()) is some((letter, value)) {
-    @add_field_line(letter, value, number) catch reason {
-      fail ReadError { line: number, column: 1, reason }
-    }
+    @add_field_line(letter, value, number) catch reason { fail line_fault(number, reason) }
   } else {
     @add_music(line, number)
   }
@@ -203,19 +197,16 @@ fn Reader.add_music(edit self, text: Str, number: Int) fails ReadError {
     @progress is :over and @melody.notes().size == (old @melody).notes().size
   }
 
-  if @is_in_header {
-    fail ReadError { line: number, column: 1, reason: :missing_key }
-  }
+  if @is_in_header { fail line_fault(number, :missing_key) }
 
   var line = scan.new(text), column = 1
   while not line.is_at_end() {
     start = line.offset()
+    at = Position { line: number, column }
     {
-      if symbols.next_symbol(edit line) is some(symbol) {
-        @add_symbol(symbol, Position { line: number, column })
-      }
+      if symbols.next_symbol(edit line) is some(symbol) { @add_symbol(symbol, at) }
     } catch ReadReason(reason) {
-      fail ReadError { line: number, column, reason }
+      fail fault(at, reason)
     }
 
     for _ in line.text_since(start).chars { column += 1 }

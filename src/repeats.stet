@@ -3,7 +3,7 @@
 
 import scan { Position }
 import ./melody { Melody, Setting }
-import ./read_error { ReadError, ReadReason }
+import ./read_error { ReadError, ReadReason, fault }
 import ./symbols { BarLine, Symbol }
 
 pub type Repeats {
@@ -195,8 +195,4 @@ fn Mark.new(sign: BarLine, at: Position, melody: Melody) -> Mark {
 
 fn Mark.set_first_symbol_once(edit self, index: Size, melody: Melody) {
   if @first_symbol is none { (@first_symbol, @setting) = (index, melody.setting()) }
-}
-
-fn fault(at: Position, reason: ReadReason) -> ReadError {
-  ReadError { line: at.line, column: at.column, reason }
 }

@@ -4,7 +4,7 @@ import ./lyrics {
   Place, align, are_words_of, merge, parse_lyrics, syllables_in, syllables_written,
   without_verse_number,
 }
-import ./read_error { ReadError }
+import ./read_error { ReadError, line_fault }
 import ./symbols { Symbol }
 import ./tune {
   Leftover, Lyric, Note, Syllable, Tune, Verse, are_within_max_verses, is_same_music, max_verses,
@@ -95,7 +95,7 @@ pub fn Sheet.check_verse_count(self) fails ReadError {
 
   for passage in @passages {
     if passage.lines.get(max_verses * passage.lines_per_verse(@turns)) is some(line) {
-      fail ReadError { line: line.number, column: 1, reason: :too_many_verses }
+      fail line_fault(line.number, :too_many_verses)
     }
   }
 }
