@@ -1,6 +1,7 @@
 // Reads a song's text a line at a time.
 
 import scan { Position }
+import ./directives { TextBlock, changes_pitches, directive_in }
 import ./escapes { field_marks, unescape, without_comment }
 import ./fraction { Natural }
 import ./melody { Melody }
@@ -64,44 +65,11 @@ fn split_lines(bytes: [u8]) -> List<List<u8>> {
   unmarked.replace("\r\n", "\n").replace("\r", "\n").split('\n').map(line => copy line)
 }
 
-// The lines from %%begintext to %%endtext are only for printing, whatever they look like. `start`
-// is the line that began the block, until it ends.
-type TextBlock { start: Int? = none }
-
-fn TextBlock.follow(edit self, directive: Str, number: Int) fails ReadError {
-  match directive.words().list() {
-    ["begintext", ..] => {
-      @check_closed()
-      @start = number
-    }
-    ["endtext", ..] => @start = none
-    else => {}
-  }
-}
-
-// A block with no end would hide the music after it.
-fn TextBlock.check_closed(self) fails ReadError {
-  if @start is some(line) { fail line_fault(line, :unclosed) }
-}
-
-// Most directives are about printing, and can be skipped. Skipping these would give wrong notes.
-fn changes_pitches(directive: Str) -> Bool {
-  words = directive.split_in(ascii_set(" \t=")).filter(word => not word.is_empty())
-  match words {
-    ["propagate-accidentals", "pitch", ..] => false
-    ["propagate-accidentals" | "transpose" | "octave", ..] => true
-    ["abc-include", ..] => true  // The other file may have any fields.
-    // One line may have several commands. With `nobarlines`, an accidental is for one note only.
-    ["MIDI", ..] => words.any(word => word is "transpose" | "rtranspose" | "nobarlines")
-    else => false
-  }
-}
-
 type Reader {
   melody: Melody,
   sheet: Sheet,
   repeats: Repeats,
-  block: TextBlock = TextBlock {},
+  block: TextBlock = TextBlock(),
   end_of_music: Position = Position { line: 1, column: 1 },
   is_in_header: Bool = true,
   number: Natural? = none,
@@ -123,9 +91,9 @@ fn Reader.new() -> Reader {
 
 fn Reader.add_line(edit self, raw: [u8], number: Int) fails ReadError {
   text = raw.utf8() else fail line_fault(number, :not_utf8)
-  directive = without_comment(text.trim_start().strip_prefix("%%") else "")
+  directive = directive_in(text)
   @block.follow(directive, number)
-  if @block.start is not none { return }
+  if @block.is_open() { return }
   if changes_pitches(directive) { fail line_fault(number, :unsupported_field) }
 
   if text.trim_chars(ascii_set(" \t")).is_empty() { @add_blank_line() }
