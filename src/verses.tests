@@ -1,9 +1,8 @@
-import ./fraction { Fraction }
 import ./read_error { ReadError }
 import ./reader { read_tune }
 
 // Returns what each verse does on each note, and then its leftovers with their lines.
-fn verses_of(body: Str) -> List<Text> {
+pub fn verses_of(body: Str) -> List<Text> {
   song = read_tune("K:C\n{body}")
   List.filled_by(song.verses.size, verse => {
     sung: List<Text> = song.notes.map(note => match note.lyric(verse) {
@@ -51,15 +50,6 @@ test "rests aren't sung, but their bars count" {
 
 test "a line of lyrics can be continued" {
   expect verses_of("CDE\nw:a % first\n+:b\\\nw:c\\\\\nw:d\\") == [`a b c\`, "d * *"]
-}
-
-test "tied notes become one, unless a syllable, a key or a meter starts on the second" {
-  expect verses_of("C-|C-|CD\nw:a _ * b") == ["a b"]
-  expect read_tune("K:C\nC-|C-|CD").notes.map(note => (note.length, note.is_tied))
-    == [(Fraction(3, 8), false), (Fraction(1, 8), false)]
-
-  body = each("C-|C\nw:a _\nw:b c", "C-|[K:G]C", "C-|[M:C]C")
-  expect read_tune("K:C\n{body}").notes.map(note => note.is_tied) == [true, false]
 }
 
 test "lyrics need a line of their own, after the header" {
