@@ -25,32 +25,38 @@ pub fn read_tune(bytes: [u8]) -> Tune fails ReadError {
   }
 
   var reader = Reader()
-  lines = split_lines(bytes)
-  for index, line in lines {
-    reader.add_line(line, index + 1) catch error {
-      // A verse too many is the earlier mistake, unless a repeat could still make it right.
-      if not lines[index..].any(later => may_close_repeat(later)) {
-        reader.sheet.check_verse_count()
-      }
+  mistake = reader.add_lines(split_lines(bytes))
 
-      fail error
-    }
-  }
+  // A verse too many is the earlier mistake, unless a repeat could still make its lines go in twos.
+  if mistake?.may_be_in_repeat is not some(true) { reader.sheet.check_verse_count() }
+  if mistake is some(found) { fail found.error }
 
-  reader.repeats.check_closed()
-  reader.sheet.check_verse_count()
   reader.block.check_closed()
   end = reader.end_of_music
   reader.finish() catch reason { fail fault(end, reason) }
 }
 
+// A line may end with LF, CR LF or CR.
+fn split_lines(bytes: [u8]) -> List<List<u8>> {
+  unmarked = bytes.strip_prefix("\u{feff}") else bytes
+  unmarked.replace("\r\n", "\n").replace("\r", "\n").split('\n').map(line => copy line)
+}
+
+// What a line is, once its comment and any spaces at its end are gone.
+type Line = empty | field(u8, Str) | music(Str)
+
+fn parse_line(text: Str) -> Line {
+  line = without_comment(text).trim_end()
+  if line.is_empty() { return :empty }
+  (letter, value) = symbols.split_field(line.trim_start()) else return :music(line)
+  :field(letter, value)
+}
+
 // Whether this is a line of music that has a closing sign, whatever mistakes it has too.
 fn may_close_repeat(raw: [u8]) -> Bool {
-  decoded = raw.utf8_lossy()
-  text = without_comment(decoded).trim()
-  if symbols.split_field(text) is not none { return false }
-
-  var line = scan.new(text)
+  text = raw.utf8_lossy()
+  :music(music) = parse_line(text) else return false
+  var line = scan.new(music)
   while not line.is_at_end() {
     symbol = symbols.next_symbol(edit line) catch _ { continue }
     if symbol is some(:bar_line(sign)) and sign.closes_repeat() { return true }
@@ -59,11 +65,8 @@ fn may_close_repeat(raw: [u8]) -> Bool {
   false
 }
 
-// A line may end with LF, CR LF or CR.
-fn split_lines(bytes: [u8]) -> List<List<u8>> {
-  unmarked = bytes.strip_prefix("\u{feff}") else bytes
-  unmarked.replace("\r\n", "\n").replace("\r", "\n").split('\n').map(line => copy line)
-}
+// What stopped the reading, and whether a repeat might have been closed if it had gone on.
+type Mistake { error: ReadError, may_be_in_repeat: Bool }
 
 type Reader {
   melody: Melody,
@@ -89,6 +92,18 @@ fn Reader.new() -> Reader {
   Reader { repeats: Repeats(silence), melody: silence, sheet: Sheet() }
 }
 
+// Reads as far as the first mistake. A repeat that's left unfinished is one too.
+fn Reader.add_lines(edit self, lines: [List<u8>]) -> Mistake? {
+  for index, line in lines {
+    @add_line(line, index + 1) catch error {
+      return Mistake { error, may_be_in_repeat: lines[index..].any(rest => may_close_repeat(rest)) }
+    }
+  }
+
+  @repeats.check_closed() catch error { return Mistake { error, may_be_in_repeat: true } }
+  none
+}
+
 fn Reader.add_line(edit self, raw: [u8], number: Int) fails ReadError {
   text = raw.utf8() else fail line_fault(number, :not_utf8)
   directive = directive_in(text)
@@ -97,13 +112,12 @@ fn Reader.add_line(edit self, raw: [u8], number: Int) fails ReadError {
   if changes_pitches(directive) { fail line_fault(number, :unsupported_field) }
 
   if text.trim_chars(ascii_set(" \t")).is_empty() { @add_blank_line() }
-  line = without_comment(text).trim_end()
-  if line.is_empty() { return }
-
-  if symbols.split_field(line.trim_start()) is some((letter, value)) {
-    @add_field_line(letter, value, number) catch reason { fail line_fault(number, reason) }
-  } else {
-    @add_music(line, number)
+  match parse_line(text) {
+    :empty => {}
+    :field(letter, value) => @add_field_line(letter, value, number) catch reason {
+      fail line_fault(number, reason)
+    }
+    :music(music) => @add_music(music, number)
   }
 }
 
