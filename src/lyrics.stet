@@ -1,9 +1,17 @@
-// Reads and writes a line of lyrics, and pairs its syllables with the notes above it.
+// Reads and writes the text of a `w:` line: its continuations, verse number, syllables and signs.
 
 import ./escapes { escape, find_unescaped, lyric_marks, unescape }
-import ./tune { Lyric, Syllable }
+import ./tune { Leftover, Lyric, Syllable }
 
 pub type Step = sing(Lyric) | skip_to_next_bar
+
+pub fn Step.syllable(self) -> Syllable? {
+  if self is :sing(:syllable(syllable)) { syllable } else { none }
+}
+
+pub spec fn syllables_written(steps: [Step]) -> [Syllable] {
+  steps.filter_map(step => if step is :sing(:syllable(syllable)) { some(syllable) } else { none })
+}
 
 const syllable_ends = ascii_set(" \t\u{c}-_*|")
 
@@ -18,6 +26,41 @@ const digits = ascii_set("0123456789")
 // These are dropped with the verse number that they follow.
 const after_verse_number = ascii_set(" \t\u{c}~")
 
+// A `w:` line and any that continue it. `number` is the line of the song's text that it begins on.
+pub data LyricLine { number: Int, text: Text }
+
+// Whether this ends with a backslash that isn't itself escaped, and so goes on in the next `w:`
+// line.
+pub fn LyricLine.is_unfinished(self) -> Bool {
+  last_other = @text.bytes.find_last_where(byte => byte != '\\') else -1
+  (@text.size - 1 - last_other) % 2 == 1
+}
+
+pub fn LyricLine.continue_with(edit self, text: Str) {
+  if @is_unfinished() { _ = @text.pop() }
+  @text += " {text}"
+}
+
+pub fn LyricLine.words(self) -> Str {
+  // **Verse numbers.** A line's words are all that follows its number, or all of it if it has none.
+  claim are_words_of(
+    result.bytes,
+    if @is_unfinished() { @text.trim_suffix("\\").bytes } else { @text.bytes },
+  )
+
+  without_verse_number(if @is_unfinished() { @text.trim_suffix("\\") } else { @text })
+}
+
+pub spec fn LyricLine.times_written(self, word: Syllable) -> Int {
+  syllables_written(parse_lyrics(@words())).count_of(word)
+}
+
+pub fn LyricLine.leave_over(self, syllables: [Syllable]) -> List<Leftover> {
+  claim result.map(leftover => leftover.syllable) == syllables
+
+  syllables.map(syllable => Leftover { syllable, line: @number })
+}
+
 // A verse number is one or two digits and a full stop, with no digit straight after it. Returns
 // what follows the one that starts this line, or none if it has none.
 fn strip_verse_number(line: Str) -> Str? {
@@ -30,7 +73,7 @@ fn strip_verse_number(line: Str) -> Str? {
   rest.trim_start_chars(after_verse_number)
 }
 
-pub fn without_verse_number(line: Str) -> Str {
+fn without_verse_number(line: Str) -> Str {
   claim are_words_of(result.bytes, line.bytes)
 
   strip_verse_number(line) else line
@@ -38,7 +81,7 @@ pub fn without_verse_number(line: Str) -> Str {
 
 // Whether `words` is all that follows the line's verse number and the spaces and tildes after it,
 // or the whole line if it has no number.
-pub spec fn are_words_of(words: [u8], line: [u8]) -> Bool {
+spec fn are_words_of(words: [u8], line: [u8]) -> Bool {
   start = line.find_where(byte => not byte.is_space()) else line.size
   stop = if line.get(start + 1) == '.' { start + 1 } else { start + 2 }
   is_numbered = line.get(stop) == '.'
@@ -119,110 +162,4 @@ pub fn lyrics_text(line: [Lyric]) -> Text? {
   }
 
   text
-}
-
-// The music as lyrics see it. A note has its index in the tune, and rests are left out.
-pub type Place = note(Size) | bar_line
-
-pub data Alignment {
-  // What's sung at each place, until the words run out.
-  lyrics: List<Lyric>,
-  leftovers: List<Syllable>,
-}
-
-pub spec fn syllables_in(lyrics: [Lyric]) -> [Syllable] {
-  lyrics.filter_map(lyric => if lyric is :syllable(syllable) { some(syllable) } else { none })
-}
-
-pub spec fn syllables_written(steps: [Step]) -> [Syllable] {
-  steps.filter_map(step => if step is :sing(:syllable(syllable)) { some(syllable) } else { none })
-}
-
-spec fn notes_in(places: [Place]) -> Int { places.count(place => place is :note(_)) }
-
-spec fn are_paired_in_turn(lyrics: [Lyric], steps: [Step], places: [Place]) -> Bool {
-  every at, lyric in lyrics {
-    if places.get(at) is some(:note(_)) { steps.get(notes_in(places[..at])) == Step.sing(lyric) }
-  }
-}
-
-pub fn align(steps: [Step], places: [Place]) -> Alignment {
-  // **No lost words.** Each syllable is sung or left over, once and in order.
-  claim syllables_in(result.lyrics) + result.leftovers == syllables_written(steps)
-
-  // Only notes are sung, and nothing is left over until the last of them has been passed.
-  claim result.lyrics.size <= places.size
-  claim every at, lyric in result.lyrics { lyric is :wordless or places[at] is :note(_) }
-  claim result.leftovers.is_empty() or result.lyrics.size == places.size
-
-  // Unless the line skips to a bar, the first note gets its first lyric, the second its second, and
-  // so on for as long as there are both.
-  claim if not steps.has(:skip_to_next_bar) {
-    are_paired_in_turn(result.lyrics, steps, places)
-      and (result.lyrics.size == places.size
-        or notes_in(places[..result.lyrics.size]) == steps.size)
-  }
-
-  var lyrics = List<Lyric>(), next = 0
-  for at, place in places {
-    invariant lyrics.size == at and next <= steps.size
-    invariant if not steps.has(:skip_to_next_bar) {
-      next == notes_in(places[..at]) and are_paired_in_turn(lyrics, steps, places)
-    }
-
-    step = steps.get(next) else break
-    match (step, place) {
-      (:sing(lyric), :note(_)) => {
-        lyrics.push(lyric)
-        next += 1
-      }
-      (:skip_to_next_bar, :bar_line) => {
-        lyrics.push(:wordless)
-        next += 1
-      }
-      (:sing(_), :bar_line) | (:skip_to_next_bar, :note(_)) => lyrics.push(:wordless)
-    }
-  }
-
-  Alignment { lyrics, leftovers: steps[next..].filter_map(step => step.syllable()) }
-}
-
-// Puts two lines' lyrics on the same places. Each takes a syllable from either line, or failing
-// that a hold. If both have a syllable, the second is left over.
-pub fn merge(first: [Lyric], second: [Lyric]) -> Alignment {
-  // **No lost words.**
-  claim every word: Syllable {
-    syllables_in(result.lyrics).count_of(word) + result.leftovers.count_of(word)
-      == syllables_in(first).count_of(word) + syllables_in(second).count_of(word)
-  }
-
-  claim result.lyrics.size == max(first.size, second.size)
-  claim every at, lyric in result.lyrics {
-    match (first.get(at), second.get(at)) {
-      (some(:syllable(syllable)), _) | (_, some(:syllable(syllable))) =>
-        lyric == Lyric.syllable(syllable)
-      (some(:hold), _) | (_, some(:hold)) => lyric is :hold
-      else => lyric is :wordless
-    }
-  }
-
-  var lyrics = List<Lyric>(), leftovers = List<Syllable>()
-  for at in 0..max(first.size, second.size) {
-    invariant every word: Syllable {
-      syllables_in(lyrics).count_of(word) + leftovers.count_of(word)
-        == syllables_in(first[..min(at, first.size)]).count_of(word)
-          + syllables_in(second[..min(at, second.size)]).count_of(word)
-    }
-
-    one = first.get(at) else :wordless
-    other = second.get(at) else :wordless
-    lyrics.push(if one is :syllable(_) or other is :wordless { one } else { other })
-    if one is :syllable(_) and other is :syllable(syllable) { leftovers.push(syllable) }
-  }
-
-  Alignment { lyrics, leftovers }
-}
-
-fn Step.syllable(self) -> Syllable? {
-  if self is :sing(:syllable(syllable)) { syllable } else { none }
 }

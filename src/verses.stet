@@ -1,9 +1,7 @@
 // Works out which notes and which verse each line of lyrics belongs to.
 
-import ./lyrics {
-  Place, align, are_words_of, merge, parse_lyrics, syllables_in, syllables_written,
-  without_verse_number,
-}
+import ./alignment { Place, align, merge, syllables_in }
+import ./lyrics { LyricLine, parse_lyrics }
 import ./read_error { ReadError, line_fault }
 import ./symbols { Symbol }
 import ./tune {
@@ -31,8 +29,6 @@ type Turn = before(Size) | in_first_ending | last
 // Some music, and the lines of lyrics under it, from the first verse's on. The places are those of
 // the first time through.
 type Passage { places: List<Place> = [], lines: List<LyricLine> = [] }
-
-type LyricLine { number: Int, text: Text }
 
 pub fn Sheet.new() -> Sheet { Sheet { passages: [Passage {}] } }
 
@@ -76,7 +72,7 @@ pub fn Sheet.repeat(edit self, start: Size, end: Size) {
 
 // Adds the next verse's line, or goes on with the last line if that ended with a backslash.
 pub fn Sheet.add_lyrics(edit self, number: Int, text: Str) {
-  if edit @passage().lines.last() is some(last) and is_unfinished(last.text) {
+  if edit @passage().lines.last() is some(last) and last.is_unfinished() {
     last.continue_with(text)
   } else {
     @passage().lines.push(LyricLine { number, text })
@@ -129,10 +125,6 @@ spec fn Passage.goes_in_twos(self, turns: [Turn]) -> Bool {
   any place in @places {
     place is :note(index) and turns.get(index) is some(:before(_) | :in_first_ending)
   }
-}
-
-spec fn LyricLine.times_written(self, word: Syllable) -> Int {
-  syllables_written(parse_lyrics(@words())).count_of(word)
 }
 
 spec fn times_repeated(lyrics: [Lyric], word: Syllable, again: [Place]) -> Int {
@@ -378,12 +370,6 @@ fn split(lyrics: [Lyric], again: [Place]) -> Split {
   parts
 }
 
-fn LyricLine.leave_over(self, syllables: [Syllable]) -> List<Leftover> {
-  claim result.map(leftover => leftover.syllable) == syllables
-
-  syllables.map(syllable => Leftover { syllable, line: @number })
-}
-
 fn add_verse(edit notes: List<Note>, verse: Size, lyrics: [Lyric], places: [Place]) {
   require lyrics.size <= places.size
   proved require are_distinct(places) and have_lyrics_up_to(notes, places, verse)
@@ -452,24 +438,3 @@ spec fn differ_only_at(places: [Place], notes: [Note], others: [Note]) -> Bool {
 }
 
 fn Sheet.passage(self) -> edit Passage { @passages[@passages.size - 1] }
-
-fn LyricLine.words(self) -> Str {
-  // **Verse numbers.** A line's words are all that follows its number, or all of it if it has none.
-  claim are_words_of(
-    result.bytes,
-    if is_unfinished(@text) { @text.trim_suffix("\\").bytes } else { @text.bytes },
-  )
-
-  without_verse_number(if is_unfinished(@text) { @text.trim_suffix("\\") } else { @text })
-}
-
-fn LyricLine.continue_with(edit self, text: Str) {
-  if is_unfinished(@text) { _ = @text.pop() }
-  @text += " {text}"
-}
-
-// Whether the text ends with a backslash that isn't itself escaped.
-fn is_unfinished(text: Str) -> Bool {
-  last_other = text.bytes.find_last_where(byte => byte != '\\') else -1
-  (text.size - 1 - last_other) % 2 == 1
-}
