@@ -7,13 +7,13 @@ import ./fraction { Natural }
 import ./melody { Melody }
 import ./read_error { ReadError, ReadReason, fault, line_fault }
 import ./repeats { Repeats }
+import ./sheet { Sheet }
 import ./symbols { Symbol }
 import ./ties { join_ties, tone_pitches, tones_agree }
 import ./tune {
   Field, Syllable, Tune, are_within_max_verses, has_sound_ties, information_letters, max_verses,
   times_kept,
 }
-import ./verses { Sheet }
 
 pub fn read_tune(bytes: [u8]) -> Tune fails ReadError {
   // **Ties.** In any song, each tie joins two notes of the same pitch.

@@ -1,110 +1,20 @@
-// Works out which notes and which verse each line of lyrics belongs to.
+// Works out which notes and which verse each of a passage's lines of lyrics belongs to.
 
 import ./alignment { Place, align, merge, syllables_in }
 import ./lyrics { LyricLine, parse_lyrics }
-import ./read_error { ReadError, line_fault }
-import ./symbols { Symbol }
-import ./tune {
-  Leftover, Lyric, Note, Syllable, Tune, Verse, are_within_max_verses, is_same_music, max_verses,
-  times_kept, times_sung,
-}
-
-// A song's music and lyrics, as they alternate down the page.
-pub type Sheet { passages: List<Passage>, turns: List<Turn> = [], is_at_bar_line: Bool = false }
-  where passages.size > 0
-  // No note has two places, so no lyric can be put on top of another.
-  claim every passage in @passages { is_in_order(passage.places) }
-  claim every passage in @passages { have_turns(passage.places, @turns) }
-  claim every passage in @passages { are_fresh(@turns, passage.places) }
-  claim every j, later in @passages {
-    every i in 0..j {
-      every place in later.places { place is :bar_line or not @passages[i].places.has(place) }
-    }
-  }
+import ./tune { Leftover, Lyric, Note, Syllable, Verse, is_same_music, times_kept, times_sung }
 
 // Each note and rest of the tune has a turn, which says whether it's played again, and at what
 // index.
-type Turn = before(Size) | in_first_ending | last
+pub type Turn = before(Size) | in_first_ending | last
 
 // Some music, and the lines of lyrics under it, from the first verse's on. The places are those of
 // the first time through.
-type Passage { places: List<Place> = [], lines: List<LyricLine> = [] }
-
-pub fn Sheet.new() -> Sheet { Sheet { passages: [Passage {}] } }
-
-pub fn Sheet.add_music(edit self, symbol: Symbol) {
-  if not symbol.is_note_or_rest() and symbol is not :bar_line(_) { return }
-  if not @passage().lines.is_empty() {
-    @passages.push(Passage {})
-    @is_at_bar_line = false
-  }
-
-  if symbol is :bar_line(_) {
-    // A double bar line has no bar inside it for lyrics to skip.
-    if not @is_at_bar_line { @passage().places.push(:bar_line) }
-  } else {
-    index = @turns.size
-    if symbol is :note(_, _) { @passage().places.push(:note(index)) }
-    @turns.push(:last)
-  }
-
-  @is_at_bar_line = symbol is :bar_line(_)
-}
-
-// The notes and rests at `start..end` in the tune are played again, and any after them are a first
-// ending.
-pub fn Sheet.repeat(edit self, start: Size, end: Size) {
-  // Each is played again in its order, after all that has been played so far.
-  claim every index in start..min(end, old @turns.size) {
-    @turns[index] is :before(second) and second == old @turns.size + index - start
-  }
-
-  written = @turns.size
-  for index in start..written {
-    if index < end {
-      @turns[index] = :before(@turns.size)
-      @turns.push(:last)
-    } else {
-      @turns[index] = :in_first_ending
-    }
-  }
-}
-
-// Adds the next verse's line, or goes on with the last line if that ended with a backslash.
-pub fn Sheet.add_lyrics(edit self, number: Int, text: Str) {
-  if edit @passage().lines.last() is some(last) and last.is_unfinished() {
-    last.continue_with(text)
-  } else {
-    @passage().lines.push(LyricLine { number, text })
-  }
-}
-
-pub fn Sheet.continue_lyrics(edit self, text: Str) {
-  edit last = @passage().lines.last() else panic("this is only called straight after lyrics")
-  last.continue_with(text)
-}
-
-// Refuses the first line of a verse too many. A later repeat may make lines go in twos, so this
-// has to wait until none can follow.
-pub fn Sheet.check_verse_count(self) fails ReadError {
-  claim fails == (@verse_count() > max_verses)
-
-  for passage in @passages {
-    if passage.lines.get(max_verses * passage.lines_per_verse(@turns)) is some(line) {
-      fail line_fault(line.number, :too_many_verses)
-    }
-  }
-}
-
-// How many times a verse has to sing a syllable or leave it over.
-pub spec fn Sheet.times_due(self, word: Syllable, verse: Size) -> Int {
-  if verse >= @verse_count() { return 0 }
-  @passages.sum(passage => passage.times_due(word, verse, @turns))
-}
+pub data Passage { places: List<Place> = [], lines: List<LyricLine> = [] }
 
 // That's once for each time that it's in the verse's lines, or in a chorus. In a line that serves
 // both times, it's once more for each note that it's under and that's played again.
-spec fn Passage.times_due(self, word: Syllable, verse: Size, turns: [Turn]) -> Int {
+pub spec fn Passage.times_due(self, word: Syllable, verse: Size, turns: [Turn]) -> Int {
   if not @goes_in_twos(turns) {
     only = @lines.get(if @lines.size == 1 { 0 } else { verse }) else return 0
     return only.times_written(word)
@@ -133,66 +43,14 @@ spec fn times_repeated(lyrics: [Lyric], word: Syllable, again: [Place]) -> Int {
   times_repeated(lyrics[..lyrics.size - 1], word, again) + if is_repeated { 1 } else { 0 }
 }
 
-// Gives the tune's notes their lyrics, and its verses their leftovers.
-pub fn Sheet.set_to(self, edit song: Tune) {
-  proved require song.has_no_words() and @verse_count() <= max_verses
-
-  // **No lost words.** Each syllable is sung each time that its verse reaches it, or is left over
-  // from that verse.
-  claim every verse: Size {
-    every word: Syllable {
-      times_kept(song.notes, song.verses, word, verse) == @times_due(word, verse)
-    }
-  }
-
-  claim is_same_music(song.notes, old song.notes)
-  claim song.verses.size <= max_verses and are_within_max_verses(song.notes)
-
-  song.verses.grow_to(@verse_count(), Verse {})
-  for at, passage in @passages {
-    invariant every later in @passages[at..] {
-      every index, note in song.notes {
-        if later.reaches(index, @turns) { note.lyrics.is_empty() }
-      }
-    }
-
-    invariant every verse: Size {
-      every word: Syllable {
-        times_kept(song.notes, song.verses, word, verse)
-          == if verse < song.verses.size {
-            @passages[..at].sum(done => done.times_due(word, verse, @turns))
-          } else {
-            0
-          }
-      }
-    }
-
-    passage.set_to(edit song.notes, edit song.verses, @turns)
-  }
-}
-
-pub fn Sheet.verse_count(self) -> Size {
-  // Every line has a verse, and the last verse has a line.
-  claim every passage in @passages { passage.lines.size <= passage.lines_for(result, @turns) }
-  claim result == 0
-    or any passage in @passages { passage.lines.size > passage.lines_for(result - 1, @turns) }
-
-  var count = 0
-  for passage in @passages {
-    count = max(count, passage.lines.size.ceil_div(passage.lines_per_verse(@turns)))
-  }
-
-  count
-}
-
-spec fn Passage.lines_for(self, verses: Int, turns: [Turn]) -> Int {
+pub spec fn Passage.lines_for(self, verses: Int, turns: [Turn]) -> Int {
   if @goes_in_twos(turns) { 2 * verses } else { verses }
 }
 
-type LinesPerVerse = Int where 1 <= it <= 2
+pub type LinesPerVerse = Int where 1 <= it <= 2
 
 // Under a repeat, a verse has a line for the first time and one for the second.
-fn Passage.lines_per_verse(self, turns: [Turn]) -> LinesPerVerse {
+pub fn Passage.lines_per_verse(self, turns: [Turn]) -> LinesPerVerse {
   proved require have_turns(@places, turns)
   claim (result == 2) == @goes_in_twos(turns)
 
@@ -214,7 +72,7 @@ fn second_places(places: [Place], turns: [Turn]) -> List<Place> {
   })
 }
 
-spec fn have_turns(places: [Place], turns: [Turn]) -> Bool {
+pub spec fn have_turns(places: [Place], turns: [Turn]) -> Bool {
   every place in places {
     if place is :note(index) { index < turns.size }
   }
@@ -226,14 +84,14 @@ spec fn second_place(place: Place, turns: [Turn]) -> Place {
 }
 
 // Whether this passage's words go on the note at `index`, for its first time or its second.
-spec fn Passage.reaches(self, index: Size, turns: [Turn]) -> Bool {
+pub spec fn Passage.reaches(self, index: Size, turns: [Turn]) -> Bool {
   any place in @places {
     place is :note(first) and (first == index or turns.get(first) == Turn.before(index))
   }
 }
 
 // Whether no two notes are played again at one index, and none at any of these places.
-spec fn are_fresh(turns: [Turn], places: [Place]) -> Bool {
+pub spec fn are_fresh(turns: [Turn], places: [Place]) -> Bool {
   every at, turn in turns {
     if turn is :before(index) {
       index < turns.size
@@ -243,7 +101,7 @@ spec fn are_fresh(turns: [Turn], places: [Place]) -> Bool {
   }
 }
 
-fn Passage.set_to(self, edit notes: List<Note>, edit verses: List<Verse>, turns: [Turn]) {
+pub fn Passage.set_to(self, edit notes: List<Note>, edit verses: List<Verse>, turns: [Turn]) {
   proved require is_in_order(@places) and have_turns(@places, turns) and are_fresh(turns, @places)
   proved require every index, note in notes {
     if @reaches(index, turns) { note.lyrics.is_empty() }
@@ -410,7 +268,7 @@ fn add_verse(edit notes: List<Note>, verse: Size, lyrics: [Lyric], places: [Plac
   }
 }
 
-spec fn is_in_order(places: [Place]) -> Bool {
+pub spec fn is_in_order(places: [Place]) -> Bool {
   every j, later in places {
     every i in 0..j {
       if places[i] is :note(a) and later is :note(b) { a < b }
@@ -436,5 +294,3 @@ spec fn differ_only_at(places: [Place], notes: [Note], others: [Note]) -> Bool {
     places.has(:note(index)) or notes.get(index) == others.get(index)
   }
 }
-
-fn Sheet.passage(self) -> edit Passage { @passages[@passages.size - 1] }
