@@ -7,7 +7,7 @@ import ./symbols { Symbol }
 import ./tune {
   Syllable, Tune, Verse, are_within_max_verses, is_same_music, max_verses, times_kept,
 }
-import ./verses { Passage, Turn, are_fresh, have_turns, is_in_order }
+import ./verses { Passage, Turn, have_own_second_times, have_turns, is_in_order }
 
 // A song's music and lyrics, as they alternate down the page.
 pub type Sheet { passages: List<Passage>, turns: List<Turn> = [], is_at_bar_line: Bool = false }
@@ -15,7 +15,7 @@ pub type Sheet { passages: List<Passage>, turns: List<Turn> = [], is_at_bar_line
   // No note has two places, so no lyric can be put on top of another.
   claim every passage in @passages { is_in_order(passage.places) }
   claim every passage in @passages { have_turns(passage.places, @turns) }
-  claim every passage in @passages { are_fresh(@turns, passage.places) }
+  claim every passage in @passages { have_own_second_times(@turns, passage.places) }
   claim every j, later in @passages {
     every i in 0..j {
       every place in later.places { place is :bar_line or not @passages[i].places.has(place) }
@@ -37,7 +37,7 @@ pub fn Sheet.add_music(edit self, symbol: Symbol) {
   } else {
     index = @turns.size
     if symbol is :note(_, _) { @passage().places.push(:note(index)) }
-    @turns.push(:last)
+    @turns.push(:not_repeated)
   }
 
   @is_at_bar_line = symbol is :bar_line(_)
@@ -48,14 +48,14 @@ pub fn Sheet.add_music(edit self, symbol: Symbol) {
 pub fn Sheet.repeat(edit self, start: Size, end: Size) {
   // Each is played again in its order, after all that has been played so far.
   claim every index in start..min(end, old @turns.size) {
-    @turns[index] is :before(second) and second == old @turns.size + index - start
+    @turns[index] is :repeated_at(second) and second == old @turns.size + index - start
   }
 
   written = @turns.size
   for index in start..written {
     if index < end {
-      @turns[index] = :before(@turns.size)
-      @turns.push(:last)
+      @turns[index] = :repeated_at(@turns.size)
+      @turns.push(:not_repeated)
     } else {
       @turns[index] = :in_first_ending
     }

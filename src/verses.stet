@@ -5,15 +5,16 @@ import ./lyrics { LyricLine, parse_lyrics }
 import ./tune { Leftover, Lyric, Note, Syllable, Verse, is_same_music, times_kept, times_sung }
 
 // Each note and rest of the tune has a turn, which says whether it's played again, and at what
-// index.
-pub type Turn = before(Size) | in_first_ending | last
+// index. A second time is a note of its own, which isn't repeated.
+pub type Turn = repeated_at(Size) | in_first_ending | not_repeated
 
 // Some music, and the lines of lyrics under it, from the first verse's on. The places are those of
 // the first time through.
 pub data Passage { places: List<Place> = [], lines: List<LyricLine> = [] }
 
-// That's once for each time that it's in the verse's lines, or in a chorus. In a line that serves
-// both times, it's once more for each note that it's under and that's played again.
+// How many times a verse has to sing a syllable here, or leave it over. That's once for each time
+// that it's in the verse's lines, or in a chorus. In a line that serves both times, it's once more
+// for each note that it's under and that's played again.
 pub spec fn Passage.times_due(self, word: Syllable, verse: Size, turns: [Turn]) -> Int {
   if not @goes_in_twos(turns) {
     only = @lines.get(if @lines.size == 1 { 0 } else { verse }) else return 0
@@ -28,18 +29,18 @@ pub spec fn Passage.times_due(self, word: Syllable, verse: Size, turns: [Turn]) 
 
   sung = align(parse_lyrics(line.words()), @places).lyrics
   line.times_written(word)
-    + times_repeated(sung, word, @places.map(place => second_place(place, turns)))
+    + times_repeated(sung, word, @places.map(place => second_time_of(place, turns)))
 }
 
 spec fn Passage.goes_in_twos(self, turns: [Turn]) -> Bool {
   any place in @places {
-    place is :note(index) and turns.get(index) is some(:before(_) | :in_first_ending)
+    place is :note(index) and turns.get(index) is some(:repeated_at(_) | :in_first_ending)
   }
 }
 
-spec fn times_repeated(lyrics: [Lyric], word: Syllable, again: [Place]) -> Int {
+spec fn times_repeated(lyrics: [Lyric], word: Syllable, again: [Size?]) -> Int {
   last = lyrics.last() else return 0
-  is_repeated = last == Lyric.syllable(word) and again.get(lyrics.size - 1) is some(:note(_))
+  is_repeated = last == Lyric.syllable(word) and again.get(lyrics.size - 1) is some(some(_))
   times_repeated(lyrics[..lyrics.size - 1], word, again) + if is_repeated { 1 } else { 0 }
 }
 
@@ -54,22 +55,37 @@ pub fn Passage.lines_per_verse(self, turns: [Turn]) -> LinesPerVerse {
   proved require have_turns(@places, turns)
   claim (result == 2) == @goes_in_twos(turns)
 
-  if @places.any(place => place is :note(index) and turns[index] is not :last) { 2 } else { 1 }
+  if @places.any(place => place is :note(index) and turns[index] is not :not_repeated) {
+    2
+  } else {
+    1
+  }
 }
 
-// Returns where each place is played for the second time. One that isn't is passed over, just as a
-// bar line is.
-fn second_places(places: [Place], turns: [Turn]) -> List<Place> {
+// Returns the index of each place's note the first time that it's played, or none for a bar line.
+fn first_times(places: [Place]) -> List<Size?> {
+  claim result == places.map(place => first_time_of(place))
+
+  places.map(place => if place is :note(index) { some(index) } else { none })
+}
+
+// Returns the index of each place's note the second time, or none if it isn't played again.
+fn second_times(places: [Place], turns: [Turn]) -> List<Size?> {
   proved require have_turns(places, turns)
-  claim result == places.map(place => second_place(place, turns))
+  claim result == places.map(place => second_time_of(place, turns))
 
   places.map(place => {
-    if place is :note(first) and turns[first] is :before(second) {
-      Place.note(second)
-    } else {
-      :bar_line
-    }
+    if place is :note(first) and turns[first] is :repeated_at(second) { some(second) } else { none }
   })
+}
+
+spec fn first_time_of(place: Place) -> Size? {
+  if place is :note(index) { index } else { none }
+}
+
+spec fn second_time_of(place: Place, turns: [Turn]) -> Size? {
+  :note(first) = place else return none
+  if turns.get(first) is some(:repeated_at(second)) { second } else { none }
 }
 
 pub spec fn have_turns(places: [Place], turns: [Turn]) -> Bool {
@@ -78,22 +94,18 @@ pub spec fn have_turns(places: [Place], turns: [Turn]) -> Bool {
   }
 }
 
-spec fn second_place(place: Place, turns: [Turn]) -> Place {
-  :note(first) = place else return :bar_line
-  if turns.get(first) is some(:before(second)) { :note(second) } else { :bar_line }
-}
-
 // Whether this passage's words go on the note at `index`, for its first time or its second.
 pub spec fn Passage.reaches(self, index: Size, turns: [Turn]) -> Bool {
   any place in @places {
-    place is :note(first) and (first == index or turns.get(first) == Turn.before(index))
+    place is :note(first) and (first == index or turns.get(first) == Turn.repeated_at(index))
   }
 }
 
-// Whether no two notes are played again at one index, and none at any of these places.
-pub spec fn are_fresh(turns: [Turn], places: [Place]) -> Bool {
+// Whether each note that's repeated has an index of its own for its second time, which is neither
+// another note's second time nor one of these places.
+pub spec fn have_own_second_times(turns: [Turn], places: [Place]) -> Bool {
   every at, turn in turns {
-    if turn is :before(index) {
+    if turn is :repeated_at(index) {
       index < turns.size
         and not places.has(:note(index))
         and every other in 0..at { turns[other] != turn }
@@ -101,8 +113,11 @@ pub spec fn are_fresh(turns: [Turn], places: [Place]) -> Bool {
   }
 }
 
+// Gives this passage's notes their lyrics in every verse, and each verse its leftovers.
 pub fn Passage.set_to(self, edit notes: List<Note>, edit verses: List<Verse>, turns: [Turn]) {
-  proved require is_in_order(@places) and have_turns(@places, turns) and are_fresh(turns, @places)
+  proved require is_in_order(@places)
+    and have_turns(@places, turns)
+    and have_own_second_times(turns, @places)
   proved require every index, note in notes {
     if @reaches(index, turns) { note.lyrics.is_empty() }
   }
@@ -124,10 +139,13 @@ pub fn Passage.set_to(self, edit notes: List<Note>, edit verses: List<Verse>, tu
     }
   }
 
-  again = second_places(@places, turns)
+  if @lines.is_empty() { return }
+
   lines_per_verse = @lines_per_verse(turns)
+  first = first_times(@places)
+  again = if lines_per_verse == 2 { second_times(@places, turns) } else { [] }
   for verse in 0..verses.size {
-    invariant have_lyrics_up_to(notes, @places, verse) and have_lyrics_up_to(notes, again, verse)
+    invariant have_lyrics_up_to(notes, first, verse) and have_lyrics_up_to(notes, again, verse)
     invariant every other: Size {
       every word: Syllable {
         times_kept(notes, verses, word, other)
@@ -137,7 +155,7 @@ pub fn Passage.set_to(self, edit notes: List<Note>, edit verses: List<Verse>, tu
     }
 
     part = @part_for(verse, lines_per_verse, again, proof_only(turns))
-    add_verse(edit notes, verse, part.first_time, @places)
+    add_verse(edit notes, verse, part.first_time, first)
     add_verse(edit notes, verse, part.second_time, again)
     verses[verse].leftovers.append(take part.leftovers)
   }
@@ -150,16 +168,18 @@ type Part {
   leftovers: List<Leftover> = [],
 }
 
+// Under a repeat, `again` has the index of each place's second time, if it has one.
 fn Passage.part_for(
   self,
   verse: Size,
   lines_per_verse: LinesPerVerse,
-  again: [Place],
+  again: [Size?],
   turns: ProofOnly<[Turn]>,
 ) -> Part {
-  proved require again == @places.map(place => second_place(place, turns))
-    and (lines_per_verse == 2) == @goes_in_twos(turns)
-  claim are_on_notes(result.first_time, @places) and are_on_notes(result.second_time, again)
+  proved require (lines_per_verse == 2) == @goes_in_twos(turns)
+  proved require lines_per_verse == 1 or again == @places.map(place => second_time_of(place, turns))
+  claim are_on_notes(result.first_time, @places.map(place => first_time_of(place)))
+  claim are_on_notes(result.second_time, again)
   claim every word: Syllable {
     syllables_in(result.first_time).count_of(word)
         + syllables_in(result.second_time).count_of(word)
@@ -188,16 +208,17 @@ fn Passage.part_for(
   part
 }
 
-spec fn are_on_notes(lyrics: [Lyric], places: [Place]) -> Bool {
-  lyrics.size <= places.size
-    and every at, lyric in lyrics { lyric is :wordless or places[at] is :note(_) }
+// Whether each syllable and hold has a note's index to go on.
+spec fn are_on_notes(lyrics: [Lyric], indexes: [Size?]) -> Bool {
+  lyrics.size <= indexes.size
+    and every at, lyric in lyrics { lyric is :wordless or indexes[at] is not none }
 }
 
 // A line's lyrics on the notes that are played once, and on those that are played again. Each is
 // wordless at the other's places.
 type Split { once: List<Lyric> = [], repeated: List<Lyric> = [] }
 
-fn split(lyrics: [Lyric], again: [Place]) -> Split {
+fn split(lyrics: [Lyric], again: [Size?]) -> Split {
   proved require lyrics.size <= again.size
   claim every word: Syllable {
     syllables_in(result.repeated).count_of(word) == times_repeated(lyrics, word, again)
@@ -206,7 +227,7 @@ fn split(lyrics: [Lyric], again: [Place]) -> Split {
   claim result.once.size == lyrics.size and result.repeated.size == lyrics.size
   claim every at, lyric in lyrics {
     (result.once[at], result.repeated[at])
-      == if again[at] is :note(_) { (Lyric.wordless, lyric) } else { (lyric, Lyric.wordless) }
+      == if again[at] is not none { (Lyric.wordless, lyric) } else { (lyric, Lyric.wordless) }
   }
 
   claim every word: Syllable {
@@ -220,7 +241,7 @@ fn split(lyrics: [Lyric], again: [Place]) -> Split {
       syllables_in(parts.repeated).count_of(word) == times_repeated(lyrics[..at], word, again)
     }
 
-    is_repeated = again[at] is :note(_)
+    is_repeated = again[at] is not none
     parts.once.push(if is_repeated { :wordless } else { lyric })
     parts.repeated.push(if is_repeated { lyric } else { :wordless })
   }
@@ -228,20 +249,20 @@ fn split(lyrics: [Lyric], again: [Place]) -> Split {
   parts
 }
 
-fn add_verse(edit notes: List<Note>, verse: Size, lyrics: [Lyric], places: [Place]) {
-  require lyrics.size <= places.size
-  proved require are_distinct(places) and have_lyrics_up_to(notes, places, verse)
-  proved require every at, lyric in lyrics { lyric is :wordless or places[at] is :note(_) }
+// Puts each lyric on the note whose index is beside it.
+fn add_verse(edit notes: List<Note>, verse: Size, lyrics: [Lyric], indexes: [Size?]) {
+  proved require are_distinct(indexes) and have_lyrics_up_to(notes, indexes, verse)
+  proved require are_on_notes(lyrics, indexes)
 
   // Each lyric is on the note that it was paired with, and nothing else changes.
   claim every at, lyric in lyrics {
-    if lyric is not :wordless and places[at] is :note(index) {
+    if lyric is not :wordless and indexes[at] is some(index) {
       index < notes.size and notes[index].lyrics.get(verse) == lyric
     }
   }
 
-  claim is_same_music(notes, old notes) and differ_only_at(places, notes, old notes)
-  claim have_lyrics_up_to(notes, places, verse + 1)
+  claim is_same_music(notes, old notes) and differ_only_at(indexes, notes, old notes)
+  claim have_lyrics_up_to(notes, indexes, verse + 1)
   claim every other: Size {
     every word: Syllable {
       times_sung(notes, word, other)
@@ -251,7 +272,7 @@ fn add_verse(edit notes: List<Note>, verse: Size, lyrics: [Lyric], places: [Plac
   }
 
   for at, lyric in lyrics {
-    invariant have_lyrics_up_to(notes, places[at..], verse)
+    invariant have_lyrics_up_to(notes, indexes[at..], verse)
     invariant every other: Size {
       every word: Syllable {
         times_sung(notes, word, other)
@@ -260,7 +281,7 @@ fn add_verse(edit notes: List<Note>, verse: Size, lyrics: [Lyric], places: [Plac
       }
     }
 
-    if lyric is not :wordless and places[at] is :note(index) {
+    if lyric is not :wordless and indexes[at] is some(index) {
       edit note = notes.get(index) else panic("the tune has the same notes as the sheet")
       note.lyrics.grow_to(verse, :wordless)
       note.lyrics.push(lyric)
@@ -276,21 +297,21 @@ pub spec fn is_in_order(places: [Place]) -> Bool {
   }
 }
 
-spec fn are_distinct(places: [Place]) -> Bool {
-  every j, later in places {
-    every i in 0..j { later is :bar_line or places[i] != later }
+spec fn are_distinct(indexes: [Size?]) -> Bool {
+  every j, later in indexes {
+    every i in 0..j { later is none or indexes[i] != later }
   }
 }
 
-// Whether the notes at these places have nothing yet for `verse`, or for any after it.
-spec fn have_lyrics_up_to(notes: [Note], places: [Place], verse: Int) -> Bool {
-  every place in places {
-    if place is :note(index) and index < notes.size { notes[index].lyrics.size <= verse }
+// Whether the notes at these indexes have nothing yet for `verse`, or for any after it.
+spec fn have_lyrics_up_to(notes: [Note], indexes: [Size?], verse: Int) -> Bool {
+  every entry in indexes {
+    if entry is some(index) and index < notes.size { notes[index].lyrics.size <= verse }
   }
 }
 
-spec fn differ_only_at(places: [Place], notes: [Note], others: [Note]) -> Bool {
+spec fn differ_only_at(indexes: [Size?], notes: [Note], others: [Note]) -> Bool {
   every index: Size {
-    places.has(:note(index)) or notes.get(index) == others.get(index)
+    indexes.has(some(index)) or notes.get(index) == others.get(index)
   }
 }
