@@ -102,43 +102,63 @@ pub fn with_verse_number_if_needed(words: Str, verse: Size) -> Text {
   if strip_verse_number(words) is none { words } else { "{verse + 1}.~{words}" }
 }
 
+// A line is made of words, and of spaces and signs that are one character each.
+type Token = word | space | hyphen | underscore | star | bar
+
+fn token_starting_with(first: u8) -> Token {
+  match first {
+    '-' => :hyphen
+    '_' => :underscore
+    '*' => :star
+    '|' => :bar
+    else => if first.is_space() { :space } else { :word }
+  }
+}
+
 pub fn parse_lyrics(line: Str) -> List<Step> {
   // The line begins as if it came after a space.
-  var steps = List<Step>(), last_syllable: Size? = none, previous: u8 = ' ', rest = line
+  var parsed = Parsed {}, previous = Token.space, rest = line
   while rest.get(0) is some(first) {
     size = max(find_unescaped(rest, syllable_ends, lyric_marks), 1)
-    match first {
-      _ if first.is_space() => {}
-      '|' => steps.push(:skip_to_next_bar)
-      '_' => steps.push(:sing(:hold))
-      '*' => steps.push(:sing(:wordless))
-      '-' => {
-        if last_syllable is some(at) and edit steps[at] is :sing(:syllable(syllable)) {
-          syllable.joins_next = true
-        }
+    token = token_starting_with(first)
+    match token {
+      :space => {}
+      :bar => parsed.steps.push(:skip_to_next_bar)
+      :underscore => parsed.steps.push(:sing(:hold))
+      :star => parsed.steps.push(:sing(:wordless))
+      :hyphen => {
+        if edit parsed.latest_syllable() is some(syllable) { syllable.joins_next = true }
 
         // A hyphen after a space or another hyphen takes a note of its own.
-        if previous.is_space() or previous == '-' { steps.push(:sing(:hold)) }
+        if previous is :space | :hyphen { parsed.steps.push(:sing(:hold)) }
       }
-      else => {
-        written = rest[..size]
-        if previous == '_'
-            and written.bytes.all(byte => punctuation.has(byte))
-            and last_syllable is some(at)
-            and edit steps[at] is :sing(:syllable(syllable)) {
-          syllable.text += written
-        } else {
-          last_syllable = steps.size
-          steps.push(:sing(:syllable(Syllable { text: unescape(written, lyric_marks, '~') })))
-        }
-      }
+      :word => parsed.add_word(rest[..size], is_after_hold: previous is :underscore)
     }
 
-    previous = first
+    previous = token
     rest = rest[size..]
   }
 
-  steps
+  take parsed.steps
+}
+
+// A line's steps so far. A hyphen or some punctuation may still change its latest syllable.
+type Parsed { steps: List<Step> = [], latest_syllable_at: Size? = none }
+  where if latest_syllable_at is some(at) { at < steps.size }
+
+fn Parsed.latest_syllable(self) -> edit Syllable? {
+  at = try @latest_syllable_at
+  if edit @steps[at] is :sing(:syllable(syllable)) { syllable } else { none }
+}
+
+fn Parsed.add_word(edit self, written: Str, is_after_hold: Bool) {
+  ends_held_syllable = is_after_hold and written.bytes.all(byte => punctuation.has(byte))
+  if ends_held_syllable and edit @latest_syllable() is some(syllable) {
+    syllable.text += written
+  } else {
+    @steps.push(:sing(:syllable(Syllable { text: unescape(written, lyric_marks, '~') })))
+    @latest_syllable_at = @steps.size - 1
+  }
 }
 
 // The reverse of `parse_lyrics`. Returns none if a syllable can't be written.
