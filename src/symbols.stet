@@ -50,9 +50,6 @@ const short_ornaments = ascii_set(" \t`y\\$).~HLMOPSTuv")
 // skipped.
 const decoration_ends = ascii_set("! \t|[]:")
 
-// Quoted words that have one of these, in capitals or not, ask for a jump.
-const jump_names: List<Text> = ["d.c.", "d.s.", "da capo", "dal segno"]
-
 // Reads one symbol, or returns none at the end of the line.
 pub fn next_symbol(edit line: Scanner) -> Symbol? fails ReadReason {
   first = try line.peek_byte()
@@ -219,17 +216,28 @@ fn finish_annotation(edit line: Scanner) -> Symbol fails ReadReason {
   start = line.offset()
   if not skip_quoted(edit line) { fail :unclosed }
 
-  words = line.text_since(start).lower_ascii()
-  if jump_names.any(name => words.contains(name)) { fail :unsupported_repeat }
+  if words_name_a_jump(line.text_since(start)) { fail :unsupported_repeat }
   :ornament
 }
 
 fn finish_decoration(edit line: Scanner) -> Symbol fails ReadReason {
   name = line.eat_until_one_of(decoration_ends)
-  if name.starts_with("D.C.") or name.starts_with("D.S.") or name is "dacapo" | "dacoda" {
-    fail :unsupported_repeat
-  }
-
+  if decoration_is_a_jump(name) { fail :unsupported_repeat }
   if not line.eat("!") { fail :unclosed }
   :ornament
+}
+
+// A jump can be asked for in two ways, and their lists of names differ on purpose. Quoted words are
+// written for people, so a name may be anywhere in them, in capitals or not. A decoration is one of
+// ABC's own names, such as !D.C.alfine! or !dacoda!, which has fixed capitals and no spaces.
+
+const jumps_in_words: List<Text> = ["d.c.", "d.s.", "da capo", "dal segno"]
+
+fn words_name_a_jump(quoted: Str) -> Bool {
+  words = quoted.lower_ascii()
+  jumps_in_words.any(name => words.contains(name))
+}
+
+fn decoration_is_a_jump(name: Str) -> Bool {
+  name.starts_with("D.C.") or name.starts_with("D.S.") or name is "dacapo" | "dacoda"
 }

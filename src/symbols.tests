@@ -55,6 +55,11 @@ test "quoted words that only come close to a jump's name are skipped" {
   expect symbols(each(`"DC al Fine"`, `"D.C"`, `"D. S."`, `"dacapo"`, `"D."".C."`, `"Fine"`)) == []
 }
 
+test "quoted words and decorations each have their own names for a jump" {
+  expect symbols(each(`"d.c."`, `"to D.S."`, "!dacoda!", "!D.S.alcoda!")) fails :unsupported_repeat
+  expect symbols(`!d.c.! !toD.S.! !DaCapo! !dalsegno! "dacoda" "Da Coda"`) == []
+}
+
 test "a repeat sign or a jump that isn't supported is refused" {
   sign = each(
     ":",
