@@ -3,10 +3,8 @@
 import ./escapes { without_comment }
 import ./read_error { ReadError, line_fault }
 
-// Returns what follows a line's %%, or nothing if it isn't a directive.
-pub fn directive_in(line: Str) -> Str {
-  without_comment(line.trim_start().strip_prefix("%%") else "")
-}
+// Returns what follows a line's %%, or none if it isn't a directive.
+pub fn directive_in(line: Str) -> Str? { without_comment(try line.trim_start().strip_prefix("%%")) }
 
 // The lines from %%begintext to %%endtext are only for printing, whatever they look like. `start`
 // is the line that began the block, until it ends.

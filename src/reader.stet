@@ -106,10 +106,8 @@ fn Reader.add_lines(edit self, lines: [List<u8>]) -> Mistake? {
 
 fn Reader.add_line(edit self, raw: [u8], number: Int) fails ReadError {
   text = raw.utf8() else fail line_fault(number, :not_utf8)
-  directive = directive_in(text)
-  @block.follow(directive, number)
+  if directive_in(text) is some(directive) { return @add_directive(directive, number) }
   if @block.is_open() { return }
-  if changes_pitches(directive) { fail line_fault(number, :unsupported_field) }
 
   if text.trim_chars(ascii_set(" \t")).is_empty() { @add_blank_line() }
   match parse_line(text) {
@@ -118,6 +116,13 @@ fn Reader.add_line(edit self, raw: [u8], number: Int) fails ReadError {
       fail line_fault(number, reason)
     }
     :music(music) => @add_music(music, number)
+  }
+}
+
+fn Reader.add_directive(edit self, directive: Str, number: Int) fails ReadError {
+  @block.follow(directive, number)
+  if not @block.is_open() and changes_pitches(directive) {
+    fail line_fault(number, :unsupported_field)
   }
 }
 
