@@ -52,8 +52,6 @@ SPEC.md doesn't say which subset of ABC is meant. Where it's silent, the library
 - In quoted words, `\"` doesn't close the quote.
 
 ### Writing
-- Bar lines are laid out again from the meter and the pickup, so those after a wrong bar move. A tune with no meter gets only the final one.
-- The text has `L:1/8` and four bars to a line, and pitches are spelled for the key, so `_A` in C major comes back as `^G`.
+- The text has `L:1/8` and four bars to a line.
 - A line whose first syllable would be taken for a verse number gets its own verse's number in front. No other line is numbered.
-- A verse's leftovers move to its end, where they're still left over.
 - A rest that's cut, as at a bar line, reads back as several rests.
