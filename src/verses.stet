@@ -145,6 +145,7 @@ pub fn Passage.set_to(self, edit notes: List<Note>, edit verses: List<Verse>, tu
   first = first_times(@places)
   again = if lines_per_verse == 2 { second_times(@places, turns) } else { [] }
   for verse in 0..verses.size {
+    // The verses go on in order, so none is put on top of another.
     invariant have_lyrics_up_to(notes, first, verse) and have_lyrics_up_to(notes, again, verse)
     invariant every other: Size {
       every word: Syllable {
